@@ -1,0 +1,15 @@
+# Notes
+
+## Open questions about the spec
+- **Which correlation?** Pearson's. A column that falls as another rises follows it just as closely, so strength ignores the sign.
+- **How few shared rows are too few, and how close is close?** Fewer than 10 rows, and a strength of 0.9 or more. Both are options.
+- **Should a constant column be dropped?** It's useless, but every dropped column has to name one that it follows, and a constant one has no score. So it's kept, and pointed out.
+- **Is a strong score on a sliver of a column enough to drop it?** No. The kept column has to have values in at least half of the rows where the dropped one does. That's an option too.
+
+## Rules that must always hold
+1. The number of rows that two columns share is exact.
+2. A score uses only the rows where both columns have values, and is within 0.000000001 of the plain calculation, however large, small or far from zero the values are.
+3. A pair gets no score if it shares too few rows, or if either column is constant on those rows. Every other pair gets one.
+4. Every dropped column names a kept one that it closely follows.
+5. No column goes missing: each one is kept, dropped, or named as not numeric.
+6. A damaged table is refused with its line number, and is never scored in part.
