@@ -1,0 +1,50 @@
+// Generates columns for tests, favoring the kinds that break naive sums.
+import random { Rng }
+import ./column { Column, missing }
+
+type Shape =
+  | ordinary
+  | constant
+  | rare_ones
+  | far_from_zero
+  | last_bits
+  | huge
+  | tiny
+  | outliers
+  | two_levels
+  | any_size
+
+fn value_of(shape: Shape, signal: F64, is_early: Bool, edit rng: Rng) -> F64 {
+  match shape {
+    :ordinary => signal
+    :constant => 0.1
+    :rare_ones => if signal > 1.5 { 1.0 } else { 0.0 }
+    :far_from_zero => 1.7e12 + signal
+    :last_bits => if signal > 0.0 { 0.3 } else { 0.30000000000000004 }
+    :huge => signal.tanh() * F64.max_value()
+    :tiny => signal * 1e-322
+    :outliers => if rng.chance(0.02) { 10.0.powi(rng.below(12)) } else { signal }
+    :two_levels => if is_early { 1e9 + signal } else { signal }
+    :any_size => signal * 10.0.powi(rng.below(600) - 300)
+  }
+}
+
+// The columns follow one hidden signal, each to its own degree, and have gaps of every density.
+pub fn awkward_columns(seed: Int, count: Size, rows: Size) -> List<Column> {
+  var rng = random.new(seed)
+  signals = List.filled_by(rows, _ => rng.normal())
+  List.filled_by(count, at => {
+    shape = if rng.chance(0.3) { Shape.ordinary } else { Shape.all[rng.below(Shape.all.size)] }
+    sign = if rng.chance(0.5) { 1.0 } else { -1.0 }
+    noise = [0.0, 0.1, 1.0, 5.0][rng.below(4)]
+    gaps = [0.0, 0.0, 0.05, 0.05, 0.3, 0.5, 0.7, 0.95, 1.0][rng.below(9)]
+    starts_late = rng.chance(0.2)
+    values = List.filled_by(rows, row => {
+      is_early = row < rows / 3
+      if rng.chance(gaps) or (starts_late and is_early) { return missing }
+      value_of(shape, sign * signals[row] + noise * rng.normal(), is_early, edit rng)
+    })
+
+    Column.new("c{at}", values)
+  })
+}
