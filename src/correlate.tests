@@ -1,0 +1,71 @@
+import random
+import ./column { missing }
+import ./matrix { band_size }
+import ./plain
+import ./samples
+
+fn expect_plain_scores(columns: [Column], min_shared: MinShared) {
+  scores = all_pairs(columns, min_shared)
+  for a in 0..columns.size {
+    expect scores.score(a, a) is none
+    for b in 0..a {
+      expected = plain.correlate(columns[a].values, columns[b].values)
+      actual = scores.score(a, b)
+      expect scores.score(b, a) == actual
+      expect (actual is none) == (expected.shared < min_shared or expected.correlation is none)
+      if actual is some(found) and expected.correlation is some(exact) {
+        expect (F64(found) / 1e9 - exact).abs() <= 1e-9
+      }
+    }
+  }
+}
+
+type Margin = Int where 0 <= it <= 10
+
+test "scores match the plain version" (seed: u32, rows: u8, margin: Margin) {
+  expect_plain_scores(samples.awkward_columns(seed, 6, rows), 2 + margin)
+}
+
+type Cell = F64 where it.is_finite()
+
+test "any floats match the plain version" (rows: List<(Cell?, Cell?)>) {
+  x = Column.new("x", rows.map(row => row.0 else missing))
+  y = Column.new("y", rows.map(row => row.1 else missing))
+  expect_plain_scores([x, y], 2)
+}
+
+test "a table of several bands matches the plain version" {
+  expect_plain_scores(samples.awkward_columns(2, 2 * band_size + 1, 9), 3)
+}
+
+test "a table of several blocks matches the plain version" {
+  expect_plain_scores(samples.awkward_columns(3, 20, 700), 10)
+}
+
+test "a pair is scored from exactly the minimum of shared rows" {
+  columns = [Column.new("x", [1.0, 2.0, 3.0, 9.0]), Column.new("y", [6.0, 4.0, 2.0, missing])]
+  expect all_pairs(columns, 3).score(0, 1) == -score.perfect
+  expect all_pairs(columns, 4).score(0, 1) is none
+}
+
+test "a column that's constant on just the shared rows gets no score" {
+  columns = [Column.new("x", [0.1, 0.1, 0.1, 9.0]), Column.new("y", [6.0, 4.0, 2.0, missing])]
+  expect all_pairs(columns, 2).score(0, 1) is none
+}
+
+// The careful path would hide sums that were never trusted, and the program would only be slow.
+test "ordinary columns are scored from the tiles' sums" {
+  gaps = each(0.0, 0.1, 0.5, 0.9)
+  var rng = random.new(4)
+  columns = List.filled_by(2, _ => {
+    Column.new("c", List.filled_by(2000, _ => if rng.chance(gaps) {
+      missing
+    } else {
+      1e9 + rng.normal()
+    }))
+  })
+
+  centerings = columns.map(column => Centering.of(column))
+  band = Band { columns, centerings }
+  expect from_sums(BandSums.of(band, band).pair(1, 0), 2000) is not none
+}
