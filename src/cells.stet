@@ -1,0 +1,110 @@
+// Reads CSV one cell at a time. The csv library makes a Text of every cell, which would take longer
+// than all the correlations do, so this reads numbers straight from the bytes.
+import csv { ErrorKind, Separator }
+import ./column { missing }
+
+// What people and programs write for a missing value. Case doesn't matter.
+const missing_markers: List<Text> = ["", "na", "nan", "null", "n/a", "#n/a", "none", "?", "-", "."]
+
+// This many digits always fit in an Int.
+const max_quick_digits = 18
+
+// `at` is an offset in the input.
+pub data Damage { at: Size, kind: ErrorKind }
+
+pub type Cursor { input: [u8], separator: Separator, pub readonly at: Size }
+
+pub fn Cursor.new(input: [u8], separator: Separator, at: Size) -> Cursor {
+  Cursor { input, separator, at }
+}
+
+// Skips blank lines, and returns whether a row follows.
+pub fn Cursor.find_row(edit self) -> Bool {
+  while @skip_line_ending() {}
+  @at < @input.size
+}
+
+fn Cursor.skip_line_ending(edit self) -> Bool {
+  match @input[@at..] {
+    ['\n', ..] => @at += 1
+    ['\r', '\n', ..] => @at += 2
+    else => return false
+  }
+
+  true
+}
+
+// Call this after each cell. It skips what ends the cell, and returns whether the row has another.
+pub inline fn Cursor.find_cell(edit self) -> Bool {
+  next = @input.get(@at) else return false
+  if next == @separator {
+    @at += 1
+    return true
+  }
+
+  if @skip_line_ending() { return false }
+  fail Damage { at: @at, kind: misplaced(next) }
+}
+
+table misplaced(byte: u8) -> ErrorKind {
+  '\r' => :bare_cr
+  '"'  => :bare_quote
+  else => :text_after_quote
+}
+
+// Returns the cell without the quotes or spaces around it. A quote inside it is still doubled.
+fn Cursor.read_bytes(edit self) -> [u8] {
+  start = @at
+  if @input.get(start) != '"' {
+    while @input.get(@at) is some(byte) and not @ends_cell(byte) and byte != '"' { @at += 1 }
+    return @input[start..@at].trim()
+  }
+
+  while @input.get(@at) == '"' {
+    length = @input[@at + 1..].find('"') else fail Damage { at: start, kind: :unclosed_quote }
+    @at += length + 2
+  }
+
+  @input[start + 1..@at - 1].trim()
+}
+
+inline fn Cursor.ends_cell(self, byte: u8) -> Bool { byte == @separator or byte is '\n' | '\r' }
+
+pub fn Cursor.read_text(edit self) -> Text { @read_bytes().utf8_lossy().replace(`""`, `"`) }
+
+// Returns the cell's number, or `missing`, or none if it holds something else.
+pub inline fn Cursor.read_number(edit self) -> F64? {
+  @read_short_decimal() else number_in(@read_bytes())
+}
+
+fn number_in(cell: [u8]) -> F64? {
+  if cell.to_float() is some(number) { return number }
+  if missing_markers.any(marker => cell.equals_no_case_ascii(marker)) { missing } else { none }
+}
+
+// Reads a cell such as -12.345 in one pass. For any other, it returns none and doesn't move.
+inline fn Cursor.read_short_decimal(edit self) -> F64? {
+  is_negative = @input.get(@at) == '-'
+  start = @at + Int(is_negative)
+  var digits = 0
+  point = add_digits(edit digits, @input, start)
+  has_point = @input.get(point) == '.'
+  end = if has_point { add_digits(edit digits, @input, point + 1) } else { point }
+  places = end - point - Int(has_point)
+  if not (1 <= point - start + places <= max_quick_digits) { return none }
+  if not @ends_cell(try @input.get(end)) { return none }
+  @at = end
+  F64.from_decimal(digits, -places) * F64(1 - 2 * Int(is_negative))
+}
+
+// Appends a run of digits to `number`, and returns where it ends. A run that's too long wraps, and
+// the caller then discards the number.
+inline fn add_digits(edit number: Int, input: [u8], start: Size) -> Size {
+  var at = start
+  while input.get(at) is some(byte) and byte.is_digit() {
+    number = number *% 10 +% Int(byte - '0')
+    at += 1
+  }
+
+  at
+}
