@@ -1,0 +1,81 @@
+fn cells_of(dataset: Dataset, at: Size) -> List<F64?> {
+  dataset.columns[at].values[..dataset.rows].map(value => if value.is_nan() {
+    none
+  } else {
+    some(value)
+  })
+}
+
+fn names_in(text: Str) -> List<Text> { parse(text.bytes).columns.map(column => column.name) }
+
+table Note | written: Str {
+  number   | "7"
+  blank    | ""
+  word     | "tea"
+  quoted   | "\"a,\n\"\"b\"\"\""
+}
+
+data Row { x: i16?, note: Note, y: i16?, is_crlf: Bool, has_blank_line: Bool }
+
+fn written(cell: i16?) -> Text {
+  if cell is some(n) { "{F64(n) / 8.0}" } else { "" }
+}
+
+test "a table reads back, wherever it's cut into chunks" (rows: List<Row>, chunk_bytes: u8) {
+  var text = "x,note,y"
+  for row in rows {
+    ending = if row.is_crlf { "\r\n" } else { "\n" }
+    text.add(ending.repeat(1 + Int(row.has_blank_line)))
+    text.add("{written(row.x)},{row.note.written},{written(row.y)}")
+  }
+
+  dataset = parse((text + each("", "\n")).bytes, ',', 1 + Int(chunk_bytes))
+  expect dataset.rows == rows.size
+  expect dataset.columns.size + dataset.skipped.size == 3
+  expect cells_of(dataset, 0) == rows.map(row => row.x.map(n => F64(n) / 8.0))
+  expect cells_of(dataset, dataset.columns.size - 1)
+    == rows.map(row => row.y.map(n => F64(n) / 8.0))
+  expect dataset.skipped.first()?.row
+    == rows.find_where(row => row.note is :word | :quoted).map(at => at + 1)
+}
+
+test "rows of nothing but separators all fit" { expect parse("a,b\n,\n,\n,".bytes).rows == 3 }
+
+test "the separator is guessed" {
+  expect names_in("a,b\n1,2\n".replace(",", each(",", "\t", ";", "|"))) == ["a", "b"]
+}
+
+test "a column with text in it is skipped" {
+  expect parse("a,b\n1,2\n3,n.d.\n5,x\n".bytes).skipped
+    == [Skipped { name: "b", row: 2, cell: "n.d." }]
+}
+
+test "names are made distinct" {
+  expect names_in("\u{feff}a,,b,a") == ["a#1", "#2", "b", "a#4"]
+  expect names_in("a,a,a#1") == ["a#1#1", "a#2", "a#1"]
+}
+
+fn expect_damage(row: Str, kind: csv.ErrorKind) {
+  text = "a,b\n\"x\ny\",1\n{row}\n5\n"
+  _ = parse(text.bytes, ',', each(1, 1000)) catch csv.ParseError(e) {
+    expect e == csv.ParseError { line: 4, kind }
+    return
+  }
+
+  panic("damaged text was accepted")
+}
+
+test "the first damage is reported with its line" {
+  (row, kind) = each(
+    ("1", csv.ErrorKind.wrong_cell_count),
+    ("1,2,3", :wrong_cell_count),
+    (`1,"2`, :unclosed_quote),
+    (`1,2"`, :bare_quote),
+    (`"1"x,2`, :text_after_quote),
+    ("1\r,2", :bare_cr),
+  )
+
+  expect_damage(row, kind)
+}
+
+expect parse("\n\n".bytes) fails NoHeader {}
