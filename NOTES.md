@@ -13,3 +13,9 @@
 4. Every dropped column names a kept one that it closely follows.
 5. No column goes missing: each one is kept, dropped, or named as not numeric.
 6. A damaged table is refused with its line number, and is never scored in part.
+
+## Other rules
+- Blank lines, a byte-order mark and spaces around a cell's contents are ignored. Bytes that aren't UTF-8 are shown as U+FFFD.
+- `inf`, a number too large for a 64-bit float, and a number with a comma or a unit in it count as text.
+- A column name that's empty or repeated gets its position added, as in `price#7`.
+- Pairs of equal strength are listed with the most shared rows first, and then in the table's order.
