@@ -26,6 +26,15 @@ pub fn select(columns: [Column], scores: Matrix, closeness: Closeness) -> List<V
     }
   }
 
+  // No kept column closely follows a kept one that's preferred to it.
+  claim every at in 0..result.size {
+    every other in 0..result.size {
+      if result[at] is :keep and result[other] is :keep and is_preferred(columns, other, at) {
+        not is_close(columns, scores, closeness, at, other)
+      }
+    }
+  }
+
   order = fullest_first(columns)
   var verdicts = List.filled(columns.size, Verdict.keep), kept = List<Size>()
   for turn, at in order {
@@ -41,6 +50,18 @@ pub fn select(columns: [Column], scores: Matrix, closeness: Closeness) -> List<V
       }
     }
 
+    invariant every done in 0..turn {
+      if verdicts[order[done]] is :keep { kept.has(order[done]) }
+    }
+
+    invariant every j in 0..turn {
+      every i in 0..j {
+        if verdicts[order[i]] is :keep and verdicts[order[j]] is :keep {
+          not is_close(columns, scores, closeness, order[j], order[i])
+        }
+      }
+    }
+
     if best_leader(columns, scores, closeness, at, kept) is some(leader) {
       verdicts[at] = :drop(leader)
     } else {
@@ -51,15 +72,38 @@ pub fn select(columns: [Column], scores: Matrix, closeness: Closeness) -> List<V
   verdicts
 }
 
+spec fn is_preferred(columns: [Column], a: Size, b: Size) -> Bool {
+  a < columns.size
+    and b < columns.size
+    and (columns[a].count > columns[b].count or (columns[a].count == columns[b].count and a < b))
+}
+
 fn fullest_first(columns: [Column]) -> List<Size> {
   claim every at in result { at < columns.size }
+  claim every at in 0..columns.size { result.has(at) }
   claim every j in 0..result.size {
-    every i in 0..j { result[i] != result[j] }
+    every i in 0..j { is_preferred(columns, result[i], result[j]) }
   }
 
   var order = List.filled_by(columns.size, at => Size(at))
-  order.sort_by(at => -columns[at].count)
+  prove every at in 0..columns.size { order[at] == at and order.has(at) }
+  order.sort_by(at => (-columns[at].count, at))
   order
+}
+
+spec fn is_close(
+  columns: [Column],
+  scores: Matrix,
+  closeness: Closeness,
+  at: Size,
+  other: Size,
+) -> Bool {
+  at < columns.size
+    and other < columns.size
+    and columns[at].mask.size == columns[other].mask.size
+    and scores.score(at, other) is some(score)
+    and (score >= closeness.threshold or score <= -closeness.threshold)
+    and 100 * shared_rows(columns[at], columns[other]) >= closeness.coverage * columns[at].count
 }
 
 spec fn follows(
@@ -69,12 +113,9 @@ spec fn follows(
   at: Size,
   leader: Leader,
 ) -> Bool {
-  at < columns.size
-    and leader.column < columns.size
+  is_close(columns, scores, closeness, at, leader.column)
     and scores.score(at, leader.column) == leader.score
-    and (leader.score >= closeness.threshold or leader.score <= -closeness.threshold)
-    and leader.shared == shared_rows(columns[at], columns[leader.column])
-    and 100 * leader.shared >= closeness.coverage * columns[at].count
+    and shared_rows(columns[at], columns[leader.column]) == leader.shared
 }
 
 // Of the kept columns that this one closely follows, returns the first with the strongest score.
@@ -89,8 +130,16 @@ fn best_leader(
     kept.has(leader.column) and follows(columns, scores, closeness, at, leader)
   }
 
+  claim if result is none {
+    every other in kept { not is_close(columns, scores, closeness, at, other) }
+  }
+
   var best: Leader? = none
-  for other in kept {
+  for turn, other in kept {
+    invariant if best is none {
+      every done in 0..turn { not is_close(columns, scores, closeness, at, kept[done]) }
+    }
+
     invariant if best is some(leader) {
       kept.has(leader.column) and follows(columns, scores, closeness, at, leader)
     }
