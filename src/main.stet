@@ -5,9 +5,14 @@ import cli
 import csv
 import io
 import system
+import ./analysis { Analysis }
 import ./correlate { MinShared }
 import ./dataset { NoHeader }
 import ./report
+import ./score
+import ./selection { Closeness, Percent }
+
+type Strength = F64 where 0.0 <= it <= 1.0, "must be from 0 to 1"
 
 table SeparatorName | byte: csv.Separator {
   comma             | ','
@@ -21,6 +26,8 @@ data Options {
   file: cli.FileOrDash?,       // a table with a header row (default: standard input)
   separator: SeparatorName?,   // what's between cells, if the guess is wrong
   min_shared: MinShared = 10,  // score a pair only if it shares N rows
+  threshold: Strength = 0.9,   // drop a column whose score with a kept one is this strong
+  coverage: Percent = 50,      // and only if they share N% of the dropped one's values
   top: Size = 20,              // list the N strongest pairs
 }
 
@@ -29,9 +36,11 @@ Options is cli.Cli { file as "FILE", separator as "--separator" }
 fn run(options: Options) {
   input = io.reader_or_stdin(options.file?.path()).read_all()
   parsed = dataset.parse(input, options.separator?.byte)
-  scores = correlate.all_pairs(parsed.columns, options.min_shared)
+  threshold = score.from_correlation(options.threshold)
+  closeness = Closeness { threshold, coverage: options.coverage }
+  analysis = Analysis.new(parsed, options.min_shared, closeness)
   layout = report.Layout { top: options.top }
-  io.with_stdout(add => add(report.text(parsed, scores, options.min_shared, layout)))
+  io.with_stdout(add => add(report.text(analysis, layout)))
 }
 
 fn stop(exit_code: u8, message: Str) -> u8 {

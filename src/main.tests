@@ -23,6 +23,17 @@ const weather_report = """
      1.0000       4  celsius  fahrenheit
     -0.9893       4  celsius  heating
 
+  Drop 2 columns, at a strength of 0.9 or more
+      score  shared  column      follows
+     1.0000       4  fahrenheit  celsius
+    -0.9893       4  heating     celsius
+
+  Keep 3 columns
+    values  column   note
+         5  celsius  stands for 2 others
+         5  wind
+         5  year     no score: constant
+
   Not numeric: 1 column
     column  because
     town    row 1 has "Ayr, UK"
@@ -34,6 +45,24 @@ test "the report, from a file or standard input" with scenarios {
     source = each("weather.csv", "-", "")
     expect run_command("{source} --min-shared 4 --top 2", input: weather)
       == CommandResult { stdout: weather_report }
+  })
+}
+
+test "the options decide what's dropped" with scenarios {
+  with_tool(() => {
+    expect run_command("weather.csv --min-shared 4 --threshold 0.99").stdout
+      .contains("Keep 4 columns")
+    overlap = "a,b\n1,\n2,2\n3,3\n4,4\n,5\n"  // They share three of b's four values.
+    expect run_command("--min-shared 3 --coverage 75", overlap).stdout.contains("Keep 1 column")
+    expect run_command("--min-shared 3 --coverage 76", overlap).stdout.contains("Keep 2 columns")
+  })
+}
+
+test "a column with no score is kept, with the reason" with scenarios {
+  with_tool(() => {
+    printed = run_command("--min-shared 2", input: "a,b,c\n1,,\n2,,\n,3,\n,4,\n").stdout
+    expect printed.contains("2  a       no score with any column\n")
+    expect printed.contains("0  c       no score: too few values\n")
   })
 }
 
@@ -59,7 +88,9 @@ test "each failure has its exit code, and prints no report" with scenarios {
       == CommandResult { exit_code: 1, stderr: "comove: a quote isn't closed, on line 3\n" }
     expect run_command("x")
       == CommandResult { exit_code: 2, stderr: "comove: \"x\": no such file or folder\n" }
-    expect run_command("weather.csv --min-shared 1").exit_code == 2
+    for option in ["--min-shared 1", "--threshold 1.5", "--threshold nan", "--coverage 101"] {
+      expect run_command("weather.csv {option}").exit_code == 2
+    }
   })
 }
 

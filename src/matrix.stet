@@ -49,3 +49,11 @@ pub fn Matrix.score(self, a: Size, b: Size) -> Score? {
   band = x / band_size
   Score.of(@squares[band * (band + 1) / 2 + y / band_size].scores[place_in_square(x, y)])
 }
+
+pub fn Matrix.has_any_score(self, column: Size) -> Bool {
+  for other in 0..@size {
+    if @score(column, other) is not none { return true }
+  }
+
+  false
+}

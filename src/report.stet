@@ -1,10 +1,10 @@
 // The report for people to read.
 import printf
 import unicode
+import ./analysis { Analysis }
 import ./column { Column }
 import ./correlate { MinShared }
 import ./dataset { Dataset, Skipped }
-import ./matrix { Matrix }
 import ./pairs { Pair }
 import ./score
 
@@ -15,12 +15,14 @@ const sample_width = 30
 
 pub data Layout { top: Size }
 
-pub fn text(dataset: Dataset, scores: Matrix, min_shared: MinShared, layout: Layout) -> Text {
-  columns = dataset.columns
-  ranking = pairs.rank(columns, scores, layout.top)
+pub fn text(analysis: Analysis, layout: Layout) -> Text {
+  dataset = analysis.dataset
+  ranking = pairs.rank(dataset.columns, analysis.scores, layout.top)
   sections = [
-    summary(dataset, ranking.scored, min_shared),
-    strongest_pairs(columns, ranking.strongest),
+    summary(dataset, ranking.scored, analysis.min_shared),
+    strongest_pairs(dataset.columns, ranking.strongest),
+    dropped_columns(analysis),
+    kept_columns(analysis),
     skipped_columns(dataset.skipped),
   ]
 
@@ -63,6 +65,51 @@ fn strongest_pairs(columns: [Column], strongest: [Pair]) -> Text {
     [("score", :right), ("shared", :right), ("column", :left), ("with", :left)],
     rows,
   )
+}
+
+fn dropped_columns(analysis: Analysis) -> Text {
+  columns = analysis.dataset.columns
+  var rows = List<List<Text>>()
+  for at, verdict in analysis.verdicts {
+    :drop(leader) = verdict else continue
+    (dropped, kept) = (columns[at].name, columns[leader.column].name)
+    rows.push([score.text(leader.score, score_places), leader.shared.with_commas(), dropped, kept])
+  }
+
+  threshold = score.to_correlation(analysis.closeness.threshold)
+  section(
+    "Drop {counted(rows.size, "column")}, at a strength of {threshold} or more",
+    [("score", :right), ("shared", :right), ("column", :left), ("follows", :left)],
+    rows,
+  )
+}
+
+fn kept_columns(analysis: Analysis) -> Text {
+  var followers = List.filled(analysis.verdicts.size, 0)
+  for verdict in analysis.verdicts {
+    if verdict is :drop(leader) { followers[leader.column] += 1 }
+  }
+
+  var rows = List<List<Text>>()
+  for at, column in analysis.dataset.columns {
+    if analysis.verdicts[at] is :keep {
+      rows.push([column.count.with_commas(), column.name, kept_note(analysis, at, followers[at])])
+    }
+  }
+
+  section(
+    "Keep {counted(rows.size, "column")}",
+    [("values", :right), ("column", :left), ("note", :left)],
+    rows,
+  )
+}
+
+fn kept_note(analysis: Analysis, at: Size, followers: Size) -> Text {
+  column = analysis.dataset.columns[at]
+  if followers > 0 { return "stands for {counted(followers, "other")}" }
+  if column.count < analysis.min_shared { return "no score: too few values" }
+  if column.is_constant() { return "no score: constant" }
+  if analysis.scores.has_any_score(at) { "" } else { "no score with any column" }
 }
 
 fn skipped_columns(skipped: [Skipped]) -> Text {

@@ -14,10 +14,12 @@ pub fn from_correlation(correlation: F64) -> Score {
     else panic("a correlation is from -1 to 1")
 }
 
+pub fn to_correlation(score: Score) -> F64 { F64(score) / F64(perfect) }
+
 pub fn text(score: Score, places: Int) -> Text {
   require 0 <= places <= 9
 
-  (F64(score) / F64(perfect)).to_fixed(places)
+  to_correlation(score).to_fixed(places)
 }
 
 test from_correlation {
