@@ -19,3 +19,5 @@
 - `inf`, a number too large for a 64-bit float, and a number with a comma or a unit in it count as text.
 - A column name that's empty or repeated gets its position added, as in `price#7`.
 - Pairs of equal strength are listed with the most shared rows first, and then in the table's order.
+- A dropped column names its strongest match among the kept columns that were considered before it.
+- The heat map leaves out columns that have no score at all.

@@ -29,6 +29,7 @@ data Options {
   threshold: Strength = 0.9,   // drop a column whose score with a kept one is this strong
   coverage: Percent = 50,      // and only if they share N% of the dropped one's values
   top: Size = 20,              // list the N strongest pairs
+  map_size: Size = 32,         // draw the heat map in at most N lines
 }
 
 Options is cli.Cli { file as "FILE", separator as "--separator" }
@@ -39,7 +40,7 @@ fn run(options: Options) {
   threshold = score.from_correlation(options.threshold)
   closeness = Closeness { threshold, coverage: options.coverage }
   analysis = Analysis.new(parsed, options.min_shared, closeness)
-  layout = report.Layout { top: options.top }
+  layout = report.Layout { top: options.top, map_size: options.map_size }
   io.with_stdout(add => add(report.text(analysis, layout)))
 }
 

@@ -23,6 +23,15 @@ const weather_report = """
      1.0000       4  celsius  fahrenheit
     -0.9893       4  celsius  heating
 
+  Heat map
+       1
+    1  \\██   ·  fahrenheit
+    2 ██ \\-█ ·  celsius
+    3   -█ \\ ·  heating
+    4  · · · \\  wind
+    · weak  ░░ 0.3+  ▒▒ 0.5+  ▓▓ 0.7+  ██ 0.9+  blank: no score
+    A minus marks a negative score, and \\ is a column with itself.
+
   Drop 2 columns, at a strength of 0.9 or more
       score  shared  column      follows
      1.0000       4  fahrenheit  celsius

@@ -5,6 +5,7 @@ import ./analysis { Analysis }
 import ./column { Column }
 import ./correlate { MinShared }
 import ./dataset { Dataset, Skipped }
+import ./heat_map
 import ./pairs { Pair }
 import ./score
 
@@ -13,7 +14,7 @@ const score_places = 4
 // How much of a text cell is shown, in terminal columns.
 const sample_width = 30
 
-pub data Layout { top: Size }
+pub data Layout { top: Size, map_size: Size }
 
 pub fn text(analysis: Analysis, layout: Layout) -> Text {
   dataset = analysis.dataset
@@ -21,6 +22,7 @@ pub fn text(analysis: Analysis, layout: Layout) -> Text {
   sections = [
     summary(dataset, ranking.scored, analysis.min_shared),
     strongest_pairs(dataset.columns, ranking.strongest),
+    heat_map.draw(dataset.columns, analysis.scores, layout.map_size),
     dropped_columns(analysis),
     kept_columns(analysis),
     skipped_columns(dataset.skipped),
