@@ -8,11 +8,14 @@ import system
 import ./analysis { Analysis }
 import ./correlate { MinShared }
 import ./dataset { NoHeader }
+import ./export
 import ./report
 import ./score
 import ./selection { Closeness, Percent }
 
 type Strength = F64 where 0.0 <= it <= 1.0, "must be from 0 to 1"
+
+type Output = report | pairs | columns
 
 table SeparatorName | byte: csv.Separator {
   comma             | ','
@@ -28,11 +31,14 @@ data Options {
   min_shared: MinShared = 10,  // score a pair only if it shares N rows
   threshold: Strength = 0.9,   // drop a column whose score with a kept one is this strong
   coverage: Percent = 50,      // and only if they share N% of the dropped one's values
+  print: Output = :report,     // the report, or every pair or column as CSV
   top: Size = 20,              // list the N strongest pairs
   map_size: Size = 32,         // draw the heat map in at most N lines
 }
 
-Options is cli.Cli { file as "FILE", separator as "--separator" }
+Options is cli.Cli {
+  file as "FILE", separator as "--separator", print as "--print"
+}
 
 fn run(options: Options) {
   input = io.reader_or_stdin(options.file?.path()).read_all()
@@ -41,7 +47,11 @@ fn run(options: Options) {
   closeness = Closeness { threshold, coverage: options.coverage }
   analysis = Analysis.new(parsed, options.min_shared, closeness)
   layout = report.Layout { top: options.top, map_size: options.map_size }
-  io.with_stdout(add => add(report.text(analysis, layout)))
+  io.with_stdout(add => match options.print {
+    :report => add(report.text(analysis, layout))
+    :pairs => export.write_pairs(analysis, add)
+    :columns => export.write_columns(analysis, add)
+  })
 }
 
 fn stop(exit_code: u8, message: Str) -> u8 {

@@ -57,6 +57,39 @@ test "the report, from a file or standard input" with scenarios {
   })
 }
 
+test "every column's verdict, as CSV" with scenarios {
+  expected = """
+    column,verdict,follows,shared,score
+    celsius,keep,,,
+    fahrenheit,drop,celsius,4,1.000000000
+    heating,keep,,,
+    wind,keep,,,
+    year,keep,,,
+    town,not numeric,,,
+
+    """
+
+  with_tool(() => {
+    expect run_command("weather.csv --min-shared 4 --threshold 1 --print columns")
+      == CommandResult { stdout: expected }
+  })
+}
+
+test "every pair, as CSV" with scenarios {
+  input = "a,\"b,c\",d\n1,1,\n2,3,5\n3,2,6\n"
+  expected = """
+    column,with,shared,score
+    a,"b,c",3,0.500000000
+    a,d,2,
+    "b,c",d,2,
+
+    """
+
+  with_tool(() => {
+    expect run_command("--min-shared 3 --print pairs", input) == CommandResult { stdout: expected }
+  })
+}
+
 test "the options decide what's dropped" with scenarios {
   with_tool(() => {
     expect run_command("weather.csv --min-shared 4 --threshold 0.99").stdout
