@@ -1,0 +1,90 @@
+#!/usr/bin/env python3
+"""Runs the built program on a wide table and a tall one, and checks it by exact arithmetic."""
+import csv
+import math
+import os
+import random
+import subprocess
+from fractions import Fraction
+from operator import mul
+
+TOLERANCE = 1e-9
+rng = random.Random(1)
+
+
+def make_column(signal):
+    """Whole numbers that follow a signal. Some columns are sparse, offset or have an outlier."""
+    slope = rng.choice([-1, 1, 1, 3])
+    noise = rng.choice([0, 300, 1000, 5000])
+    offset = rng.choice([0, 0, 0, 1_700_000_000_000])
+    gaps = rng.choice([0, 0.05, 0.05, 0.3, 0.6, 0.95])
+    draw = rng.random
+    cells = [None if draw() < gaps else offset + slope * x + int(noise * draw()) for x in signal]
+    if draw() < 0.05:
+        cells[rng.randrange(len(cells))] = 10**15
+    return cells
+
+
+def make_table(width, rows, families):
+    signals = [[int(rng.gauss(0, 1000)) for _ in range(rows)] for _ in range(families)]
+    table = {f"c{at}": make_column(rng.choice(signals)) for at in range(width - 1)}
+    table["constant"] = [7] * rows
+    with open("table.csv", "w", newline="") as file:
+        writer = csv.writer(file)
+        writer.writerow(table)
+        writer.writerows(zip(*table.values()))
+    return table
+
+
+def exact(x_cells, y_cells):
+    """Returns the number of shared rows, and the correlation or None."""
+    shared = [(x, y) for x, y in zip(x_cells, y_cells) if x is not None and y is not None]
+    n = len(shared)
+    if n < 10:
+        return n, None
+    xs, ys = zip(*shared)
+
+    def comoment(a, b):
+        return n * sum(map(mul, a, b)) - sum(a) * sum(b)
+
+    top, bottom = comoment(xs, ys), comoment(xs, xs) * comoment(ys, ys)
+    return n, math.copysign(math.sqrt(Fraction(top * top, bottom)), top) if bottom else None
+
+
+def check_pair(table, first, second, shared, score):
+    n, correlation = exact(table[first], table[second])
+    case = (first, second, shared, score, n, correlation)
+    assert int(shared) == n, case
+    assert (score == "") == (correlation is None), case
+    assert score == "" or abs(float(score) - correlation) <= TOLERANCE, case
+
+
+def run(output):
+    command = [os.environ["PROGRAM"], "table.csv", "--print", output]
+    return subprocess.check_output(command, encoding="utf-8", timeout=60).splitlines()
+
+
+def check(width, rows, families, sampled_pairs):
+    table = make_table(width, rows, families)
+
+    pairs = run("pairs")[1:]
+    assert len(pairs) == width * (width - 1) // 2
+    for pair in csv.reader(rng.sample(pairs, sampled_pairs)):
+        check_pair(table, *pair)
+
+    verdicts = list(csv.reader(run("columns")[1:]))
+    assert [row[0] for row in verdicts] == list(table)
+    kept = {row[0] for row in verdicts if row[1] == "keep"}
+    assert "constant" in kept and len(kept) < width
+    for name, verdict, leader, shared, score in verdicts:
+        if verdict != "keep":
+            assert leader in kept and abs(float(score)) >= 0.9, name
+            check_pair(table, name, leader, shared, score)
+
+    report = run("report")
+    assert report[0].startswith(f"{rows:,} rows, {width:,} numeric columns")
+    assert "Heat map" in report and f"Keep {len(kept):,} columns" in report
+
+
+check(width=2000, rows=5000, families=150, sampled_pairs=3000)
+check(width=7, rows=500_000, families=1, sampled_pairs=21)
