@@ -100,7 +100,11 @@ simd fn load_panels(edit panels: [Panel], band: Band, start: Size, end: Size) {
     place = index % tile_size
     centering = band.centerings[index]
     block = column.values[start..end]
+
+    // Each column's block is far from the last, so the processor can't guess what's read next.
+    upcoming = band.columns[min(index + 1, band.columns.size - 1)].values[start..end]
     for at in 0..block.size by lanes {
+      upcoming.prefetch(at)
       var cells = vector_at(block, at)
       for k in 0..lanes { cells[k] = centering.center(cells[k]) }
       edit rows = panel.rows[at..at + lanes]
