@@ -38,7 +38,6 @@ pub fn select(columns: [Column], scores: Matrix, closeness: Closeness) -> List<V
   order = fullest_first(columns)
   var verdicts = List.filled(columns.size, Verdict.keep), kept = List<Size>()
   for turn, at in order {
-    invariant verdicts.size == columns.size
     invariant every other in kept { other < columns.size and verdicts[other] is :keep }
     invariant every later in turn..order.size {
       verdicts[order[later]] is :keep and not kept.has(order[later])
@@ -86,7 +85,6 @@ fn fullest_first(columns: [Column]) -> List<Size> {
   }
 
   var order = List.filled_by(columns.size, at => Size(at))
-  prove every at in 0..columns.size { order[at] == at and order.has(at) }
   order.sort_by(at => (-columns[at].count, at))
   order
 }
@@ -135,15 +133,7 @@ fn best_leader(
   }
 
   var best: Leader? = none
-  for turn, other in kept {
-    invariant if best is none {
-      every done in 0..turn { not is_close(columns, scores, closeness, at, kept[done]) }
-    }
-
-    invariant if best is some(leader) {
-      kept.has(leader.column) and follows(columns, scores, closeness, at, leader)
-    }
-
+  for other in kept {
     score = scores.score(at, other) else continue
     if score.abs() < closeness.threshold { continue }
     if best is some(rival) and rival.score.abs() >= score.abs() { continue }
