@@ -1,7 +1,8 @@
 // Correlates one pair of columns in three passes. It scales and centers each column on just the
 // rows that the two share, so it stays accurate whatever the other rows hold.
 import math
-import ./column { Column, Extent, Vector, lanes, missing, scale_for, vector_at }
+import ./column { Extent, Vector, lanes, scale_for, vector_at }
+import ./numbers { missing }
 
 // Long sums are added up in runs of this many rows, so that rounding errors don't pile up.
 const run_rows = 4096
@@ -23,8 +24,8 @@ inline fn Frame.center(self, value: F64) -> F64 {
 }
 
 // Loads some rows of both columns. A cell is missing if the other column's cell is.
-inline fn shared_at(x: Column, y: Column, at: Size) -> (Vector, Vector) {
-  var xs = vector_at(x.values, at), ys = vector_at(y.values, at)
+inline fn shared_at(x: [F64], y: [F64], at: Size) -> (Vector, Vector) {
+  var xs = vector_at(x, at), ys = vector_at(y, at)
   for k in 0..lanes {
     xs[k] = if ys[k].is_nan() { missing } else { xs[k] }
     ys[k] = if xs[k].is_nan() { missing } else { ys[k] }
@@ -34,10 +35,10 @@ inline fn shared_at(x: Column, y: Column, at: Size) -> (Vector, Vector) {
 }
 
 // Returns none unless both columns vary on the rows that they share, of which there are `shared`.
-pub simd fn correlation(x: Column, y: Column, shared: Size) -> F64? {
-  require x.values.size == y.values.size
+pub simd fn correlation(x: [F64], y: [F64], shared: Size) -> F64? {
+  require x.size == y.size
 
-  rows = x.values.size
+  rows = x.size
   var x_extent = Extent {}, y_extent = Extent {}
   for at in 0..rows by lanes {
     (xs, ys) = shared_at(x, y, at)

@@ -1,10 +1,11 @@
+import ./column { Column }
 import ./plain
 import ./samples
 import ./score
 
 fn expect_plain_answer(x: Column, y: Column) {
-  expected = plain.correlate(x.values, y.values)
-  actual = correlation(x, y, expected.shared)
+  expected = plain.correlate(x.values(), y.values())
+  actual = correlation(x.values(), y.values(), expected.shared)
   expect (actual is none) == (expected.correlation is none)
   if actual is some(found) and expected.correlation is some(exact) {
     expect (found - exact).abs() <= score.max_error
@@ -24,5 +25,5 @@ test "a pair that's longer than one run matches the plain version" {
 test "a huge value in a row that isn't shared changes nothing" {
   x = Column.new("x", [1e-200, 2e-200, 3e-200, 1e300])
   y = Column.new("y", [1.0, 3.0, 2.0, missing])
-  expect correlation(x, y, 3) is some(found) and (found - 0.5).abs() < 1e-15
+  expect correlation(x.values(), y.values(), 3) is some(found) and (found - 0.5).abs() < 1e-15
 }

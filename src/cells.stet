@@ -1,7 +1,7 @@
 // Reads CSV one cell at a time. The csv library makes a Text of every cell, which would take longer
 // than all the correlations do, so this reads numbers straight from the bytes.
 import csv { ErrorKind, Separator }
-import ./column { missing }
+import ./numbers { missing }
 
 // What people and programs write for a missing value. Case doesn't matter.
 const missing_markers: List<Text> = ["", "na", "nan", "null", "n/a", "#n/a", "none", "?", "-", "."]

@@ -1,42 +1,69 @@
 // A numeric column, in which any cell may be missing.
+import masks
+import ./numbers { Numbers, max_digits, no_digits, to_float, word_rows }
 
 // How many floats the vector code works on at once.
 pub const lanes = 8
 
-// How many rows one word of a mask covers.
-pub const word_rows = 64
-
-// A missing cell is stored as a NaN, which no number in a table can be.
-pub const missing = F64.nan()
-
 pub type Column {
   pub readonly name: Text,
-  // Padded with missing cells to a whole number of mask words, so that no loop needs a tail.
-  pub readonly values: List<F64>,
-  pub readonly mask: List<u64>,  // A bit for each row, which is set if the row has a value.
-  pub readonly count: Size,      // How many rows have a value.
-  pub readonly low: F64,         // The least value, or infinity if there are none.
-  pub readonly high: F64,        // The greatest value, or minus infinity if there are none.
+  pub readonly numbers: Numbers,  // Padded to a whole number of words.
+  pub readonly mask: List<u64>,   // A bit for each row, which is set if the row has a value.
+  pub readonly count: Size,       // How many rows have a value.
+  pub readonly low: F64,          // The least value, or infinity if there are none.
+  pub readonly high: F64,         // The greatest value, or minus infinity if there are none.
 }
 
 // Each of `values` is finite or `missing`.
-pub simd fn Column.new(name: Str, take values: List<F64>) -> Column {
-  values.grow_to(values.size.round_up(word_rows), missing)
-  var mask = List<u64>(), count = 0, extent = Extent {}
-  for at in 0..values.size by word_rows {
-    cells = values[at..at + word_rows]
-    var word: u64 = 0
-    for k in 0..word_rows {
-      word |= if cells[k].is_nan() { 0 } else { u64(1) << k }
-    }
+pub fn Column.new(name: Str, values: [F64]) -> Column {
+  var all = Numbers.new(values.size)
+  all.add_floats(values)
+  Column.of(name, all)
+}
 
-    for start in 0..word_rows by lanes { extent.include(vector_at(cells, start)) }
-    mask.push(word)
-    count += word.count_ones()
+pub fn Column.of(name: Str, take all: Numbers) -> Column {
+  all.finish()
+  var mask = List.filled(all.size / word_rows, u64(0))
+  (low, high) = if all.are_decimals() {
+    survey_decimals(all, edit mask)
+  } else {
+    survey_floats(all, edit mask)
   }
 
-  Column { name, values, mask, count, low: extent.low(), high: extent.high() }
+  count = mask.sum(word => word.count_ones())
+  Column { name, numbers: all, mask, count, low, high }
 }
+
+// Fills in the mask, and returns the least and greatest values.
+simd fn survey_floats(all: Numbers, edit mask: [u64]) -> (F64, F64) {
+  var extent = Extent {}
+  for at, edit word in mask {
+    cells = all.floats_at(at * word_rows)
+    word = masks.bitmask_x64(k => not cells[k].is_nan())
+    for start in 0..word_rows by lanes { extent.include(vector_at(cells, start)) }
+  }
+
+  (extent.low(), extent.high())
+}
+
+simd fn survey_decimals(all: Numbers, edit mask: [u64]) -> (F64, F64) {
+  var lows = [max_digits; word_rows], highs = [no_digits; word_rows]
+  for at, edit word in mask {
+    cells = all.digits_at(at * word_rows)
+    word = masks.bitmask_x64(k => cells[k] != no_digits)
+    for k in 0..word_rows {
+      lows[k] = min(lows[k], if cells[k] == no_digits { max_digits } else { cells[k] })
+      highs[k] = max(highs[k], cells[k])
+    }
+  }
+
+  var low = max_digits, high = no_digits
+  for k in 0..word_rows { (low, high) = (min(low, lows[k]), max(high, highs[k])) }
+  if high == no_digits { return (F64.infinity(), -F64.infinity()) }
+  (to_float(low, all.places), to_float(high, all.places))
+}
+
+pub fn Column.values(self) -> List<F64> { @numbers.to_floats() }
 
 pub fn Column.is_constant(self) -> Bool { @low == @high }
 

@@ -1,4 +1,5 @@
 import random
+import ./numbers { missing }
 
 test "a column knows its count and its range" {
   column = Column.new("a", [3.0, missing, -2.0, 7.5])

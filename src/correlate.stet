@@ -32,7 +32,9 @@ fn score_pair(x: Column, y: Column, sums: PairSums, min_shared: MinShared) -> Sc
   claim if sums.shared < min_shared or x.is_constant() or y.is_constant() { result is none }
 
   if sums.shared < min_shared or x.is_constant() or y.is_constant() { return none }
-  correlation = from_sums(sums, x.values.size) else careful.correlation(x, y, sums.shared)
+  correlation = from_sums(sums, x.numbers.size) else x.numbers.with_floats(
+    xs => y.numbers.with_floats(ys => careful.correlation(xs, ys, sums.shared))
+  )
   score.from_correlation(try correlation)
 }
 

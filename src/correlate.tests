@@ -1,5 +1,5 @@
 import random
-import ./column { missing }
+import ./numbers { missing }
 import ./matrix { band_size }
 import ./plain
 import ./samples
@@ -9,7 +9,7 @@ fn expect_plain_scores(columns: [Column], min_shared: MinShared) {
   for a in 0..columns.size {
     expect scores.score(a, a) is none
     for b in 0..a {
-      expected = plain.correlate(columns[a].values, columns[b].values)
+      expected = plain.correlate(columns[a].values(), columns[b].values())
       actual = scores.score(a, b)
       expect scores.score(b, a) == actual
       expect (actual is none) == (expected.shared < min_shared or expected.correlation is none)

@@ -107,7 +107,7 @@ fn join_chunks(names: [Text], chunks: [Chunk]) -> Dataset {
   rows = chunks.sum(chunk => chunk.rows)
   columns = parallel.map(numeric, position => {
     var values = List<F64>()
-    values.reserve(rows.round_up(column.word_rows))
+    values.reserve(rows)
     for chunk in chunks {
       values.extend(chunk.values[position * chunk.stride..][..chunk.rows])
     }

@@ -1,9 +1,6 @@
 fn cells_of(dataset: Dataset, at: Size) -> List<F64?> {
-  dataset.columns[at].values[..dataset.rows].map(value => if value.is_nan() {
-    none
-  } else {
-    some(value)
-  })
+  dataset.columns[at].values()[..dataset.rows]
+    .map(value => if value.is_nan() { none } else { some(value) })
 }
 
 fn names_in(text: Str) -> List<Text> { parse(text.bytes).columns.map(column => column.name) }

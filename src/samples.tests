@@ -1,6 +1,7 @@
 // Generates columns for tests, favoring the kinds that break naive sums.
 import random { Rng }
-import ./column { Column, missing }
+import ./column { Column }
+import ./numbers { missing }
 
 type Shape =
   | ordinary

@@ -1,4 +1,4 @@
-import ./column { missing }
+import ./numbers { missing }
 import ./correlate
 import ./plain
 import ./samples
@@ -25,7 +25,7 @@ test "the plain version agrees with each verdict" (
     var best = -1.0
     for other, rival in columns {
       if verdicts[other] is not :keep or (-rival.count, other) >= (-column.count, at) { continue }
-      answer = plain.correlate(column.values, rival.values)
+      answer = plain.correlate(column.values(), rival.values())
       if answer.correlation is some(r)
           and answer.shared >= 3
           and 100 * answer.shared >= coverage * column.count {
@@ -36,7 +36,7 @@ test "the plain version agrees with each verdict" (
     match verdicts[at] {
       :keep => expect best < threshold + 1e-9
       :drop(leader) => {
-        answer = plain.correlate(column.values, columns[leader.column].values)
+        answer = plain.correlate(column.values(), columns[leader.column].values())
         expect verdicts[leader.column] is :keep
         expect answer.shared == leader.shared
         expect answer.correlation is some(r) and r.abs() >= max(threshold, best - 1e-9) - 1e-9

@@ -7,7 +7,8 @@
 // one multiply-add for each pair and row, where multiplying by masks would cost five.
 import masks
 import math
-import ./column { Column, lanes, scale_for, shared_rows, vector_at, word_rows }
+import ./column { Column, lanes, scale_for, shared_rows, vector_at }
+import ./numbers { word_rows }
 
 // A tile is this many columns by as many others.
 const tile_size = 3 * lanes
@@ -32,8 +33,9 @@ pub type Centering { scale: F64, mean: F64 = 0.0, totals: Moments = Moments {} }
 pub fn Centering.of(column: Column) -> Centering {
   if column.count == 0 { return Centering { scale: 1.0 } }
   var centering = Centering { scale: scale_for(column.low, column.high) }
-  centering.mean = centering.moments_of(column.values).sum / F64(column.count)
-  centering.totals = centering.moments_of(column.values)
+  values = column.values()
+  centering.mean = centering.moments_of(values).sum / F64(column.count)
+  centering.totals = centering.moments_of(values)
   centering
 }
 
@@ -68,7 +70,7 @@ pub data Band { columns: [Column], centerings: [Centering] }
 fn Band.panel_count(self) -> Size { @columns.size.ceil_div(tile_size) }
 
 // Whether the sums that this column masks visit its gaps, and not its values.
-fn visits_gaps(column: Column) -> Bool { column.count > column.values.size / 2 }
+fn visits_gaps(column: Column) -> Bool { column.count > column.numbers.size / 2 }
 
 // The rows of one block that a column's mask selects.
 type Visits { rows: [u8; block_rows] = [0; block_rows], count: Size = 0 }
@@ -99,16 +101,11 @@ simd fn load_panels(edit panels: [Panel], band: Band, start: Size, end: Size) {
     edit panel = panels[index / tile_size]
     place = index % tile_size
     centering = band.centerings[index]
-    block = column.values[start..end]
-
-    // Each column's block is far from the last, so the processor can't guess what's read next.
-    upcoming = band.columns[min(index + 1, band.columns.size - 1)].values[start..end]
-    for at in 0..block.size by lanes {
-      upcoming.prefetch(at)
-      var cells = vector_at(block, at)
-      for k in 0..lanes { cells[k] = centering.center(cells[k]) }
-      edit rows = panel.rows[at..at + lanes]
-      for k in 0..lanes { rows[k][place] = cells[k] }
+    for at in 0..end - start by word_rows {
+      var cells = column.numbers.floats_at(start + at)
+      for k in 0..word_rows { cells[k] = centering.center(cells[k]) }
+      edit rows = panel.rows[at..at + word_rows]
+      for k in 0..word_rows { rows[k][place] = cells[k] }
     }
 
     panel.visits[place].load(column.mask[start / word_rows..end / word_rows], visits_gaps(column))
@@ -172,7 +169,7 @@ type TileSums {
 pub type BandSums { xs: Band, ys: Band, tiles: List<TileSums> }
 
 pub fn BandSums.of(xs: Band, ys: Band) -> BandSums {
-  rows = xs.columns[0].values.size
+  rows = xs.columns[0].numbers.size
   var x_panels = List.filled(xs.panel_count(), Panel {})
   var y_panels = List.filled(ys.panel_count(), Panel {})
   var tiles = List.filled(x_panels.size * y_panels.size, TileSums {})

@@ -8,9 +8,10 @@ fn expect_direct_sums(columns: [Column], split: Size) {
   for i, x in xs.columns {
     for j, y in ys.columns {
       var expected = [0.0; 5]
-      for row, x_value in x.values {
-        if x_value.is_nan() or y.values[row].is_nan() { continue }
-        (dx, dy) = (xs.centerings[i].center(x_value), ys.centerings[j].center(y.values[row]))
+      y_values = y.values()
+      for row, x_value in x.values() {
+        if x_value.is_nan() or y_values[row].is_nan() { continue }
+        (dx, dy) = (xs.centerings[i].center(x_value), ys.centerings[j].center(y_values[row]))
         for at, term in [dx, dx * dx, dy, dy * dy, dx * dy] { expected[at] += term }
       }
 
