@@ -1,12 +1,22 @@
-// Turns a CSV table into columns. Chunks of rows are read on all cores.
+// Turns a CSV table into columns. It goes in rounds, so that little of the text is ever in memory:
+// all cores read pieces of it, and then all cores add those pieces' numbers to the columns.
+import cores
 import csv { Separator }
 import parallel
-import csv/split
 import ./cells { Cursor, Damage }
 import ./column { Column }
+import ./numbers { Numbers }
+import ./pieces { Piece }
+import ./source { Source }
 
-// A chunk's numbers stay in the cache while they're sorted into columns.
-const default_chunk_bytes = 1 << 19
+// How much of the text is looked at to guess its separator and the length of its rows.
+const sample_bytes = 1 << 19
+
+// A piece should stay in a core's cache, but have enough rows to be worth the work on each column.
+const min_piece_bytes = 1 << 18
+const rows_per_piece = 120
+
+const pieces_per_round = 16
 
 const byte_order_mark: [u8; 3] = [0xef, 0xbb, 0xbf]
 
@@ -18,47 +28,163 @@ pub data Skipped { name: Text, row: Size, cell: Text }
 
 pub data NoHeader {}
 
-// If there's no `separator`, it's guessed. Damaged input fails with a `csv.ParseError`.
-pub fn parse(
-  take input: List<u8>,
-  separator: Separator? = none,
-  chunk_bytes: Size = default_chunk_bytes,
-) -> Dataset {
-  (names, chunks) = read_chunks(input, separator else guess_separator(input), chunk_bytes) catch e {
-    match e {
-      NoHeader(none_found) => fail none_found
-      Damage(damage) => fail csv.ParseError { line: line_at(input, damage.at), kind: damage.kind }
-    }
+// If there's no `separator`, it's guessed, and if there's no `piece_bytes`, it's chosen to suit the
+// rows. Damaged input fails with a `csv.ParseError`.
+pub fn parse(source: Source, separator: Separator? = none, piece_bytes: Size? = none) -> Dataset {
+  read_table(source, separator else guess_separator(source), piece_bytes) catch Damage(damage) {
+    fail csv.ParseError { line: line_at(source, damage.at), kind: damage.kind }
+  }
+}
+
+fn line_at(source: Source, at: Size) -> Size {
+  var line = 1
+  for start in 0..at by sample_bytes {
+    line += source.read(start, min(start + sample_bytes, at)).count(byte => byte == '\n')
   }
 
-  _ = take input  // Frees the text before the columns take as much memory again.
-  join_chunks(distinct_names(names), chunks)
+  line
 }
 
-fn line_at(input: [u8], at: Size) -> Size { 1 + input[..at].count(byte => byte == '\n') }
+fn guess_separator(source: Source) -> Separator {
+  var text = source.read(0, 2 * sample_bytes)
+  while text.size < source.size() and not text[sample_bytes..].has('\n') {
+    text = source.read(0, 2 * text.size)
+  }
 
-fn guess_separator(input: [u8]) -> Separator {
-  sample = input.first_items(default_chunk_bytes)
-  whole_lines = sample.size + input[sample.size..].find_or_end('\n')
-  csv.guess_separator(input[..whole_lines].utf8_lossy())
+  sample = text.first_items(sample_bytes)
+  whole_lines = sample.size + text[sample.size..].find_or_end('\n')
+  csv.guess_separator(text[..whole_lines].utf8_lossy())
 }
 
-fn read_chunks(input: [u8], separator: Separator, chunk_bytes: Size) -> (List<Text>, List<Chunk>) {
-  start = if input.starts_with(byte_order_mark) { byte_order_mark.size } else { 0 }
-  var header = Cursor.new(input, separator, start)
-  if not header.find_row() { fail NoHeader {} }
-  var names: List<Text> = [header.read_text()]
-  while header.find_cell() { names.push(header.read_text()) }
+// `row_bytes` is a guess at the length of a row.
+data Header { names: List<Text>, separator: Separator, end: Size, row_bytes: Size }
 
-  body = header.at
-  var bounds: List<Int> = [body]
-  for offset in split.split_offsets(input[body..], chunk_bytes) { bounds.push(body + offset) }
-  bounds.push(input.size)
-  chunks = parallel.filled_by(bounds.size - 1, at => {
-    read_chunk(input[..bounds[at + 1]], bounds[at], separator, names.size)
+fn read_header(source: Source, separator: Separator) -> Header {
+  has_mark = source.read(0, byte_order_mark.size) == byte_order_mark
+  var start = if has_mark { byte_order_mark.size } else { 0 }
+  while start < source.size() {
+    piece = pieces.starting_at(source, start, start + sample_bytes, sample_bytes / 8)
+    if not piece.rows.is_empty() { return in_input(piece, () => header_of(piece, separator)) }
+    start = piece.end
+  }
+
+  fail NoHeader {}
+}
+
+fn header_of(piece: Piece, separator: Separator) -> Header {
+  var cursor = Cursor.new(piece.input(), separator, piece.rows[0])
+  var names: List<Text> = [cursor.read_text()]
+  while cursor.find_cell() { names.push(cursor.read_text()) }
+  end = piece.offset + cursor.at
+  rows = piece.rows.size - 1
+  row_bytes = if rows > 0 { (piece.end - end) / rows } else { end - piece.start }
+  Header { names: distinct_names(names), separator, end, row_bytes }
+}
+
+// Turns the offset of any damage in a piece's text into one in the whole input.
+inline fn in_input<T: Owned>(piece: Piece, read_text: fn() -> T fails Damage) -> T {
+  read_text() catch damage {
+    fail Damage { at: piece.offset + damage.at, kind: damage.kind }
+  }
+}
+
+// The cells of the rows from `start` up to `end` in the input.
+data Part { start: Size, end: Size, chunk: Chunk }
+
+fn read_part(piece: Piece, header: Header) -> Part {
+  chunk = in_input(piece, () => {
+    read_chunk(piece.input(), piece.start - piece.offset, header.separator, header.names.size)
   })
 
-  (names, chunks)
+  Part { start: piece.start, end: piece.end, chunk }
+}
+
+// Reads some pieces at once, each from a guess at where its first row is. If a guess was wrong or
+// met damage, that piece is read again from where the last one ended.
+fn read_round(source: Source, header: Header, start: Size, piece_bytes: Size) -> List<Part> {
+  margin = 2 * header.row_bytes + piece_bytes / 64
+  count = min(pieces_per_round, (source.size() - start).ceil_div(piece_bytes))
+  froms = List.filled_by(count, at => start + at * piece_bytes)
+  guesses = cores.map(froms, from => {
+    piece = try pieces.guess(source, from, from + piece_bytes, margin)
+    some(read_part(piece, header)) catch Damage(_) { none }
+  })
+
+  var parts = List<Part>(), end = start
+  for guess in take guesses {
+    limit = froms[parts.size] + piece_bytes
+    part = match take guess {
+      some(guessed) if guessed.start == end => guessed
+      else => read_part(pieces.starting_at(source, end, limit, margin), header)
+    }
+
+    end = part.end
+    parts.push(part)
+  }
+
+  parts
+}
+
+type Growing = numeric(Numbers) | text(TextCell)
+
+fn read_table(source: Source, separator: Separator, piece_bytes: Size?) -> Dataset {
+  header = read_header(source, separator)
+  step = piece_bytes else max(min_piece_bytes, rows_per_piece * header.row_bytes)
+  var growing = List.filled(header.names.size, Growing.numeric(Numbers.new(0)))
+  var at = header.end, rows = 0
+  while at < source.size() {
+    parts = read_round(source, header, at, step)
+    at = parts[parts.size - 1].end
+    new_rows = parts.sum(part => part.chunk.rows)
+    if rows == 0 {
+      expected = expected_rows(new_rows, at - header.end, source.size() - at)
+      growing.fill(:numeric(Numbers.new(expected)))
+    }
+
+    growing.parallel_each((position, edit cells) => cells.add(parts, position))
+    rows += new_rows
+  }
+
+  finish(header.names, growing, rows)
+}
+
+// Errs a little on the high side, since a column that outgrows its room has to be moved.
+fn expected_rows(rows: Size, bytes: Size, bytes_left: Size) -> Size {
+  rows + Size(i128(rows) * bytes_left * 21 / 20 / bytes)
+}
+
+fn Growing.add(edit self, parts: [Part], position: Size) {
+  for part in parts {
+    :numeric(all) = edit self else return
+    chunk = part.chunk
+    if chunk.texts.get(position) is some(cell) {
+      self = :text(TextCell { row: all.size + cell.row, text: cell.text })
+    } else {
+      all.add_floats(chunk.values[position * chunk.stride..][..chunk.rows])
+    }
+  }
+}
+
+fn finish(names: [Text], take growing: List<Growing>, rows: Size) -> Dataset {
+  var skipped = List<Skipped>()
+  for position, cells in growing {
+    :text(cell) = cells else continue
+    skipped.push(Skipped { name: names[position], row: cell.row + 1, cell: cell.text })
+  }
+
+  var finished = List<Column?>.filled(names.size, none)
+  parallel.each_index(names.size, position => {
+    if edit growing[position] is :numeric(all) {
+      finished[position] = Column.of(names[position], replace(edit all, Numbers.new(0)))
+    }
+  })
+
+  var columns = List<Column>()
+  for found in take finished {
+    if take found is some(column) { columns.push(column) }
+  }
+
+  Dataset { rows, columns, skipped }
 }
 
 // Some rows of the table. Each column's values are together, and start at a multiple of `stride`.
@@ -92,43 +218,6 @@ fn read_chunk(input: [u8], start: Size, separator: Separator, width: Size) -> Ch
   }
 
   chunk
-}
-
-fn join_chunks(names: [Text], chunks: [Chunk]) -> Dataset {
-  var numeric = List<Int>(), skipped = List<Skipped>()
-  for position, name in names {
-    if first_text(chunks, position) is some(cell) {
-      skipped.push(Skipped { name, row: cell.row + 1, cell: cell.text })
-    } else {
-      numeric.push(position)
-    }
-  }
-
-  rows = chunks.sum(chunk => chunk.rows)
-  columns = parallel.map(numeric, position => {
-    var values = List<F64>()
-    values.reserve(rows)
-    for chunk in chunks {
-      values.extend(chunk.values[position * chunk.stride..][..chunk.rows])
-    }
-
-    Column.new(names[position], values)
-  })
-
-  Dataset { rows, columns, skipped }
-}
-
-fn first_text(chunks: [Chunk], position: Int) -> TextCell? {
-  var rows_before = 0
-  for chunk in chunks {
-    if chunk.texts.get(position) is some(cell) {
-      return TextCell { row: rows_before + cell.row, text: cell.text }
-    }
-
-    rows_before += chunk.rows
-  }
-
-  none
 }
 
 // Adds its position to each name that's empty or repeated, so that a name always means one column.

@@ -1,9 +1,13 @@
+fn parse_text(text: Str, separator: Separator? = none, piece_bytes: Size? = none) -> Dataset {
+  parse(:bytes(copy text.bytes), separator, piece_bytes)
+}
+
 fn cells_of(dataset: Dataset, at: Size) -> List<F64?> {
   dataset.columns[at].values()[..dataset.rows]
     .map(value => if value.is_nan() { none } else { some(value) })
 }
 
-fn names_in(text: Str) -> List<Text> { parse(text.bytes).columns.map(column => column.name) }
+fn names_in(text: Str) -> List<Text> { parse_text(text).columns.map(column => column.name) }
 
 table Note | written: Str {
   number   | "7"
@@ -18,7 +22,7 @@ fn written(cell: i16?) -> Text {
   if cell is some(n) { "{F64(n) / 8.0}" } else { "" }
 }
 
-test "a table reads back, wherever it's cut into chunks" (rows: List<Row>, chunk_bytes: u8) {
+test "a table reads back, wherever it's cut into pieces" (rows: List<Row>, piece_bytes: u8) {
   var text = "x,note,y"
   for row in rows {
     ending = if row.is_crlf { "\r\n" } else { "\n" }
@@ -26,7 +30,7 @@ test "a table reads back, wherever it's cut into chunks" (rows: List<Row>, chunk
     text.add("{written(row.x)},{row.note.written},{written(row.y)}")
   }
 
-  dataset = parse((text + each("", "\n")).bytes, ',', 1 + Int(chunk_bytes))
+  dataset = parse_text(text + each("", "\n"), ',', 1 + Int(piece_bytes))
   expect dataset.rows == rows.size
   expect dataset.columns.size + dataset.skipped.size == 3
   expect cells_of(dataset, 0) == rows.map(row => row.x.map(n => F64(n) / 8.0))
@@ -36,14 +40,14 @@ test "a table reads back, wherever it's cut into chunks" (rows: List<Row>, chunk
     == rows.find_where(row => row.note is :word | :quoted).map(at => at + 1)
 }
 
-test "rows of nothing but separators all fit" { expect parse("a,b\n,\n,\n,".bytes).rows == 3 }
+test "rows of nothing but separators all fit" { expect parse_text("a,b\n,\n,\n,").rows == 3 }
 
 test "the separator is guessed" {
   expect names_in("a,b\n1,2\n".replace(",", each(",", "\t", ";", "|"))) == ["a", "b"]
 }
 
 test "a column with text in it is skipped" {
-  expect parse("a,b\n1,2\n3,n.d.\n5,x\n".bytes).skipped
+  expect parse_text("a,b\n1,2\n3,n.d.\n5,x\n").skipped
     == [Skipped { name: "b", row: 2, cell: "n.d." }]
 }
 
@@ -54,7 +58,7 @@ test "names are made distinct" {
 
 fn expect_damage(row: Str, kind: csv.ErrorKind) {
   text = "a,b\n\"x\ny\",1\n{row}\n5\n"
-  _ = parse(text.bytes, ',', each(1, 1000)) catch csv.ParseError(e) {
+  _ = parse_text(text, ',', each(1, 1000)) catch csv.ParseError(e) {
     expect e == csv.ParseError { line: 4, kind }
     return
   }
@@ -75,4 +79,14 @@ test "the first damage is reported with its line" {
   expect_damage(row, kind)
 }
 
-expect parse("\n\n".bytes) fails NoHeader {}
+expect parse_text("\n\n") fails NoHeader {}
+
+test "the header may come after any number of blank lines, and be longer than the sample" {
+  name = "n".repeat(each(1, 3 * sample_bytes))
+  expect names_in("\r\n".repeat(each(0, sample_bytes)) + "{name},b\n1,2\n") == [name, "b"]
+}
+
+test "a row may be far longer than a piece" {
+  dataset = parse_text("a,b\n1,2\n3,\"{"4,5\n".repeat(100)}\"\n6,7\n", ',', 5)
+  expect cells_of(dataset, 0) == [1.0, 3.0, 6.0]
+}

@@ -1,6 +1,6 @@
 // comove [FILE]
 //
-// The command line, input and output. No other module uses a port.
+// The command line, input and output. Only source.stet touches a file too.
 import cli
 import csv
 import io
@@ -12,6 +12,7 @@ import ./export
 import ./report
 import ./score
 import ./selection { Closeness, Percent }
+import ./source
 
 type Strength = F64 where 0.0 <= it <= 1.0, "must be from 0 to 1"
 
@@ -41,8 +42,7 @@ Options is cli.Cli {
 }
 
 fn run(options: Options) {
-  input = io.reader_or_stdin(options.file?.path()).read_all()
-  parsed = dataset.parse(input, options.separator?.byte)
+  parsed = dataset.parse(source.open(options.file?.path()), options.separator?.byte)
   threshold = score.from_correlation(options.threshold)
   closeness = Closeness { threshold, coverage: options.coverage }
   analysis = Analysis.new(parsed, options.min_shared, closeness)
