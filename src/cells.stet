@@ -4,7 +4,9 @@ import csv { ErrorKind, Separator }
 import ./numbers { missing }
 
 // What people and programs write for a missing value. Case doesn't matter.
-const missing_markers: List<Text> = ["", "na", "nan", "null", "n/a", "#n/a", "none", "?", "-", "."]
+pub const missing_markers: List<Text> = [
+  "", "na", "nan", "null", "n/a", "#n/a", "none", "?", "-", ".",
+]
 
 // This many digits always fit in an Int.
 const max_quick_digits = 18
@@ -69,6 +71,8 @@ fn Cursor.read_bytes(edit self) -> [u8] {
 }
 
 inline fn Cursor.ends_cell(self, byte: u8) -> Bool { byte == @separator or byte is '\n' | '\r' }
+
+pub fn Cursor.skip_cell(edit self) { _ = @read_bytes() }
 
 pub fn Cursor.read_text(edit self) -> Text { @read_bytes().utf8_lossy().replace(`""`, `"`) }
 

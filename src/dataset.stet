@@ -3,6 +3,7 @@
 import cores
 import csv { Separator }
 import parallel
+import ./blocks { Block, TextCell }
 import ./cells { Cursor, Damage }
 import ./column { Column }
 import ./numbers { Numbers }
@@ -89,14 +90,19 @@ inline fn in_input<T: Owned>(piece: Piece, read_text: fn() -> T fails Damage) ->
 }
 
 // The cells of the rows from `start` up to `end` in the input.
-data Part { start: Size, end: Size, chunk: Chunk }
+data Part { start: Size, end: Size, blocks: List<Block> }
 
 fn read_part(piece: Piece, header: Header) -> Part {
-  chunk = in_input(piece, () => {
-    read_chunk(piece.input(), piece.start - piece.offset, header.separator, header.names.size)
-  })
+  rows = blocks.Table {
+    text: piece.text,
+    input_size: piece.input().size,
+    separator: header.separator,
+    width: header.names.size,
+  }
 
-  Part { start: piece.start, end: piece.end, chunk }
+  found =
+    in_input(piece, () => piece.rows.chunks(blocks.max_rows).map(starts => Block.of(rows, starts)))
+  Part { start: piece.start, end: piece.end, blocks: found }
 }
 
 // Reads some pieces at once, each from a guess at where its first row is. If a guess was wrong or
@@ -135,7 +141,7 @@ fn read_table(source: Source, separator: Separator, piece_bytes: Size?) -> Datas
   while at < source.size() {
     parts = read_round(source, header, at, step)
     at = parts[parts.size - 1].end
-    new_rows = parts.sum(part => part.chunk.rows)
+    new_rows = parts.sum(part => part.blocks.sum(block => block.rows))
     if rows == 0 {
       expected = expected_rows(new_rows, at - header.end, source.size() - at)
       growing.fill(:numeric(Numbers.new(expected)))
@@ -155,12 +161,11 @@ fn expected_rows(rows: Size, bytes: Size, bytes_left: Size) -> Size {
 
 fn Growing.add(edit self, parts: [Part], position: Size) {
   for part in parts {
-    :numeric(all) = edit self else return
-    chunk = part.chunk
-    if chunk.texts.get(position) is some(cell) {
-      self = :text(TextCell { row: all.size + cell.row, text: cell.text })
-    } else {
-      all.add_floats(chunk.values[position * chunk.stride..][..chunk.rows])
+    for block in part.blocks {
+      :numeric(all) = edit self else return
+      if block.add_to(edit all, position) is some(cell) {
+        self = :text(TextCell { row: all.size + cell.row, text: cell.text })
+      }
     }
   }
 }
@@ -185,39 +190,6 @@ fn finish(names: [Text], take growing: List<Growing>, rows: Size) -> Dataset {
   }
 
   Dataset { rows, columns, skipped }
-}
-
-// Some rows of the table. Each column's values are together, and start at a multiple of `stride`.
-// `texts` has each column's first cell that isn't a number, by the column's position.
-type Chunk { rows: Size = 0, stride: Size, values: List<F64>, texts: Map<Int, TextCell> = Map() }
-data TextCell { row: Size, text: Text }
-
-fn read_chunk(input: [u8], start: Size, separator: Separator, width: Size) -> Chunk {
-  // Each row but the last takes a line ending, and at least a byte for each column.
-  text = input[start..]
-  stride = min(text.count(byte => byte == '\n'), text.size / width) + 1
-  var chunk = Chunk { stride, values: List.filled(width * stride, 0.0) }
-  var cursor = Cursor.new(input, separator, start)
-  while cursor.find_row() {
-    row_start = cursor.at
-    for position in 0..width {
-      cell_start = cursor.at
-      if cursor.read_number() is some(number) {
-        chunk.values[position * stride + chunk.rows] = number
-      } else if not chunk.texts.has(position) {
-        var cell = Cursor.new(input, separator, cell_start)
-        chunk.texts[position] = TextCell { row: chunk.rows, text: cell.read_text() }
-      }
-
-      if cursor.find_cell() != (position < width - 1) {
-        fail Damage { at: row_start, kind: :wrong_cell_count }
-      }
-    }
-
-    chunk.rows += 1
-  }
-
-  chunk
 }
 
 // Adds its position to each name that's empty or repeated, so that a name always means one column.

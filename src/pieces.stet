@@ -3,9 +3,11 @@
 // A line ending ends a row if an even number of quotes come before it. That's so of any valid
 // table, and in a damaged one it's so as far as the first damage.
 import masks
+import ./groups
 import ./source { Source }
 
-// `text` was read from `offset` in the input, and may reach past the piece at either end. `rows`
+// `text` was read from `offset` in the input, and may begin before the piece. It goes on past
+// the piece as far as vectors may read, with zeros if need be. `rows`
 // has the offset in `text` of each row that isn't blank. `start` and `end` are offsets in the
 // input.
 pub data Piece { text: List<u8>, offset: Size, rows: List<Size>, start: Size, end: Size }
@@ -45,6 +47,7 @@ fn Piece.of(take text: List<u8>, offset: Size, start: Size, limit: Size, size: S
     end = size
   }
 
+  text.grow_to(max(text.size, end - offset + groups.reach), 0)
   Piece { text, offset, rows, start, end }
 }
 
