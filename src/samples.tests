@@ -14,6 +14,12 @@ type Shape =
   | outliers
   | two_levels
   | any_size
+  | cents
+  | counts
+  | loud
+  | full_range
+  | timestamps
+  | long_decimals
 
 fn value_of(shape: Shape, signal: F64, is_early: Bool, edit rng: Rng) -> F64 {
   match shape {
@@ -27,6 +33,12 @@ fn value_of(shape: Shape, signal: F64, is_early: Bool, edit rng: Rng) -> F64 {
     :outliers => if rng.chance(0.02) { 10.0.powi(rng.below(12)) } else { signal }
     :two_levels => if is_early { 1e9 + signal } else { signal }
     :any_size => signal * 10.0.powi(rng.below(600) - 300)
+    :cents => (signal * 300.0 + 5000.0).round() / 100.0
+    :counts => (signal.tanh() * 10.0).exp().round()
+    :loud => if signal > 0.0 { 5700.0 } else { -5700.0 }
+    :full_range => if rng.chance(0.01) { 32_000.0 * signal.tanh().round() } else { signal.round() }
+    :timestamps => (1.7e9 + signal * 1e6).round()
+    :long_decimals => (2e9 + signal * 10.0.powi(rng.below(2) * 5)).round() / 1000.0
   }
 }
 
@@ -35,7 +47,7 @@ pub fn awkward_columns(seed: Int, count: Size, rows: Size) -> List<Column> {
   var rng = random.new(seed)
   signals = List.filled_by(rows, _ => rng.normal())
   List.filled_by(count, at => {
-    shape = if rng.chance(0.3) { Shape.ordinary } else { Shape.all[rng.below(Shape.all.size)] }
+    shape = if rng.chance(0.2) { Shape.ordinary } else { Shape.all[rng.below(Shape.all.size)] }
     sign = if rng.chance(0.5) { 1.0 } else { -1.0 }
     noise = [0.0, 0.1, 1.0, 5.0][rng.below(4)]
     gaps = [0.0, 0.0, 0.05, 0.05, 0.3, 0.5, 0.7, 0.95, 1.0][rng.below(9)]
