@@ -7,6 +7,7 @@ pub const lanes = 8
 
 pub type Column {
   pub readonly name: Text,
+  pub readonly rows: Size,
   pub readonly numbers: Numbers,  // Padded to a whole number of words.
   pub readonly mask: List<u64>,   // A bit for each row, which is set if the row has a value.
   pub readonly count: Size,       // How many rows have a value.
@@ -22,6 +23,7 @@ pub fn Column.new(name: Str, values: [F64]) -> Column {
 }
 
 pub fn Column.of(name: Str, take all: Numbers) -> Column {
+  rows = all.size
   all.finish()
   var mask = List.filled(all.size / word_rows, u64(0))
   (low, high) = if all.are_decimals() {
@@ -31,7 +33,7 @@ pub fn Column.of(name: Str, take all: Numbers) -> Column {
   }
 
   count = mask.sum(word => word.count_ones())
-  Column { name, numbers: all, mask, count, low, high }
+  Column { name, rows, numbers: all, mask, count, low, high }
 }
 
 // Fills in the mask, and returns the least and greatest values.
