@@ -21,6 +21,7 @@ pub data Moments { sum: F64 = 0.0, squares: F64 = 0.0 }
 // A *dense* column's products are taken over every row, with 0 for a missing cell. A *sparse* one's
 // are taken over just the rows where it has values, along with the sums that it masks.
 pub data Member { column: read Column, centering: Centering, is_sparse: Bool }
+  where not is_sparse or column.count < column.rows
 
 pub fn Member.of(column: Column) -> Member {
   // Either way, the sums that it masks visit some rows. Taking the products over every row costs
@@ -32,7 +33,8 @@ pub fn Member.of(column: Column) -> Member {
     dense_visits += min(count, words.size * word_rows - count)
   }
 
-  is_sparse = column.count + column.count / 8 < dense_visits + column.rows / 5
+  is_cheaper = column.count + column.count / 8 < dense_visits + column.rows / 5
+  is_sparse = is_cheaper and column.count < column.rows
   Member { column, centering: Centering.of(column), is_sparse }
 }
 

@@ -9,6 +9,7 @@ fn is_sparse_with(rows: Size, has_value: fn(Int) -> Bool) -> Bool {
 test "a column is sparse if that's less work" {
   expect is_sparse_with(1000, row => row % 3 == 0)
   expect not is_sparse_with(1000, row => row % 3 != 0)
+  expect not is_sparse_with(5, _ => true)
 
   // As a dense column it has nothing to visit, since each slab is full or empty.
   expect not is_sparse_with(3 * slab_rows, row => row < slab_rows)

@@ -1,0 +1,242 @@
+// The sums that one band of columns takes with the others, a slab at a time.
+//
+// A pair needs the sums of x, y, x², y² and xy over the rows that it shares. With missing cells set
+// to 0, the sum of xy needs no mask, so it's a matrix product. The sums of x and x² are masked by
+// y. Those visit only the rows where y has a value or, if it has fewer gaps than values, only its
+// gaps, which are then subtracted from x's totals. A sparse y takes its products on the way.
+import ./centering { Loudness, limb_base }
+import ./matrix { Span }
+import ./short_tiles
+import ./slabs { Floats, Member, Moments, Slab, Strand, slab_rows }
+import ./wide_tiles
+
+// Where the sums with one other column start in a band's totals, if it takes them.
+data Slots { products: u32?, masked: u32? }
+
+// The columns are all short or all wide, and are few enough for a tile.
+pub type Band {
+  pub readonly columns: Span,
+  others: Span,
+  width: Size,
+  slots: List<Slots>,
+  totals: List<F64>,
+}
+
+pub fn width_for(member: Member) -> Size {
+  if member.centering.is_short() { short_tiles.width } else { wide_tiles.width }
+}
+
+// Whether the band of member x takes its products with member y, or leaves them to y's band. If
+// both are dense that's the earlier one's job, so short members have to come before wide ones.
+pub fn takes_products(members: [Member], x: Size, y: Size) -> Bool {
+  if members[x].is_sparse == members[y].is_sparse { x < y } else { members[y].is_sparse }
+}
+
+pub fn Band.new(members: [Member], columns: Span, others: Span) -> Band {
+  width = width_for(members[columns.start])
+
+  // If any of the columns takes some products, the first of its kind does.
+  firsts = [false, true].filter_map(is_sparse => {
+    members[columns.start..columns.end].find_where(member => member.is_sparse == is_sparse)
+  })
+
+  var slots = List<Slots>(), size = 0
+  for other in others.start..others.end {
+    var found = Slots { products: none, masked: none }
+    if members[other].has_gaps() {
+      found.masked = u32(size)
+      size += 2 * width
+    }
+
+    if firsts.any(first => takes_products(members, columns.start + first, other)) {
+      found.products = u32(size)
+      size += width
+    }
+
+    slots.push(found)
+  }
+
+  Band { columns, others, width, slots, totals: List.filled(size, 0.0) }
+}
+
+pub fn Band.products(self, x: Size, y: Size) -> F64 {
+  at = @slots[y - @others.start].products else panic("the band takes these products")
+  @totals[at + x - @columns.start]
+}
+
+// Returns the moments of x over the rows where y has values, or none if that's all of them.
+pub fn Band.masked(self, x: Size, y: Size) -> Moments? {
+  at = (try @slots[y - @others.start].masked) + x - @columns.start
+  Moments { sum: @totals[at], squares: @totals[at + @width] }
+}
+
+pub fn Band.add(edit self, members: [Member], slabs: [Slab], height: Size) {
+  if members[@columns.start].centering.is_short() {
+    @add_short(members, slabs, height)
+  } else {
+    @add_wide(members, slabs, height)
+  }
+}
+
+// The dense columns that the band takes products with.
+fn Band.dense_others(self, members: [Member]) -> List<Size> {
+  var found = List<Size>()
+  for at, slots in @slots {
+    other = @others.start + at
+    if slots.products is not none and not members[other].is_sparse { found.push(other) }
+  }
+
+  found
+}
+
+inline fn Band.add_products<n>(edit self, other: Size, products: [F64; n], limb: Int) {
+  at = @slots[other - @others.start].products else panic("the band takes these products")
+  edit totals = @totals[at..at + n]
+  worth = F64(limb_base.pow(limb))
+  for k in 0..n { totals[k] = products[k].mul_add(worth, totals[k]) }
+}
+
+// The sums and squares of each of the band's columns, over a whole slab or the rows that are
+// visited.
+data Masked<n> { sums: [F64; n], squares: [F64; n] }
+
+inline fn Band.whole_slab<n>(self, slabs: [Slab]) -> Masked<n> {
+  var whole = Masked<n> { sums: [0.0; n], squares: [0.0; n] }
+  for k, slab in slabs[@columns.start..@columns.end] {
+    (whole.sums[k], whole.squares[k]) = (slab.moments.sum, slab.moments.squares)
+  }
+
+  whole
+}
+
+inline fn Band.add_masked<n>(edit self, at: u32, slab: Slab, whole: Masked<n>, visited: Masked<n>) {
+  edit totals = @totals[at..at + 2 * n]
+  if slab.visits_gaps {
+    for k in 0..n { totals[k] += whole.sums[k] - visited.sums[k] }
+    for k in 0..n { totals[n + k] += whole.squares[k] - visited.squares[k] }
+  } else {
+    for k in 0..n { totals[k] += visited.sums[k] }
+    for k in 0..n { totals[n + k] += visited.squares[k] }
+  }
+}
+
+fn Band.add_short(edit self, members: [Member], slabs: [Slab], height: Size) {
+  var columns = List<read Strand>(), largest = 1, norm = 1
+  for at in @columns.start..@columns.end {
+    columns.push(slabs[at].shorts[0])
+    largest = max(largest, members[at].centering.loudness.largest)
+    norm = max(norm, members[at].centering.loudness.norm)
+  }
+
+  tile = short_tiles.Tile.new(columns, height, Loudness { largest, norm })
+  @visit_short(tile, members, slabs)
+  @multiply_short(tile, members, slabs)
+}
+
+simd fn Band.visit_short(edit self, tile: short_tiles.Tile, members: [Member], slabs: [Slab]) {
+  whole = @whole_slab<short_tiles.width>(slabs)
+  for other in @others.start..@others.end {
+    slots = @slots[other - @others.start]
+    at = slots.masked else continue
+    member = members[other]
+    visited = match if member.is_sparse and slots.products is not none {
+      member.centering.limbs
+    } else {
+      0
+    } {
+      0 => @visit_with<0>(tile, member, slabs[other], other)
+      1 => @visit_with<1>(tile, member, slabs[other], other)
+      2 => @visit_with<2>(tile, member, slabs[other], other)
+      3 => @visit_with<3>(tile, member, slabs[other], other)
+      else => @visit_with<4>(tile, member, slabs[other], other)
+    }
+
+    @add_masked(at, slabs[other], whole, visited)
+  }
+}
+
+inline fn Band.visit_with<n>(
+  edit self,
+  tile: short_tiles.Tile,
+  member: Member,
+  slab: Slab,
+  other: Size,
+) -> Masked<short_tiles.width> {
+  zeros = [0.0; short_tiles.width]
+  var sums = zeros, squares = zeros, products = [zeros; n]
+  largest = if n == 0 { 0 } else { member.centering.loudness.largest }
+  tile.visit<n>(edit sums, edit squares, edit products, slab.visits, slab.limbs[..n], largest)
+  for limb in 0..n { @add_products(other, products[limb], limb) }
+  Masked { sums, squares }
+}
+
+simd fn Band.multiply_short(edit self, tile: short_tiles.Tile, members: [Member], slabs: [Slab]) {
+  var strands = List<read Strand>(), owners = List<(Size, Int)>()
+  for other in @dense_others(members) {
+    for limb, strand in slabs[other].strands() {
+      strands.push(strand)
+      owners.push((other, limb))
+    }
+  }
+
+  // The last strip is filled out with a strand whose products aren't used.
+  while strands.size % short_tiles.strip_size != 0 { strands.push(slabs[@columns.start].shorts[0]) }
+  for start in 0..owners.size by short_tiles.strip_size {
+    strip = owners[start..].first_items(short_tiles.strip_size)
+    var products = [[0.0; short_tiles.width]; short_tiles.strip_size], norm = 1
+    for (other, _) in strip { norm = max(norm, members[other].centering.loudness.norm) }
+    tile.add_products(edit products, strands[start..][..short_tiles.strip_size], norm)
+    for at, (other, limb) in strip { @add_products(other, products[at], limb) }
+  }
+}
+
+fn Band.add_wide(edit self, members: [Member], slabs: [Slab], height: Size) {
+  var columns = List<read Floats>()
+  for slab in slabs[@columns.start..@columns.end] { columns.push(slab.floats[0]) }
+  tile = wide_tiles.Tile.new(columns, height)
+  @visit_wide(tile, members, slabs)
+  @multiply_wide(tile, members, slabs)
+}
+
+simd fn Band.visit_wide(edit self, tile: wide_tiles.Tile, members: [Member], slabs: [Slab]) {
+  whole = @whole_slab<wide_tiles.width>(slabs)
+  zeros = [0.0; wide_tiles.width]
+  for other in @others.start..@others.end {
+    slots = @slots[other - @others.start]
+    at = slots.masked else continue
+    slab = slabs[other]
+    var sums = zeros, squares = zeros
+    if members[other].is_sparse and slots.products is not none {
+      var products = [zeros; 1]
+      tile.visit<1>(edit sums, edit squares, edit products, slab.visits, slab.factors)
+      @add_products(other, products[0], 0)
+    } else {
+      var nothing = [zeros; 0]
+      tile.visit<0>(edit sums, edit squares, edit nothing, slab.visits, [])
+    }
+
+    @add_masked(at, slab, whole, Masked { sums, squares })
+  }
+}
+
+simd fn Band.multiply_wide(edit self, tile: wide_tiles.Tile, members: [Member], slabs: [Slab]) {
+  for strip in @dense_others(members).chunks(wide_tiles.strip_size) {
+    // The last strip is filled out with a column whose products aren't used.
+    var others = List<read Floats>()
+    for at in 0..wide_tiles.strip_size {
+      others.push(slabs[strip[min(at, strip.size - 1)]].floats[0])
+    }
+
+    var products = [[0.0; wide_tiles.width]; wide_tiles.strip_size]
+    tile.add_products(edit products, others)
+    for at, other in strip { @add_products(other, products[at], 0) }
+  }
+}
+
+// Bounds the rounding error of any one sum over `rows` rows, as a share of the sum of its terms'
+// magnitudes. A term is rounded at most once for each term of its run, and a few times more within
+// its slab. Then each slab adds up to four limbs, whose magnitudes can add up to a little over
+// three times their number's.
+pub fn relative_error(rows: Size) -> F64 {
+  F64(wide_tiles.run + 16 + 13 * rows.ceil_div(slab_rows)) * F64.epsilon() / 2.0
+}

@@ -1,0 +1,77 @@
+import ./column { Column }
+import ./numbers { word_rows }
+import ./samples
+
+fn members_of(columns: [Column]) -> List<Member> {
+  var members = List<Member>()
+  for column in columns {
+    if column.low < column.high { members.push(Member.of(column)) }
+  }
+
+  members.sorted_by(member => rank(member))
+}
+
+fn whole_numbers(member: Member) -> List<Int?> {
+  var all = List<Int?>()
+  for at in 0..member.column.numbers.size by word_rows {
+    for k, number in member.centering.floats_at(member.column, at) {
+      all.push(
+        if (member.column.mask[at / word_rows] >> k) & 1 == 1 { number.to_int() } else { none }
+      )
+    }
+  }
+
+  all
+}
+
+// Each sum is within the error that's claimed for it, and a short column's are exact.
+fn expect_direct_sums(members: [Member], count: Size) {
+  sums = Sums.of(members, count)
+  all = members.map(member => whole_numbers(member))
+  error = bands.relative_error(members[0].column.rows)
+  for x in 0..count {
+    for y in (if count == members.size { x + 1 } else { count })..members.size {
+      var expected = [i128(0); 5], shared = 0
+      for row, x_cell in all[x] {
+        (some(dx), some(dy)) = (x_cell, all[y][row]) else continue
+        for at, (a, b) in [(dx, 1), (dx, dx), (dy, 1), (dy, dy), (dx, dy)] {
+          expected[at] += i128(a) * b
+        }
+
+        shared += 1
+      }
+
+      pair = sums.pair(x, y)
+      expect pair.shared == shared
+      for at, (side, member) in [(pair.x, members[x]), (pair.y, members[y])] {
+        slack = if member.centering.is_short() { 0.0 } else { 2.0 * error }
+        magnitudes = (side.source_squares * F64(side.source_count)).sqrt()
+        expect (side.moments.sum - F64(expected[2 * at])).abs() <= slack * magnitudes
+        expect (side.moments.squares - F64(expected[2 * at + 1])).abs()
+          <= slack * side.source_squares
+      }
+
+      expect (pair.products - F64(expected[4])).abs()
+        <= error * (F64(expected[1]) * F64(expected[3])).sqrt()
+    }
+  }
+}
+
+test "the sums are those over the shared rows" (seed: u32, rows: u8, count: u8) {
+  columns = samples.awkward_columns(seed, 9, rows)
+  members = members_of(columns)
+  if not members.is_empty() { expect_direct_sums(members, 1 + Int(count) % members.size) }
+}
+
+test "sums carry across slabs" {
+  columns = samples.awkward_columns(1, 24, each(slab_rows, slab_rows + 1, 2 * slab_rows + 70))
+  members = members_of(columns)
+  expect_direct_sums(members, members.size)
+}
+
+test "sums carry across the edges of bands" {
+  columns = samples.awkward_columns(2, 400, 12)
+  members = members_of(columns)
+  expect members.count(member => member.centering.is_short()) > bands.width_for(members[0])
+  expect_direct_sums(members, each(50, 150, members.size))
+}
