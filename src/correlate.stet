@@ -1,59 +1,181 @@
 // Scores every pair of columns. Nearly all scores come from the tiles' sums. A pair whose sums may
 // have lost too much to rounding is worked out again by itself.
+import hint
 import parallel
+import ./bands
 import ./careful
 import ./column { Column }
-import ./matrix { Matrix, Span }
+import ./matrix { Matrix, Span, unscored }
 import ./score { Score }
-import ./tiles { Band, BandSums, Centering, PairSums, Side }
+import ./slabs { Member }
+import ./sums { PairSums, Side, Sums, rank }
 
 // One row can't show a rise or a fall.
 pub type MinShared = Int where it >= 2, "must be at least 2"
 
-// Squares can underflow, which no relative error covers. That can't matter to a spread above this.
-const least_spread = 1e-140
+// The sums take up to 40 bytes a pair, so a wider table is done in squares of this size.
+const default_square_size = 2048
 
-pub fn all_pairs(columns: [Column], min_shared: MinShared) -> Matrix {
-  centerings = parallel.map(columns, column => Centering.of(column))
-  Matrix.new(columns.size, (edit square) => {
-    (xs, ys) = (square.xs, square.ys)
-    sums = BandSums.of(band_of(columns, centerings, xs), band_of(columns, centerings, ys))
-    square.fill((x, y) => {
-      score_pair(columns[x], columns[y], sums.pair(x - xs.start, y - ys.start), min_shared)
-    })
+// Columns are scored this many at a time, so that their masks and sums stay in the cache.
+const batch_size = 32
+
+pub fn all_pairs(
+  columns: [Column],
+  min_shared: MinShared,
+  square_size: Size = default_square_size,
+) -> Matrix {
+  var candidates = List<Size>()
+  for at, column in columns {
+    if column.count >= min_shared and not column.is_constant() { candidates.push(at) }
+  }
+
+  unsorted = parallel.map(candidates, at => Member.of(columns[at]))
+  order = List.filled_by(unsorted.size, at => at).sorted_by(at => rank(unsorted[at]))
+  scores = score_members(order.map(at => unsorted[at]), min_shared, square_size)
+
+  var places = List<Size?>.filled(columns.size, none)
+  for place, at in order { places[candidates[at]] = place }
+  Matrix.new(columns.size, (edit square) => square.fill((x, y) => {
+    (a, b) = (try places[x], try places[y])
+    Score.of(scores[min(a, b)][(a - b).abs() - 1])
+  }))
+}
+
+// Returns each member's scores with those after it.
+fn score_members(members: [Member], min_shared: MinShared, square_size: Size) -> List<List<i32>> {
+  count = members.size.ceil_div(square_size)
+  spans = List.filled_by(count, at => {
+    Span { start: at * members.size / count, end: (at + 1) * members.size / count }
+  })
+
+  var scores = List.filled_by(members.size, at => List.filled(members.size - 1 - at, unscored))
+  for at, xs in spans {
+    for ys in spans[at..] {
+      var square = copy members[xs.start..xs.end]
+      first_y = if ys == xs { 0 } else { square.size }
+      if ys != xs { square.extend(members[ys.start..ys.end]) }
+      sums = Sums.of(square, xs.end - xs.start)
+      scores[xs.start..xs.end].parallel_chunks(batch_size, (first_x, edit batch) => {
+        score_batch(
+          square,
+          sums,
+          first_x,
+          first_y,
+          ys.start - xs.start - first_y,
+          edit batch,
+          min_shared,
+        )
+      })
+    }
+  }
+
+  scores
+}
+
+// Scores some of a square's members, from `first_x` on, with those from `first_y` on that come
+// after them. The square leaves out `skipped` members between the two.
+simd fn score_batch(
+  square: [Member],
+  sums: Sums,
+  first_x: Size,
+  first_y: Size,
+  skipped: Size,
+  edit scores: [List<i32>],
+  min_shared: MinShared,
+) {
+  error = bands.relative_error(square[0].column.rows)
+  var x_floats = List.filled(scores.size, List<F64>())
+  for y in max(first_y, first_x + 1)..square.size {
+    var y_floats = List<F64>()
+    for x in first_x..min(first_x + scores.size, y) {
+      pair = sums.pair(x, y)
+      (of_x, of_y) = (square[x], square[y])
+      found = match judge(of_x, of_y, pair, min_shared, error) {
+        :unscored => continue
+        :sure(correlation) => correlation
+        :doubtful =>
+          redo(of_x, of_y, pair.shared, edit x_floats[x - first_x], edit y_floats) else continue
+      }
+
+      scores[x - first_x][y + skipped - x - 1] = i32(score.from_correlation(found))
+    }
+  }
+}
+
+fn redo(
+  x: Member,
+  y: Member,
+  shared: Size,
+  edit x_floats: List<F64>,
+  edit y_floats: List<F64>,
+) -> F64? {
+  hint.no_inline()
+  x.column.numbers.with_floats(edit x_floats, xs => {
+    y.column.numbers.with_floats(edit y_floats, ys => careful.correlation(xs, ys, shared))
   })
 }
 
-fn band_of(columns: [Column], centerings: [Centering], span: Span) -> Band {
-  Band { columns: columns[span.start..span.end], centerings: centerings[span.start..span.end] }
-}
+// A correlation is sure if it's within `score.max_error`.
+type Judgment = unscored | sure(F64) | doubtful
 
-fn score_pair(x: Column, y: Column, sums: PairSums, min_shared: MinShared) -> Score? {
-  claim if sums.shared < min_shared or x.is_constant() or y.is_constant() { result is none }
+// `error` bounds the relative error of each sum.
+inline fn judge(
+  x: Member,
+  y: Member,
+  sums: PairSums,
+  min_shared: MinShared,
+  error: F64,
+) -> Judgment {
+  claim if sums.shared < min_shared or x.column.is_constant() or y.column.is_constant() {
+    result is :unscored
+  }
 
-  if sums.shared < min_shared or x.is_constant() or y.is_constant() { return none }
-  correlation = from_sums(sums, x.numbers.size) else x.numbers.with_floats(
-    xs => y.numbers.with_floats(ys => careful.correlation(xs, ys, sums.shared))
-  )
-  score.from_correlation(try correlation)
-}
+  if sums.shared < min_shared or x.column.is_constant() or y.column.is_constant() {
+    return :unscored
+  }
 
-// Returns none unless the answer is sure to be within `score.max_error`.
-fn from_sums(sums: PairSums, rows: Size) -> F64? {
-  x_spread = try trusted_spread(sums.x, sums.shared, rows)
-  y_spread = try trusted_spread(sums.y, sums.shared, rows)
-  joint_spread = sums.products - sums.x.moments.sum * sums.y.moments.sum / F64(sums.shared)
-  joint_spread / (x_spread * y_spread).sqrt()
+  share = 1.0 / F64(sums.shared)
+  (x_spread, y_spread) = (spread_of(sums.x, share), spread_of(sums.y, share))
+  if is_trusted(x, sums.x, x_spread, share, error)
+      and is_trusted(y, sums.y, y_spread, share, error) {
+    joint_spread = sums.products - sums.x.moments.sum * sums.y.moments.sum * share
+    return :sure(joint_spread / (x_spread * y_spread).sqrt())
+  }
+
+  if is_flat(x, sums.x, sums.shared) or is_flat(y, sums.y, sums.shared) {
+    :unscored
+  } else {
+    :doubtful
+  }
 }
 
 // A spread is the sum of squared distances from the mean of the shared rows. It's a difference, so
-// it may be mostly rounding error, as it always is for a column that's constant on those rows.
+// it may be mostly rounding error, as it is for a column that's constant on those rows.
+inline fn spread_of(side: Side, share: F64) -> F64 {
+  side.moments.squares - side.moments.sum * side.moments.sum * share
+}
+
+// Whether this side adds at most half of `score.max_error` to the correlation's error.
 //
 // In units of `rounding`, the spread is off by at most 6, and the joint spread by at most 5 (of the
-// two sides' geometric mean). So the correlation is off by at most 11 times `rounding / spread`,
-// and 16 leaves room for the few roundings outside the sums.
-fn trusted_spread(side: Side, shared: Size, rows: Size) -> F64? {
-  spread = side.moments.squares - side.moments.sum * side.moments.sum / F64(shared)
-  rounding = tiles.relative_error(rows) * side.source_squares * F64(side.source_count) / F64(shared)
-  if spread > least_spread and 16.0 * rounding <= score.max_error * spread { spread } else { none }
+// two sides' geometric mean). So each side adds at most 5.5 times `rounding / spread`, and 6 leaves
+// room for the few roundings outside the sums.
+//
+// A correlation is the cosine of the angle between two columns, and moving each number by `blur`
+// turns a column by at most the ratio of `blur` to its standard deviation.
+inline fn is_trusted(member: Member, side: Side, spread: F64, share: F64, error: F64) -> Bool {
+  rounding = error * side.source_squares * F64(side.source_count) * share
+
+  // What's left for the blur once the rounding has had its part, times the spread.
+  left = score.max_error / 2.0 * spread - 6.0 * rounding
+  blur = member.centering.blur
+  left > 0.0 and blur * blur * spread <= left * left * share
+}
+
+// Whether exact sums show that the column is constant on the shared rows.
+fn is_flat(member: Member, side: Side, shared: Size) -> Bool {
+  member.centering.is_short()
+    and side.moments.sum.to_int() is some(sum)
+    and side.moments.squares.to_int() is some(squares)
+    and i128(sum) * sum == i128(squares) * shared
 }

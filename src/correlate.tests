@@ -3,13 +3,19 @@ import ./numbers { missing }
 import ./matrix { band_size }
 import ./plain
 import ./samples
+import ./slabs { slab_rows }
 
-fn expect_plain_scores(columns: [Column], min_shared: MinShared) {
-  scores = all_pairs(columns, min_shared)
+fn expect_plain_scores(
+  columns: [Column],
+  min_shared: MinShared,
+  square_size: Size = default_square_size,
+) {
+  scores = all_pairs(columns, min_shared, square_size)
+  values = columns.map(column => column.values())
   for a in 0..columns.size {
     expect scores.score(a, a) is none
     for b in 0..a {
-      expected = plain.correlate(columns[a].values(), columns[b].values())
+      expected = plain.correlate(values[a], values[b])
       actual = scores.score(a, b)
       expect scores.score(b, a) == actual
       expect (actual is none) == (expected.shared < min_shared or expected.correlation is none)
@@ -38,8 +44,16 @@ test "a table of several bands matches the plain version" {
   expect_plain_scores(samples.awkward_columns(2, 2 * band_size + 1, 9), 3)
 }
 
-test "a table of several blocks matches the plain version" {
+test "a table of several runs matches the plain version" {
   expect_plain_scores(samples.awkward_columns(3, 20, 700), 10)
+}
+
+test "a table of several slabs matches the plain version" {
+  expect_plain_scores(samples.awkward_columns(each(4, 5), 8, slab_rows + 300), 10)
+}
+
+test "a table of several squares matches the plain version" {
+  expect_plain_scores(samples.awkward_columns(6, 70, 12), 3, each(1, 7, 40))
 }
 
 test "a pair is scored from exactly the minimum of shared rows" {
@@ -53,19 +67,31 @@ test "a column that's constant on just the shared rows gets no score" {
   expect all_pairs(columns, 2).score(0, 1) is none
 }
 
+fn judgment_of(columns: [Column]) -> Judgment {
+  members = columns.map(column => Member.of(column)).sorted_by(member => rank(member))
+  error = bands.relative_error(columns[0].rows)
+  judge(members[0], members[1], Sums.of(members, 2).pair(0, 1), 2, error)
+}
+
 // The careful path would hide sums that were never trusted, and the program would only be slow.
 test "ordinary columns are scored from the tiles' sums" {
   gaps = each(0.0, 0.1, 0.5, 0.9)
   var rng = random.new(4)
-  columns = List.filled_by(2, _ => {
-    Column.new("c", List.filled_by(2000, _ => if rng.chance(gaps) {
-      missing
-    } else {
-      1e9 + rng.normal()
+  columns = [each(0, 1, 2), each(0, 1, 2)].map(kind => {
+    Column.new("c", List.filled_by(2000, _ => {
+      if rng.chance(gaps) { return missing }
+      match kind {
+        0 => 1e9 + rng.normal()
+        1 => (1000.0 * rng.normal()).round() / 100.0
+        else => (1.7e9 + 1e6 * rng.normal()).round()
+      }
     }))
   })
 
-  centerings = columns.map(column => Centering.of(column))
-  band = Band { columns, centerings }
-  expect from_sums(BandSums.of(band, band).pair(1, 0), 2000) is not none
+  expect judgment_of(columns) is :sure(_)
+}
+
+test "a flag that isn't set in the shared rows needs no second look" {
+  columns = [Column.new("x", [0.0, 0.0, 0.0, 1.0]), Column.new("y", [6.0, 4.0, 2.0, missing])]
+  expect judgment_of(columns) is :unscored
 }

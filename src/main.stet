@@ -2,6 +2,7 @@
 //
 // The command line, input and output. Only source.stet touches a file too.
 import cli
+import cores
 import csv
 import io
 import system
@@ -59,6 +60,7 @@ fn stop(exit_code: u8, message: Str) -> u8 {
 }
 
 fn main() -> u8 {
+  cores.use_huge_pages()
   options = cli.read<Options>("comove") catch e { return cli.report(e) }
   run(options) catch failure {
     return match failure {

@@ -1,12 +1,11 @@
 // The score of every pair of columns.
 import ./score { Score }
 
-// The matrix is filled in squares with this many columns on a side. One square's sums fit in a
-// core's own cache.
+// The matrix is kept and filled in squares with this many columns on a side.
 pub const band_size = 96
 
 // Stands for no score, so that a pair takes four bytes.
-const unscored = i32.min_value()
+pub const unscored = i32.min_value()
 
 // Holds only the squares on and below the diagonal, row by row.
 pub type Matrix { pub readonly size: Size, squares: List<Square> }

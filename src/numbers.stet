@@ -75,9 +75,12 @@ pub inline fn Numbers.floats_at(self, at: Size) -> [F64; word_rows] {
   values
 }
 
-// Calls `use` with all the numbers as floats, which are only copied if they're kept as decimals.
-pub inline fn Numbers.with_floats<R: Owned>(self, use: fn([F64]) -> R) -> R {
-  if @store is :floats(all) { use(all) } else { use(@to_floats()) }
+// Calls `use` with all the numbers as floats. Decimals are converted into `kept`, unless an earlier
+// call has done that.
+pub inline fn Numbers.with_floats<R: Owned>(self, edit kept: List<F64>, use: fn([F64]) -> R) -> R {
+  if @store is :floats(all) { return use(all) }
+  if kept.is_empty() { kept = @to_floats() }
+  use(kept)
 }
 
 pub simd fn Numbers.to_floats(self) -> List<F64> {
