@@ -185,7 +185,14 @@ simd fn Band.multiply_short(edit self, tile: short_tiles.Tile, members: [Member]
     strip = owners[start..].first_items(short_tiles.strip_size)
     var products = [[0.0; short_tiles.width]; short_tiles.strip_size], norm = 1
     for (other, _) in strip { norm = max(norm, members[other].centering.loudness.norm) }
-    tile.add_products(edit products, strands[start..][..short_tiles.strip_size], norm)
+    tile.add_products(
+      edit products,
+      strands[start..][..short_tiles.strip_size],
+      norm,
+      strands[
+        min(start + short_tiles.strip_size, strands.size - short_tiles.strip_size)..
+      ][..short_tiles.strip_size],
+    )
     for at, (other, limb) in strip { @add_products(other, products[at], limb) }
   }
 }

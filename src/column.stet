@@ -70,12 +70,31 @@ pub fn Column.values(self) -> List<F64> { @numbers.to_floats() }
 pub fn Column.is_constant(self) -> Bool { @low == @high }
 
 // Counts the rows in which both columns have a value.
-pub simd fn shared_rows(x: Column, y: Column) -> Size {
+pub fn shared_rows(x: Column, y: Column) -> Size {
   require x.mask.size == y.mask.size
 
-  var count = 0
-  for at, word in x.mask { count += (word & y.mask[at]).count_ones() }
-  count
+  if x.count == x.rows and y.rows <= x.rows { return y.count }
+  if y.count == y.rows and x.rows <= y.rows { return x.count }
+  count_common(x.mask, y.mask)
+}
+
+simd fn count_common(xs: [u64], ys: [u64]) -> Size {
+  require xs.size == ys.size
+
+  // The counts are at most 64 a word, so they can't wrap.
+  var counts = [u64(0); lanes], at = 0, count = 0
+  while at + lanes <= xs.size {
+    for k in 0..lanes {
+      counts[k] = counts[k] +% u64((xs[at + k] & ys[at + k]).count_ones())
+    }
+
+    at += lanes
+  }
+
+  for k in at..xs.size { count += (xs[k] & ys[k]).count_ones() }
+  var total: u64 = 0
+  for k in 0..lanes { total = total +% counts[k] }
+  count + Int(total)
 }
 
 pub type Vector = [F64; lanes]

@@ -106,22 +106,28 @@ pub simd fn Tile.add_products(
   edit products: [Totals; strip_size],
   strands: [read Strand],
   norm: Int,
+  upcoming: [read Strand],
 ) {
-  require strands.size == strip_size, 0 < norm, @steps.size <= slab_rows / 2
+  require strands.size == strip_size, upcoming.size == strip_size
+  require 0 < norm, @steps.size <= slab_rows / 2
 
   // By Cauchy and Schwarz, the products of one word add up to at most the product of the norms.
-  run = max_sum / (@loudness.norm * norm) * steps_per_word
+  run = max_sum / (@loudness.norm * norm)
+  words = @steps.size / steps_per_word
   (a, b, c, d, e, f) = (strands[0], strands[1], strands[2], strands[3], strands[4], strands[5])
-  for start in 0..@steps.size by run {
+  for start in 0..words by run {
     var sums = [no_sums; strip_size]
-    for step in start..min(start + run, @steps.size) {
-      xs = @steps[step]
-      add_steps(edit sums[0], xs, spread(a, step))
-      add_steps(edit sums[1], xs, spread(b, step))
-      add_steps(edit sums[2], xs, spread(c, step))
-      add_steps(edit sums[3], xs, spread(d, step))
-      add_steps(edit sums[4], xs, spread(e, step))
-      add_steps(edit sums[5], xs, spread(f, step))
+    for line in 2 * start..2 * min(start + run, words) {
+      for at in 0..strip_size { upcoming[at].prefetch(32 * line) }
+      for step in 16 * line..16 * line + 16 {
+        xs = @steps[step]
+        add_steps(edit sums[0], xs, spread(a, step))
+        add_steps(edit sums[1], xs, spread(b, step))
+        add_steps(edit sums[2], xs, spread(c, step))
+        add_steps(edit sums[3], xs, spread(d, step))
+        add_steps(edit sums[4], xs, spread(e, step))
+        add_steps(edit sums[5], xs, spread(f, step))
+      }
     }
 
     for at in 0..strip_size { add_sums(edit products[at], sums[at]) }
