@@ -5,10 +5,12 @@
 // y. Those visit only the rows where y has a value or, if it has fewer gaps than values, only its
 // gaps, which are then subtracted from x's totals. A sparse y takes its products on the way.
 import ./centering { Loudness, limb_base }
-import ./matrix { Span }
 import ./short_tiles
 import ./slabs { Floats, Member, Moments, Slab, Strand, slab_rows }
 import ./wide_tiles
+
+// The members from `start` up to `end`.
+pub data Span { start: Size, end: Size }
 
 // Where the sums with one other column start in a band's totals, if it takes them.
 data Slots { products: u32?, masked: u32? }

@@ -2,10 +2,10 @@
 // have lost too much to rounding is worked out again by itself.
 import hint
 import parallel
-import ./bands
+import ./bands { Span }
 import ./careful
 import ./column { Column }
-import ./matrix { Matrix, Span, unscored }
+import ./matrix { Matrix, unscored }
 import ./score { Score }
 import ./slabs { Member }
 import ./sums { PairSums, Side, Sums, rank }
@@ -33,12 +33,11 @@ pub fn all_pairs(
   order = List.filled_by(unsorted.size, at => at).sorted_by(at => rank(unsorted[at]))
   scores = score_members(order.map(at => unsorted[at]), min_shared, square_size)
 
-  var places = List<Size?>.filled(columns.size, none)
-  for place, at in order { places[candidates[at]] = place }
-  Matrix.new(columns.size, (edit square) => square.fill((x, y) => {
-    (a, b) = (try places[x], try places[y])
-    Score.of(scores[min(a, b)][(a - b).abs() - 1])
-  }))
+  Matrix.among(
+    columns.size,
+    order.map(at => candidates[at]),
+    (i, j) => Score.of(scores[j][i - j - 1]),
+  )
 }
 
 // Returns each member's scores with those after it.
@@ -48,7 +47,7 @@ fn score_members(members: [Member], min_shared: MinShared, square_size: Size) ->
     Span { start: at * members.size / count, end: (at + 1) * members.size / count }
   })
 
-  var scores = List.filled_by(members.size, at => List.filled(members.size - 1 - at, unscored))
+  var scores = parallel.filled_by(members.size, at => List.filled(members.size - 1 - at, unscored))
   for at, xs in spans {
     for ys in spans[at..] {
       var square = copy members[xs.start..xs.end]

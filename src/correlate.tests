@@ -1,6 +1,5 @@
 import random
 import ./numbers { missing }
-import ./matrix { band_size }
 import ./plain
 import ./samples
 import ./slabs { slab_rows }
@@ -41,7 +40,7 @@ test "any floats match the plain version" (rows: List<(Cell?, Cell?)>) {
 }
 
 test "a table of several bands matches the plain version" {
-  expect_plain_scores(samples.awkward_columns(2, 2 * band_size + 1, 9), 3)
+  expect_plain_scores(samples.awkward_columns(2, 193, 9), 3)
 }
 
 test "a table of several runs matches the plain version" {

@@ -29,18 +29,28 @@ fn cell(shown: Score?) -> Text {
   "{sign}{shade.mark}"
 }
 
-// Returns a strength, with no sign. A mean would wash out a few close pairs among many unrelated
-// ones, and those are what's sought.
-fn strongest_between(scores: Matrix, xs: [Size], ys: [Size]) -> Score? {
-  var strongest: Score? = none
-  for x in xs {
-    for y in ys {
-      found = scores.score(x, y) else continue
-      strongest = max(found.abs(), strongest else 0)
-    }
+// Below any strength.
+const no_strength = -1
+
+// `result[a][b]` is the strength of the strongest pair that has its later column in line a and its
+// earlier one in line b. A mean would wash out a few close pairs among many unrelated ones, and
+// those are what's sought.
+fn strongest_by_line(scores: Matrix, lines: [[Size]]) -> List<List<Int>> {
+  var line_of = List.filled(scores.size, 0)  // A column that has no line has no scores.
+  for at, line in lines {
+    for column in line { line_of[column] = at }
   }
 
-  strongest
+  parallel.map(lines, line => {
+    var strongest = List.filled(lines.size, no_strength)
+    for column in line {
+      scores.each_before(column, (other, found) => {
+        strongest[line_of[other]] = max(strongest[line_of[other]], found.abs())
+      })
+    }
+
+    strongest
+  })
 }
 
 fn label(columns: [Column], line: [Size]) -> Text {
@@ -76,13 +86,18 @@ pub fn draw(columns: [Column], scores: Matrix, max_lines: Size) -> Text {
   count = min(max_lines, order.size)
   lines = List.filled_by(count, at => order[at * order.size / count..(at + 1) * order.size / count])
   is_pooled = count < order.size
+  pooled: List<List<Int>> = if is_pooled { strongest_by_line(scores, lines) } else { [] }
   margin = 2 + "{count}".size
 
   var map = "Heat map\n{" ".repeat(margin)} {ruler(count)}\n"
   for down, xs in lines {
-    cells = parallel.map(lines, ys => {
-      if is_pooled { return cell(strongest_between(scores, xs, ys)) }
-      if xs == ys { ` \` } else { cell(scores.score(xs[0], ys[0])) }
+    cells = parallel.filled_by(count, across => {
+      if is_pooled {
+        strength = max(pooled[down][across], pooled[across][down])
+        return cell(if strength == no_strength { none } else { Score.of(strength) })
+      }
+
+      if down == across { ` \` } else { cell(scores.score(xs[0], lines[across][0])) }
     })
 
     number = "{down + 1}".pad_start(margin)

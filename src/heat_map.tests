@@ -13,13 +13,13 @@ expect ruler(11) == " 1       5        10"
 // The even columns are alike, and the odd ones are opposites. The last has no scores.
 fn sample_map(max_lines: Size) -> Text {
   columns = ["a", "b", "c", "d", "e"].map(name => Column.new(name, []))
-  scores = Matrix.new(5, (edit square) => square.fill((x, y) => match (x, y) {
+  scores = Matrix.new(5, (x, y) => match (x, y) {
     (4, _) => none
     (2, 0) => 950_000_000
     (3, 1) => -800_000_000
     (3, 2) => 400_000_000
     else => 0
-  }))
+  })
 
   draw(columns, scores, max_lines)
 }

@@ -1,52 +1,58 @@
 // The score of every pair of columns.
 import ./score { Score }
 
-// The matrix is kept and filled in squares with this many columns on a side.
-pub const band_size = 96
-
 // Stands for no score, so that a pair takes four bytes.
 pub const unscored = i32.min_value()
 
-// Holds only the squares on and below the diagonal, row by row.
-pub type Matrix { pub readonly size: Size, squares: List<Square> }
+// This many rows are filled side by side, so that they share what's read from memory.
+const batch_size = 16
 
-// The columns from `start` up to `end`.
-pub data Span { start: Size, end: Size }
+// Each score is kept both ways around, since going along a row is many times quicker than going
+// down the other side of the diagonal.
+pub type Matrix { pub readonly size: Size, rows: List<List<i32>> }
 
-pub type Square { pub readonly xs: Span, pub readonly ys: Span, scores: List<i32> = [] }
-
-// Calls `score_of(x, y)` once for each of the square's pairs, with x after y.
-pub fn Square.fill(edit self, score_of: fn(Size, Size) -> Score?) {
-  @scores = List.filled(band_size * band_size, unscored)
-  for x in @xs.start..@xs.end {
-    for y in @ys.start..min(@ys.end, x) {
-      if score_of(x, y) is some(found) { @scores[place_in_square(x, y)] = i32(found) }
+// Makes a matrix in which only `scored` have scores. `score_of(i, j)` is that of `scored[i]` with
+// `scored[j]`. It's called on all cores, with i after j.
+pub inline fn Matrix.among(
+  size: Size,
+  scored: [Size],
+  score_of: pure fn(Size, Size) -> Score?,
+) -> Matrix {
+  var found = List.filled(scored.size, List<i32>())
+  found.parallel_chunks(batch_size, (first, edit batch) => {
+    for edit row in batch { row.grow_to(size, unscored) }
+    for j, column in scored {
+      for at, edit row in batch {
+        i = first + at
+        if i != j and score_of(max(i, j), min(i, j)) is some(score) { row[column] = i32(score) }
+      }
     }
-  }
-}
-
-fn place_in_square(x: Size, y: Size) -> Size { x % band_size * band_size + y % band_size }
-
-// Calls `fill` for each square, on all cores. It has to call `Square.fill`.
-pub fn Matrix.new(size: Size, fill: pure fn(edit Square)) -> Matrix {
-  bands = List.filled_by(size.ceil_div(band_size), at => {
-    Span { start: at * band_size, end: min((at + 1) * band_size, size) }
   })
 
-  var squares = List<Square>()
-  for at, xs in bands {
-    for ys in bands[..at + 1] { squares.push(Square { xs, ys }) }
-  }
+  var rows = List.filled(size, List<i32>())
+  for i, column in scored { swap(edit rows[column], edit found[i]) }
+  for edit row in rows { row.grow_to(size, unscored) }
+  Matrix { size, rows }
+}
 
-  squares.parallel_each((_, edit square) => fill(edit square))
-  Matrix { size, squares }
+// Calls `score_of(x, y)` for each pair, with x after y.
+pub inline fn Matrix.new(size: Size, score_of: pure fn(Size, Size) -> Score?) -> Matrix {
+  Matrix.among(size, List.filled_by(size, at => Size(at)), score_of)
 }
 
 // A column has no score with itself.
-pub fn Matrix.score(self, a: Size, b: Size) -> Score? {
-  (x, y) = (max(a, b), min(a, b))
-  band = x / band_size
-  Score.of(@squares[band * (band + 1) / 2 + y / band_size].scores[place_in_square(x, y)])
+pub inline fn Matrix.score(self, a: Size, b: Size) -> Score? { Score.of(@rows[a][b]) }
+
+// Returns the strength of a column's score with each column, or 0 where it has none.
+pub simd fn Matrix.strengths(self, column: Size) -> List<F32> {
+  @rows[column].map(cell => if cell == unscored { F32(0) } else { F32(cell).abs() })
+}
+
+// Passes on each score that a column has with one before it.
+pub inline fn Matrix.each_before(self, column: Size, found: fn(Size, Score)) {
+  for other, cell in @rows[column][..column] {
+    if Score.of(cell) is some(score) { found(other, score) }
+  }
 }
 
 pub fn Matrix.has_any_score(self, column: Size) -> Bool {

@@ -1,54 +1,95 @@
 // Puts related columns next to each other, by average-linkage clustering. The two groups that are
 // most alike are joined end to end, again and again, until one is left.
-import parallel
 import ./matrix { Matrix }
 
 fn strength(scores: Matrix, a: Size, b: Size) -> Int {
   (scores.score(a, b) else 0).abs()  // With no score, nothing says that they're related.
 }
 
-// A group goes by the number of its lowest column. `likeness[a][b]`, for b below a, is the mean
-// strength between the members of the two. `remaining` has the groups that are left, in order.
-type Groups { members: List<List<Size>>, likeness: List<List<F32>>, remaining: List<Size> }
+// Below any likeness. It's a group's likeness to itself, and to one that has been merged away.
+const unlike = F32(-1)
 
-fn Groups.new(scores: Matrix) -> Groups {
-  Groups {
-    members: List.filled_by(scores.size, column => List.filled(1, Size(column))),
-    likeness: parallel.filled_by(
-      scores.size,
-      a => List.filled_by(a, b => F32(strength(scores, a, b))),
-    ),
-    remaining: List.filled_by(scores.size, column => Size(column)),
-  }
+// A group goes by the number of its lowest column. `likeness[b]` is the mean strength between its
+// members and those of group b, as of the first `merges_seen` merges. It's empty until it's needed.
+type Group { members: List<Size>, likeness: List<F32> = [], merges_seen: Size = 0 }
+
+data Merge { low: Size, high: Size, low_weight: F64, high_weight: F64 }
+
+// In F64s, so that rounding can't lift a mean above both of its parts and reorder the chain.
+inline fn Merge.mean(self, of_low: F32, of_high: F32) -> F32 {
+  F32((@low_weight * of_low + @high_weight * of_high) / (@low_weight + @high_weight))
 }
 
-fn Groups.likeness_of(self, a: Size, b: Size) -> F32 { @likeness[max(a, b)][min(a, b)] }
+// A merge changes every group's likenesses, but each catches up only when it's looked at. That way
+// it does many at once, while they're in the cache.
+type Groups { all: List<Group>, merges: List<Merge> = [] }
 
-// Returns the other group that's most like this one. `favorite` wins a tie.
-fn Groups.nearest(self, group: Size, favorite: Size) -> Size {
-  var nearest = favorite, best = @likeness_of(group, favorite)
-  for other in @remaining {
-    if other != group and @likeness_of(group, other) > best {
-      (nearest, best) = (other, @likeness_of(group, other))
-    }
+fn Groups.catch_up(edit self, at: Size, scores: Matrix) {
+  edit group = @all[at]
+  if group.likeness.is_empty() {
+    group.likeness = scores.strengths(at)
+    group.likeness[at] = unlike
   }
 
-  nearest
+  edit row = group.likeness[..]
+  for merge in @merges[group.merges_seen..] {
+    (row[merge.low], row[merge.high]) = (merge.mean(row[merge.low], row[merge.high]), unlike)
+  }
+
+  group.merges_seen = @merges.size
+}
+
+// Returns the other group that's most like this one. `favorite` wins a tie, and then the lowest.
+fn Groups.nearest(edit self, group: Size, favorite: Size?, scores: Matrix) -> Size {
+  @catch_up(group, scores)
+  row = @all[group].likeness
+  best = first_greatest(row)
+  if favorite is some(other) and row[other] == row[best] { other } else { best }
+}
+
+simd fn first_greatest(row: [F32]) -> Size {
+  var bests = [unlike; 32], best = unlike, at = 0
+  while at + 32 <= row.size {
+    for k in 0..32 { bests[k] = larger(bests[k], row[at + k]) }
+    at += 32
+  }
+
+  for likeness in row[at..] { best = larger(best, likeness) }
+  for k in 0..32 { best = larger(best, bests[k]) }
+  for other in 0..row.size {
+    if row[other] == best { return other }
+  }
+
+  panic("the greatest is in the row")
+}
+
+inline fn larger(a: F32, b: F32) -> F32 {
+  if a > b { a } else { b }
 }
 
 fn Groups.merge(edit self, low: Size, high: Size, scores: Matrix) {
-  (low_weight, high_weight) = (F64(@members[low].size), F64(@members[high].size))
-  @remaining.retain(group => group != high)
-  for other in @remaining {
-    if other == low { continue }
-
-    // In F64s, so that rounding can't lift a mean above both of its parts and reorder the chain.
-    total = low_weight * @likeness_of(low, other) + high_weight * @likeness_of(high, other)
-    @likeness[max(low, other)][min(low, other)] = F32(total / (low_weight + high_weight))
+  @catch_up(low, scores)
+  @catch_up(high, scores)
+  joining = replace(edit @all[high], Group { members: [] })
+  edit group = @all[low]
+  merge = Merge {
+    low,
+    high,
+    low_weight: F64(group.members.size),
+    high_weight: F64(joining.members.size),
   }
 
-  joining = replace(edit @members[high], [])
-  join_closest_ends(edit @members[low], joining, scores)
+  merge.average(edit group.likeness, joining.likeness)
+  (group.likeness[low], group.likeness[high]) = (unlike, unlike)
+  group.merges_seen += 1
+  join_closest_ends(edit group.members, joining.members, scores)
+  @merges.push(merge)
+}
+
+simd fn Merge.average(self, edit lows: [F32], highs: [F32]) {
+  require lows.size == highs.size
+
+  for at in 0..lows.size { lows[at] = @mean(lows[at], highs[at]) }
 }
 
 // Turns either run around if that puts a stronger pair side by side.
@@ -70,11 +111,12 @@ fn join_closest_ends(edit left: List<Size>, take right: List<Size>, scores: Matr
 // search of all the pairs, so the whole takes time in proportion to the matrix's size.
 pub fn related_adjacent(scores: Matrix) -> List<Size> {
   if scores.size == 0 { return [] }
-  var groups = Groups.new(scores), chain = List<Size>()
-  while groups.remaining.size > 1 {
-    if chain.size < 2 { chain = [0, groups.nearest(0, groups.remaining[1])] }
+  singles = List.filled_by(scores.size, column => Group { members: [column] })
+  var groups = Groups { all: singles }, chain = List<Size>()
+  while groups.merges.size < scores.size - 1 {
+    if chain.size < 2 { chain = [0, groups.nearest(0, none, scores)] }
     (previous, last) = (chain[chain.size - 2], chain[chain.size - 1])
-    next = groups.nearest(last, previous)
+    next = groups.nearest(last, previous, scores)
     if next == previous {
       chain.truncate(chain.size - 2)
       groups.merge(min(previous, last), max(previous, last), scores)
@@ -83,5 +125,5 @@ pub fn related_adjacent(scores: Matrix) -> List<Size> {
     }
   }
 
-  groups.members[0]
+  groups.all[0].members
 }

@@ -14,21 +14,20 @@ pub data Ranking { strongest: List<Pair>, scored: Size }
 
 pub fn rank(columns: [Column], scores: Matrix, limit: Size) -> Ranking {
   var best = Heap<Pair>(), scored = 0
+
+  // Most pairs lose on their score alone, which saves counting their rows.
+  var least_strength = if limit == 0 { score.perfect + 1 } else { 0 }
   for second in 0..scores.size {
-    for first in 0..second {
-      score = scores.score(first, second) else continue
+    scores.each_before(second, (first, found) => {
       scored += 1
-
-      // Most pairs lose on their score alone, which saves counting their rows.
-      if best.size == limit {
-        weakest = best.peek() else continue
-        if score.abs() < weakest.score.abs() { continue }
-      }
-
+      if found.abs() < least_strength { return }
       shared = shared_rows(columns[first], columns[second])
-      best.push(Pair { first, second, score, shared }, is_weaker)
+      best.push(Pair { first, second, score: found, shared }, is_weaker)
       if best.size > limit { best.pop(is_weaker) }
-    }
+      if best.size == limit and best.peek() is some(weakest) {
+        least_strength = weakest.score.abs()
+      }
+    })
   }
 
   Ranking { strongest: best.unordered().sorted_by(pair => pair.rank()), scored }

@@ -1,7 +1,7 @@
 // Takes the sums for every pair in a square of the matrix, on all cores.
-import ./bands { Band, takes_products }
+import parallel
+import ./bands { Band, Span, takes_products }
 import ./column { shared_rows }
-import ./matrix { Span }
 import ./slabs { Member, Moments, Slab, slab_rows }
 
 // Members have to be in this order. A tile's runs are as short as its loudest column needs, so
@@ -24,7 +24,7 @@ pub fn Sums.of(members: [Member], count: Size) -> Sums {
     bands_of(members, xs, ys) + bands_of(members, ys, xs)
   }
 
-  var slabs = members.map(member => Slab.new(member))
+  var slabs = parallel.map(members, member => Slab.new(member))
   rows = members[0].column.numbers.size
   for start in 0..rows by slab_rows {
     height = min(slab_rows, rows - start)
@@ -38,16 +38,16 @@ pub fn Sums.of(members: [Member], count: Size) -> Sums {
 }
 
 fn bands_of(members: [Member], columns: Span, others: Span) -> List<Band> {
-  var found = List<Band>(), start = columns.start
+  var spans = List<Span>(), start = columns.start
   while start < columns.end {
     width = bands.width_for(members[start])
     next = members[start..columns.end].first_items(width)
     end = start + (next.find_where(member => bands.width_for(member) != width) else next.size)
-    found.push(Band.new(members, Span { start, end }, others))
+    spans.push(Span { start, end })
     start = end
   }
 
-  found
+  parallel.map(spans, span => Band.new(members, span, others))
 }
 
 // One column's moments over the rows that it shares with another. They were worked out from
