@@ -122,6 +122,20 @@ inline fn Band.add_masked<n>(edit self, at: u32, slab: Slab, whole: Masked<n>, v
   }
 }
 
+// Fetches the totals that this visit will add to, and the start of what the next one will read.
+inline fn Band.prefetch<n>(self, at: u32, slabs: [Slab], other: Size) {
+  for line in 0..3 * n / 8 { @totals.prefetch(Int(at) + 8 * line) }
+  next = slabs.get(other + 1) else return
+  for line in 0..4 { next.visits.prefetch(32 * line) }
+  if n == wide_tiles.width {
+    for line in 0..4 { next.factors.prefetch(8 * line) }
+  } else {
+    for strand in next.limbs {
+      for line in 0..2 { strand.prefetch(32 * line) }
+    }
+  }
+}
+
 fn Band.add_short(edit self, members: [Member], slabs: [Slab], height: Size) {
   var columns = List<read Strand>(), largest = 1, norm = 1
   for at in @columns.start..@columns.end {
@@ -140,6 +154,7 @@ simd fn Band.visit_short(edit self, tile: short_tiles.Tile, members: [Member], s
   for other in @others.start..@others.end {
     slots = @slots[other - @others.start]
     at = slots.masked else continue
+    @prefetch<short_tiles.width>(at, slabs, other)
     member = members[other]
     visited = match if member.is_sparse and slots.products is not none {
       member.centering.limbs
@@ -213,6 +228,7 @@ simd fn Band.visit_wide(edit self, tile: wide_tiles.Tile, members: [Member], sla
   for other in @others.start..@others.end {
     slots = @slots[other - @others.start]
     at = slots.masked else continue
+    @prefetch<wide_tiles.width>(at, slabs, other)
     slab = slabs[other]
     var sums = zeros, squares = zeros
     if members[other].is_sparse and slots.products is not none {

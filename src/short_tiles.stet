@@ -27,31 +27,70 @@ const no_sums: Sums = [[0; 16]; 4]
 // The same numbers twice: by steps for the products, and by rows for the visits.
 pub type Tile { steps: List<[Shorts; 4]>, rows: List<[Shorts; 2]>, loudness: Loudness }
 
-// `loudness` is that of the loudest of the columns, of which there may be fewer than `width`.
-pub simd fn Tile.new(columns: [read Strand], height: Size, loudness: Loudness) -> Tile {
-  require columns.size <= width, height <= slab_rows
+// `loudness` is that of the loudest of the columns. If there are fewer than `width`, the last is
+// repeated.
+pub fn Tile.new(columns: [read Strand], height: Size, loudness: Loudness) -> Tile {
+  require 0 < columns.size <= width, height <= slab_rows
 
-  var steps = List.filled(height / 2, [[i16(0); 32]; 4])
-  for start in 0..steps.size by steps_per_word {
-    edit some_steps = steps[start..start + steps_per_word]
-    for place, strand in columns {
-      word = strand[2 * start..][..word_rows]
-      for step in 0..steps_per_word {
-        some_steps[step][place / 16][place % 16 * 2..][..2].copy_from(word[2 * step..][..2])
-      }
-    }
+  var steps = List<[Shorts; 4]>(), rows = List<[Shorts; 2]>()
+  steps.reserve(height / 2)
+  rows.reserve(slab_rows + 1)
+  var some_steps = [[[i16(0); 32]; 4]; 16], some_rows = [[[i16(0); 32]; 2]; 32]
+  for start in 0..height by 32 {
+    transpose(columns, start, edit some_steps)
+    unweave_all(some_steps, edit some_rows)
+    steps.extend(some_steps)
+    rows.extend(some_rows)
   }
 
-  var rows = List.filled(slab_rows + 1, [[i16(0); 32]; 2])
+  rows.grow_to(slab_rows + 1, [[0; 32]; 2])
+  Tile { steps, rows, loudness }
+}
+
+// Makes 16 steps from the rows at `start`. Four perfect shuffles transpose a square of 16.
+simd fn transpose(columns: [read Strand], start: Size, edit steps: [[Shorts; 4]; 16]) {
+  require 0 < columns.size, start + 32 <= slab_rows
+
+  for part in 0..4 {
+    var square = [[i16(0); 32]; 16]
+    for at in 0..16 {
+      strand = columns[min(16 * part + at, columns.size - 1)]
+      strand.prefetch(start + 96)
+      for k in 0..32 { square[at][k] = strand[start + k] }
+    }
+
+    shuffled = shuffle(shuffle(shuffle(shuffle(square))))
+    for at in 0..16 { steps[at][part] = shuffled[at] }
+  }
+}
+
+inline fn shuffle(square: [Shorts; 16]) -> [Shorts; 16] {
+  var shuffled = [[i16(0); 32]; 16]
+  for at in 0..16 {
+    shuffled[at] = interleave(square[at / 2], square[at / 2 + 8], at % 2)
+  }
+
+  shuffled
+}
+
+inline fn interleave(first: Shorts, second: Shorts, half: Int) -> Shorts {
+  var both = [i16(0); 32]
+  for k in 0..32 {
+    from = 16 * half + k / 4 * 2 + k % 2
+    both[k] = if k % 4 < 2 { first[from] } else { second[from] }
+  }
+
+  both
+}
+
+simd fn unweave_all(steps: [[Shorts; 4]; 16], edit rows: [[Shorts; 2]; 32]) {
   for at, step in steps {
-    for row in 0..2 {
-      for half in 0..2 {
+    for half in 0..2 {
+      for row in 0..2 {
         rows[2 * at + row][half] = unweave(step[2 * half], step[2 * half + 1], row)
       }
     }
   }
-
-  Tile { steps, rows, loudness }
 }
 
 // Where a row keeps column k of the first or second 16. It's the order that the processor can weave
@@ -101,6 +140,7 @@ inline fn add_sums(edit totals: Totals, sums: Sums) {
 }
 
 // Adds the products of each of the strands with the tile's columns. `norm` is that of the loudest.
+// The `upcoming` strands are fetched into the cache meanwhile.
 pub simd fn Tile.add_products(
   self,
   edit products: [Totals; strip_size],
