@@ -123,7 +123,8 @@ test "any cells are read as the plain version reads them" (seed: u32, rows: u8) 
     text.add(line.join(",") + (if rng.chance(crlf) { "\r\n" } else { "\n" }))
   }
 
-  expect_plain_block(if rng.chance(0.5) { text } else { text.trim_end() + " " }, styles.size)
+  unended = text.trim_suffix("\n").trim_suffix("\r")
+  expect_plain_block(if rng.chance(0.5) { text[..] } else { unended }, styles.size)
 }
 
 test "each odd cell is read as the plain version reads it" {

@@ -41,18 +41,24 @@ pub inline fn to_float(digits: i32, places: Places) -> F64 {
   if digits == no_digits { missing } else { F64(digits) / powers_of_ten[places] }
 }
 
+// Words are read in order, so this and `floats_at` also fetch the one that's 2 KB further on.
 pub inline fn Numbers.digits_at(self, at: Size) -> [i32; word_rows] {
   var digits = [no_digits; word_rows]
   match @store {
     :bytes(all) => {
+      all.prefetch(at + 2048)
       word = all[at..at + word_rows]
       for k in 0..word_rows { digits[k] = widened(i32(word[k]), i32(i8.min_value())) }
     }
     :shorts(all) => {
+      for line in 0..2 { all.prefetch(at + 1024 + 32 * line) }
       word = all[at..at + word_rows]
       for k in 0..word_rows { digits[k] = widened(i32(word[k]), i32(i16.min_value())) }
     }
-    :longs(all) => digits.copy_from(all[at..at + word_rows])
+    :longs(all) => {
+      for line in 0..4 { all.prefetch(at + 512 + 16 * line) }
+      digits.copy_from(all[at..at + word_rows])
+    }
     :floats(_) => panic("only decimals have digits")
   }
 
@@ -66,6 +72,7 @@ inline fn widened(digits: i32, least: i32) -> i32 {
 pub inline fn Numbers.floats_at(self, at: Size) -> [F64; word_rows] {
   var values = [missing; word_rows]
   if @store is :floats(all) {
+    for line in 0..8 { all.prefetch(at + 256 + 8 * line) }
     values.copy_from(all[at..at + word_rows])
   } else {
     digits = @digits_at(at)
