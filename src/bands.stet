@@ -6,7 +6,7 @@
 // gaps, which are then subtracted from x's totals. A sparse y takes its products on the way.
 import ./centering { Loudness, limb_base }
 import ./short_tiles
-import ./slabs { Floats, Member, Moments, Slab, Strand, slab_rows }
+import ./slabs { Density, Floats, Member, Moments, Row, Slab, Strand, slab_rows }
 import ./wide_tiles
 
 // The members from `start` up to `end`.
@@ -14,6 +14,10 @@ pub data Span { start: Size, end: Size }
 
 // Where the sums with one other column start in a band's totals, if it takes them.
 data Slots { products: u32?, masked: u32? }
+
+inline fn Slots.takes_products_as(self, other: Member, density: Density) -> Bool {
+  @products is not none and other.density == density
+}
 
 // The columns are all short or all wide, and are few enough for a tile.
 pub type Band {
@@ -31,15 +35,15 @@ pub fn width_for(member: Member) -> Size {
 // Whether the band of member x takes its products with member y, or leaves them to y's band. If
 // both are dense that's the earlier one's job, so short members have to come before wide ones.
 pub fn takes_products(members: [Member], x: Size, y: Size) -> Bool {
-  if members[x].is_sparse == members[y].is_sparse { x < y } else { members[y].is_sparse }
+  if members[x].is_dense() == members[y].is_dense() { x < y } else { members[x].is_dense() }
 }
 
 pub fn Band.new(members: [Member], columns: Span, others: Span) -> Band {
   width = width_for(members[columns.start])
 
   // If any of the columns takes some products, the first of its kind does.
-  firsts = [false, true].filter_map(is_sparse => {
-    members[columns.start..columns.end].find_where(member => member.is_sparse == is_sparse)
+  firsts = [false, true].filter_map(is_dense => {
+    members[columns.start..columns.end].find_where(member => member.is_dense() == is_dense)
   })
 
   var slots = List<Slots>(), size = 0
@@ -80,12 +84,17 @@ pub fn Band.add(edit self, members: [Member], slabs: [Slab], height: Size) {
   }
 }
 
-// The dense columns that the band takes products with.
-fn Band.dense_others(self, members: [Member]) -> List<Size> {
+// The dense columns that the band takes products with, apart from any that's all zeros in this
+// slab.
+fn Band.dense_others(self, members: [Member], slabs: [Slab]) -> List<Size> {
   var found = List<Size>()
   for at, slots in @slots {
     other = @others.start + at
-    if slots.products is not none and not members[other].is_sparse { found.push(other) }
+    if slots.products is not none
+        and members[other].is_dense()
+        and slabs[other].moments.squares > 0.0 {
+      found.push(other)
+    }
   }
 
   found
@@ -152,63 +161,68 @@ fn Band.add_short(edit self, members: [Member], slabs: [Slab], height: Size) {
 simd fn Band.visit_short(edit self, tile: short_tiles.Tile, members: [Member], slabs: [Slab]) {
   whole = @whole_slab<short_tiles.width>(slabs)
   for other in @others.start..@others.end {
-    slots = @slots[other - @others.start]
-    at = slots.masked else continue
-    @prefetch<short_tiles.width>(at, slabs, other)
-    member = members[other]
-    visited = match if member.is_sparse and slots.products is not none {
-      member.centering.limbs
-    } else {
-      0
-    } {
-      0 => @visit_with<0>(tile, member, slabs[other], other)
-      1 => @visit_with<1>(tile, member, slabs[other], other)
-      2 => @visit_with<2>(tile, member, slabs[other], other)
-      3 => @visit_with<3>(tile, member, slabs[other], other)
-      else => @visit_with<4>(tile, member, slabs[other], other)
+    (slots, member, slab) = (@slots[other - @others.start], members[other], slabs[other])
+    largest = member.centering.loudness.largest
+    if slots.takes_products_as(member, :rare) {
+      _ = @visit_short_with<1>(tile, other, slab.nonzero, slab.limbs, largest)
     }
 
-    @add_masked(at, slabs[other], whole, visited)
+    at = slots.masked else continue
+    @prefetch<short_tiles.width>(at, slabs, other)
+    limbs = if slots.takes_products_as(member, :sparse) { slab.limbs.size } else { 0 }
+    visited = match limbs {
+      0 => @visit_short_with<0>(tile, other, slab.visits, [], 0)
+      1 => @visit_short_with<1>(tile, other, slab.visits, slab.limbs, largest)
+      2 => @visit_short_with<2>(tile, other, slab.visits, slab.limbs, largest)
+      3 => @visit_short_with<3>(tile, other, slab.visits, slab.limbs, largest)
+      else => @visit_short_with<4>(tile, other, slab.visits, slab.limbs, largest)
+    }
+
+    @add_masked(at, slab, whole, visited)
   }
 }
 
-inline fn Band.visit_with<n>(
+// Visits some rows, and adds the products with `n` of the other column's limbs.
+inline fn Band.visit_short_with<n>(
   edit self,
   tile: short_tiles.Tile,
-  member: Member,
-  slab: Slab,
   other: Size,
+  rows: [Row],
+  limbs: [Strand],
+  largest: Int,
 ) -> Masked<short_tiles.width> {
   zeros = [0.0; short_tiles.width]
   var sums = zeros, squares = zeros, products = [zeros; n]
-  largest = if n == 0 { 0 } else { member.centering.loudness.largest }
-  tile.visit<n>(edit sums, edit squares, edit products, slab.visits, slab.limbs[..n], largest)
+  tile.visit<n>(edit sums, edit squares, edit products, rows, limbs, largest)
   for limb in 0..n { @add_products(other, products[limb], limb) }
   Masked { sums, squares }
 }
 
 simd fn Band.multiply_short(edit self, tile: short_tiles.Tile, members: [Member], slabs: [Slab]) {
   var strands = List<read Strand>(), owners = List<(Size, Int)>()
-  for other in @dense_others(members) {
+  for other in @dense_others(members, slabs) {
     for limb, strand in slabs[other].strands() {
       strands.push(strand)
       owners.push((other, limb))
     }
   }
 
-  // The last strip is filled out with a strand whose products aren't used.
-  while strands.size % short_tiles.strip_size != 0 { strands.push(slabs[@columns.start].shorts[0]) }
-  for start in 0..owners.size by short_tiles.strip_size {
-    strip = owners[start..].first_items(short_tiles.strip_size)
+  // The last strip is filled out, and followed by another, with a strand whose products aren't
+  // used.
+  size = short_tiles.strip_size
+  while strands.size < owners.size.round_up(size) + size {
+    strands.push(slabs[@columns.start].shorts[0])
+  }
+
+  for start in 0..owners.size by size {
+    strip = owners[start..].first_items(size)
     var products = [[0.0; short_tiles.width]; short_tiles.strip_size], norm = 1
     for (other, _) in strip { norm = max(norm, members[other].centering.loudness.norm) }
     tile.add_products(
       edit products,
-      strands[start..][..short_tiles.strip_size],
+      strands[start..][..size],
       norm,
-      strands[
-        min(start + short_tiles.strip_size, strands.size - short_tiles.strip_size)..
-      ][..short_tiles.strip_size],
+      strands[start + size..][..size],
     )
     for at, (other, limb) in strip { @add_products(other, products[at], limb) }
   }
@@ -224,28 +238,41 @@ fn Band.add_wide(edit self, members: [Member], slabs: [Slab], height: Size) {
 
 simd fn Band.visit_wide(edit self, tile: wide_tiles.Tile, members: [Member], slabs: [Slab]) {
   whole = @whole_slab<wide_tiles.width>(slabs)
-  zeros = [0.0; wide_tiles.width]
   for other in @others.start..@others.end {
-    slots = @slots[other - @others.start]
-    at = slots.masked else continue
-    @prefetch<wide_tiles.width>(at, slabs, other)
-    slab = slabs[other]
-    var sums = zeros, squares = zeros
-    if members[other].is_sparse and slots.products is not none {
-      var products = [zeros; 1]
-      tile.visit<1>(edit sums, edit squares, edit products, slab.visits, slab.factors)
-      @add_products(other, products[0], 0)
-    } else {
-      var nothing = [zeros; 0]
-      tile.visit<0>(edit sums, edit squares, edit nothing, slab.visits, [])
+    (slots, member, slab) = (@slots[other - @others.start], members[other], slabs[other])
+    if slots.takes_products_as(member, :rare) {
+      _ = @visit_wide_with<1>(tile, other, slab.nonzero, slab.factors)
     }
 
-    @add_masked(at, slab, whole, Masked { sums, squares })
+    at = slots.masked else continue
+    @prefetch<wide_tiles.width>(at, slabs, other)
+    visited = if slots.takes_products_as(member, :sparse) {
+      @visit_wide_with<1>(tile, other, slab.visits, slab.factors)
+    } else {
+      @visit_wide_with<0>(tile, other, slab.visits, [])
+    }
+
+    @add_masked(at, slab, whole, visited)
   }
 }
 
+// Visits some rows and, if `n` is 1, adds the products with the other column's factors.
+inline fn Band.visit_wide_with<n>(
+  edit self,
+  tile: wide_tiles.Tile,
+  other: Size,
+  rows: [Row],
+  factors: [F64],
+) -> Masked<wide_tiles.width> {
+  zeros = [0.0; wide_tiles.width]
+  var sums = zeros, squares = zeros, products = [zeros; n]
+  tile.visit<n>(edit sums, edit squares, edit products, rows, factors)
+  for only in 0..n { @add_products(other, products[only], 0) }
+  Masked { sums, squares }
+}
+
 simd fn Band.multiply_wide(edit self, tile: wide_tiles.Tile, members: [Member], slabs: [Slab]) {
-  for strip in @dense_others(members).chunks(wide_tiles.strip_size) {
+  for strip in @dense_others(members, slabs).chunks(wide_tiles.strip_size) {
     // The last strip is filled out with a column whose products aren't used.
     var others = List<read Floats>()
     for at in 0..wide_tiles.strip_size {

@@ -35,6 +35,7 @@ pub type Centering {
   mapping: Mapping,
   pub readonly limbs: LimbCount,
   pub readonly loudness: Loudness = wide_loudness,
+  pub readonly most_nonzero: Size,  // A bound on how many of the numbers aren't 0.
   pub readonly blur: F64,  // How far a whole number may be from the value that it stands for.
 }
 
@@ -62,14 +63,21 @@ fn by_digits(column: Column) -> Centering? {
   blur = if unit == 1.0 { 0.0 } else { max(-low, high) * F64.epsilon() / 2.0 }
   if blur > max_blur * (squares / F64(column.count)).sqrt() { return none }
 
+  most_nonzero = squares.to_int(0, column.count) else column.count
   largest = max(high - mean, mean - low)
   if largest.to_int(1, i16.max_value()) is some(short)
       and peak.sqrt().ceil().to_int(1, max_norm) is some(norm)
       and squares < max_exact {
-    return Centering { mapping, limbs: 1, loudness: Loudness { largest: short, norm }, blur }
+    return Centering {
+      mapping,
+      limbs: 1,
+      loudness: Loudness { largest: short, norm },
+      most_nonzero,
+      blur,
+    }
   }
 
-  Centering { mapping, limbs: if largest <= limit(2) { 2 } else { 3 }, blur }
+  Centering { mapping, limbs: if largest <= limit(2) { 2 } else { 3 }, most_nonzero, blur }
 }
 
 fn by_floats(column: Column) -> Centering {
@@ -81,7 +89,12 @@ fn by_floats(column: Column) -> Centering {
   zoom.factor = (limit(limbs) - 2.0) / largest
 
   // Each value is rounded twice as a float, and then to a whole number.
-  Centering { mapping: :floats(zoom), limbs, blur: limit(limbs) * F64.epsilon() + 0.5 }
+  Centering {
+    mapping: :floats(zoom),
+    limbs,
+    most_nonzero: column.count,
+    blur: limit(limbs) * F64.epsilon() + 0.5,
+  }
 }
 
 // A missing cell becomes 0, which adds nothing to a sum.

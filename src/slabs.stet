@@ -16,27 +16,40 @@ pub type Floats = [F64; slab_rows]
 
 pub data Moments { sum: F64 = 0.0, squares: F64 = 0.0 }
 
-// A column that varies, and how its sums are to be taken.
-//
-// A *dense* column's products are taken over every row, with 0 for a missing cell. A *sparse* one's
-// are taken over just the rows where it has values, along with the sums that it masks.
-pub data Member { column: read Column, centering: Centering, is_sparse: Bool }
-  where not is_sparse or column.count < column.rows
+// Which rows a column's products are taken over.
+// - `dense`: all of them, with 0 for a missing cell.
+// - `sparse`: those where it has values, along with the sums that it masks.
+// - `rare`: those where its number isn't 0, as with a flag that's seldom set.
+pub type Density = dense | sparse | rare
 
+// A column that varies, and how its sums are to be taken.
+pub data Member { column: read Column, centering: Centering, density: Density }
+  where density is not :sparse or column.count < column.rows,
+    density is not :rare or centering.is_short()
+
+// Chooses the density that's the least work, counted in visits to a row. Taking products over every
+// row costs about as much as visiting a fifth of them, and taking them on the way makes a visit a
+// little slower.
 pub fn Member.of(column: Column) -> Member {
-  // Either way, the sums that it masks visit some rows. Taking the products over every row costs
-  // about as much as visiting a fifth of them, and taking them on the way makes a visit a little
-  // slower.
-  var dense_visits = 0
+  centering = Centering.of(column)
+  var masking = 0
   for words in column.mask.chunks(slab_rows / word_rows) {
     count = words.sum(word => word.count_ones())
-    dense_visits += min(count, words.size * word_rows - count)
+    masking += min(count, words.size * word_rows - count)
   }
 
-  is_cheaper = column.count + column.count / 8 < dense_visits + column.rows / 5
-  is_sparse = is_cheaper and column.count < column.rows
-  Member { column, centering: Centering.of(column), is_sparse }
+  var density = Density.dense, least = masking + column.rows / 5
+  if centering.is_short() and masking + with_products(centering.most_nonzero) < least {
+    (density, least) = (:rare, masking + with_products(centering.most_nonzero))
+  }
+
+  if column.count < column.rows and with_products(column.count) < least { density = :sparse }
+  Member { column, centering, density }
 }
+
+fn with_products(visits: Size) -> Int { visits + visits / 8 }
+
+pub fn Member.is_dense(self) -> Bool { @density is :dense }
 
 // Whether the sums that this column masks differ from the other columns' totals.
 pub fn Member.has_gaps(self) -> Bool { @column.count < @column.rows }
@@ -49,20 +62,23 @@ pub type Slab {
   pub readonly moments: Moments = Moments {},  // Of this slab.
   pub readonly totals: Moments = Moments {},   // Of all the slabs so far.
 
-  // The rows with values or, if the column is dense and it has fewer gaps, those with gaps.
+  // The rows with values or, if the column isn't sparse and has fewer gaps, those with gaps.
   pub readonly visits: List<Row> = [],
   pub readonly visits_gaps: Bool = false,
 
-  // A sparse column's numbers in the rows that it visits.
+  // The rows where a rare column's number isn't 0.
+  pub readonly nonzero: List<Row> = [],
+
+  // The numbers in a sparse column's visits, or a rare one's nonzero rows.
   pub readonly factors: List<F64> = [],
 
-  // The limbs of a sparse column's factors, or of a dense and wide one's numbers.
+  // The limbs of the factors, or of a dense and wide column's numbers.
   pub readonly limbs: List<Strand>,
 }
 
 pub fn Slab.new(member: Member) -> Slab {
   is_short = member.centering.is_short()
-  limbs = if is_short and not member.is_sparse { 0 } else { member.centering.limbs }
+  limbs = if is_short and member.is_dense() { 0 } else { member.centering.limbs }
   Slab {
     shorts: List.filled(Int(is_short), [0; slab_rows]),
     floats: List.filled(Int(not is_short), [0.0; slab_rows]),
@@ -87,14 +103,23 @@ pub fn Slab.load(edit self, member: Member, start: Size, height: Size) {
 
   @totals = Moments { sum: @totals.sum + @moments.sum, squares: @totals.squares + @moments.squares }
   if member.has_gaps() {
-    @list_visits(member.column.mask[start / word_rows..][..height / word_rows], member.is_sparse)
+    mask = member.column.mask[start / word_rows..][..height / word_rows]
+    is_mostly_full = 2 * mask.sum(word => word.count_ones()) > height
+    @visits_gaps = is_mostly_full and member.density is not :sparse
+    list_rows(mask, @visits_gaps, edit @visits)
   }
 
-  if member.is_sparse {
-    @gather_factors()
-    split_all(@factors, edit @limbs)
-  } else if not member.centering.is_short() {
-    split_all(@floats[0][..height], edit @limbs)
+  match member.density {
+    :dense => if @floats.first() is some(floats) { split_all(floats[..height], edit @limbs) }
+    :sparse => {
+      gather(@shorts, @floats, @visits, edit @factors)
+      split_all(@factors, edit @limbs)
+    }
+    :rare => {
+      list_rows(nonzero_mask(@shorts[0][..height]), false, edit @nonzero)
+      gather(@shorts, @floats, @nonzero, edit @factors)
+      split_all(@factors, edit @limbs)
+    }
   }
 }
 
@@ -140,11 +165,18 @@ simd fn load_floats(edit floats: Floats, member: Member, start: Size, height: Si
   Moments { sum: sum_of_lanes(sums), squares: sum_of_lanes(squares) }
 }
 
-simd fn Slab.list_visits(edit self, mask: [u64], is_sparse: Bool) {
-  @visits_gaps = not is_sparse and 2 * mask.sum(word => word.count_ones()) > mask.size * word_rows
+simd fn nonzero_mask(shorts: [i16]) -> List<u64> {
+  List.filled_by(shorts.size / word_rows, at => {
+    word = shorts[at * word_rows..][..word_rows]
+    masks.bitmask_x64(k => word[k] != 0)
+  })
+}
+
+// Lists the rows whose bits are set, or those whose bits are clear.
+simd fn list_rows(mask: [u64], of_clear_bits: Bool, edit found: List<Row>) {
   var rows = [Row(slab_rows); slab_rows + 1], count = 0
   for at, word in mask {
-    var bits = if @visits_gaps { ~word } else { word }
+    var bits = if of_clear_bits { ~word } else { word }
     while bits != 0 {
       rows[count] = Row(u16(at * word_rows + masks.first_set_bit(bits)))
       count += 1
@@ -152,19 +184,19 @@ simd fn Slab.list_visits(edit self, mask: [u64], is_sparse: Bool) {
     }
   }
 
-  @visits.clear()
-  @visits.extend(rows[..count.round_up(2)])
+  found.clear()
+  found.extend(rows[..count.round_up(2)])
 }
 
 // The factors are padded with zeros to a whole number of words.
-fn Slab.gather_factors(edit self) {
-  @factors.clear()
-  @factors.grow_to(@visits.size.round_up(word_rows), 0.0)
-  visits = if @visits.last() == slab_rows { @visits[..@visits.size - 1] } else { @visits[..] }
-  if @shorts.first() is some(shorts) {
-    for at, row in visits { @factors[at] = F64(shorts[row]) }
+fn gather(shorts: [Strand], floats: [Floats], rows: [Row], edit factors: List<F64>) {
+  factors.clear()
+  factors.grow_to(rows.size.round_up(word_rows), 0.0)
+  real_rows = if rows.last() == slab_rows { rows[..rows.size - 1] } else { rows }
+  if shorts.first() is some(strand) {
+    for at, row in real_rows { factors[at] = F64(strand[row]) }
   } else {
-    for at, row in visits { @factors[at] = @floats[0][row] }
+    for at, row in real_rows { factors[at] = floats[0][row] }
   }
 }
 

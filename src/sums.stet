@@ -7,7 +7,7 @@ import ./slabs { Member, Moments, Slab, slab_rows }
 // Members have to be in this order. A tile's runs are as short as its loudest column needs, so
 // columns that are about as loud go together.
 pub fn rank(member: Member) -> (Bool, Bool, Int) {
-  (not member.centering.is_short(), member.is_sparse, member.centering.loudness.largest)
+  (not member.centering.is_short(), not member.is_dense(), member.centering.loudness.largest)
 }
 
 pub type Sums { members: [Member], bands: List<Band>, band_of: List<Size>, totals: List<Moments> }
@@ -58,7 +58,7 @@ inline fn Sums.side(self, x: Size, y: Size, shared: Size) -> Side {
   moments = @bands[@band_of[x]].masked(x, y) else @totals[x]
 
   // A short column's sums are exact, and a sparse column subtracts nothing.
-  if @members[x].centering.is_short() or @members[y].is_sparse {
+  if @members[x].centering.is_short() or @members[y].density is :sparse {
     Side { moments, source_count: shared, source_squares: moments.squares }
   } else {
     Side { moments, source_count: @members[x].column.count, source_squares: @totals[x].squares }
