@@ -47,7 +47,7 @@ fn score_members(members: [Member], min_shared: MinShared, square_size: Size) ->
     Span { start: at * members.size / count, end: (at + 1) * members.size / count }
   })
 
-  var scores = parallel.filled_by(members.size, at => List.filled(members.size - 1 - at, unscored))
+  var scores = List.filled(members.size, List<i32>())
   for at, xs in spans {
     for ys in spans[at..] {
       var square = copy members[xs.start..xs.end]
@@ -55,15 +55,11 @@ fn score_members(members: [Member], min_shared: MinShared, square_size: Size) ->
       if ys != xs { square.extend(members[ys.start..ys.end]) }
       sums = Sums.of(square, xs.end - xs.start)
       scores[xs.start..xs.end].parallel_chunks(batch_size, (first_x, edit batch) => {
-        score_batch(
-          square,
-          sums,
-          first_x,
-          first_y,
-          ys.start - xs.start - first_y,
-          edit batch,
-          min_shared,
-        )
+        for k, edit row in batch {
+          row.reserve(members.size - (xs.start + first_x + k + 1) - row.size)
+        }
+
+        score_batch(square, sums, first_x, first_y, edit batch, min_shared)
       })
     }
   }
@@ -72,35 +68,35 @@ fn score_members(members: [Member], min_shared: MinShared, square_size: Size) ->
 }
 
 // Scores some of a square's members, from `first_x` on, with those from `first_y` on that come
-// after them. The square leaves out `skipped` members between the two.
+// after them, and adds the scores to their rows.
 simd fn score_batch(
   square: [Member],
   sums: Sums,
   first_x: Size,
   first_y: Size,
-  skipped: Size,
-  edit scores: [List<i32>],
+  edit rows: [List<i32>],
   min_shared: MinShared,
 ) {
   error = bands.relative_error(square[0].column.rows)
-  var x_floats = List.filled(scores.size, List<F64>())
+  var x_floats = List.filled(rows.size, List<F64>())
   for y in max(first_y, first_x + 1)..square.size {
     var y_floats = List<F64>()
-    for x in first_x..min(first_x + scores.size, y) {
+    for x in first_x..min(first_x + rows.size, y) {
       pair = sums.pair(x, y)
-      (of_x, of_y) = (square[x], square[y])
-      found = match judge(of_x, of_y, pair, min_shared, error) {
-        :unscored => continue
-        :sure(correlation) => correlation
+      correlation = match judge(square[x], square[y], pair, min_shared, error) {
+        :unscored => none
+        :sure(found) => some(found)
         :doubtful =>
-          redo(of_x, of_y, pair.shared, edit x_floats[x - first_x], edit y_floats) else continue
+          redo(square[x], square[y], pair.shared, edit x_floats[x - first_x], edit y_floats)
       }
 
-      scores[x - first_x][y + skipped - x - 1] = i32(score.from_correlation(found))
+      cell = if correlation is some(found) { i32(score.from_correlation(found)) } else { unscored }
+      rows[x - first_x].push(cell)
     }
   }
 }
 
+// A column's values are kept in its list of floats for the next time.
 fn redo(
   x: Member,
   y: Member,
