@@ -1,6 +1,5 @@
 // Scores every pair of columns. Nearly all scores come from the tiles' sums. A pair whose sums may
 // have lost too much to rounding is worked out again by itself.
-import hint
 import parallel
 import ./bands { Span }
 import ./careful
@@ -104,7 +103,6 @@ fn redo(
   edit x_floats: List<F64>,
   edit y_floats: List<F64>,
 ) -> F64? {
-  hint.no_inline()
   x.column.numbers.with_floats(edit x_floats, xs => {
     y.column.numbers.with_floats(edit y_floats, ys => careful.correlation(xs, ys, shared))
   })

@@ -4,7 +4,6 @@
 // Vector code has no cheap test for overflow, so the arithmetic here wraps. The bit tricks need
 // that. Offsets and counts are far too small to wrap, and a cell with too many digits is marked as
 // flawed.
-import hint
 import ./cells { missing_markers }
 import ./column { lanes }
 import ./numbers { Places, max_digits, missing, no_digits, powers_of_ten }
@@ -299,7 +298,6 @@ pub simd fn to_floats(groups: [Group], edit out: [F64]) {
 }
 
 fn Group.round_singly(self, chosen: u8, edit cells: [F64]) {
-  hint.no_inline()
   for k in 0..lanes {
     if (chosen >> k) & 1 == 1 { cells[k] = F64.from_decimal(@digits[k], -Int(@places[k])) }
   }
