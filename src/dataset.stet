@@ -19,6 +19,9 @@ const rows_per_piece = 120
 
 const pieces_per_round = 16
 
+// How many places are looked at to guess the number of rows.
+const sampled_spots = 64
+
 const byte_order_mark: [u8; 3] = [0xef, 0xbb, 0xbf]
 
 pub data Dataset { rows: Size, columns: List<Column>, skipped: List<Skipped> }
@@ -143,7 +146,7 @@ fn read_table(source: Source, separator: Separator, piece_bytes: Size?) -> Datas
     at = parts[parts.size - 1].end
     new_rows = parts.sum(part => part.blocks.sum(block => block.rows))
     if rows == 0 {
-      expected = expected_rows(new_rows, at - header.end, source.size() - at)
+      expected = new_rows + expected_rows(source, header, at)
       growing.fill(:numeric(Numbers.new(expected)))
     }
 
@@ -154,9 +157,25 @@ fn read_table(source: Source, separator: Separator, piece_bytes: Size?) -> Datas
   finish(header.names, growing, rows)
 }
 
-// Errs a little on the high side, since a column that outgrows its room has to be moved.
-fn expected_rows(rows: Size, bytes: Size, bytes_left: Size) -> Size {
-  rows + Size(i128(rows) * bytes_left * 21 / 20 / bytes)
+// Guesses how many rows there are from `start` on, by counting the ends of cells in samples from
+// all over, since rows can be longer in some parts of a table than in others. It errs a little on
+// the high side, because a column that outgrows its room has to be moved.
+fn expected_rows(source: Source, header: Header, start: Size) -> Size {
+  left = source.size() - start
+  stride = left / sampled_spots
+  window = min(stride, 2 * header.row_bytes + 8192)
+  if window == 0 { return 0 }
+  var cells = 0
+  for spot in 0..sampled_spots {
+    from = start + spot * stride + (stride - window) / 2
+    cells += count_cell_ends(source.read(from, from + window), header.separator)
+  }
+
+  Size(i128(left) * cells * 102 / 100 / (sampled_spots * window) / header.names.size)
+}
+
+simd fn count_cell_ends(text: [u8], separator: u8) -> Size {
+  text.count(byte => (byte == separator) | (byte == '\n'))
 }
 
 fn Growing.add(edit self, parts: [Part], position: Size) {

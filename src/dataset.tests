@@ -90,3 +90,11 @@ test "a row may be far longer than a piece" {
   dataset = parse_text("a,b\n1,2\n3,\"{"4,5\n".repeat(100)}\"\n6,7\n", ',', 5)
   expect cells_of(dataset, 0) == [1.0, 3.0, 6.0]
 }
+
+// A wrong guess would give the same columns, and they'd only take up to twice the memory.
+test "the number of rows is guessed well, even if they get shorter" {
+  text = "a,b\n" + "{"1".repeat(300)},2\n".repeat(3200) + "{"1".repeat(98)},2\n".repeat(9600)
+  input = Source.bytes(copy text.bytes)
+  header = read_header(input, ',')
+  expect 12_800 <= expected_rows(input, header, header.end) <= 13_300
+}
