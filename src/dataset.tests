@@ -1,3 +1,5 @@
+import random
+
 fn parse_text(text: Str, separator: Separator? = none, piece_bytes: Size? = none) -> Dataset {
   parse(:bytes(copy text.bytes), separator, piece_bytes)
 }
@@ -97,4 +99,51 @@ test "the number of rows is guessed well, even if they get shorter" {
   input = Source.bytes(copy text.bytes)
   header = read_header(input, ',')
   expect 12_800 <= expected_rows(input, header, header.end) <= 13_300
+}
+
+// The plain version, which takes the whole text a cell at a time. It returns the number of rows.
+fn plain_rows(text: Str) -> Size {
+  var cursor = Cursor.new(text, ',', 0), widths = List<Size>()
+  while cursor.find_row() {
+    start = cursor.at
+    var width = 0, has_more = true
+    while has_more and (widths.is_empty() or width < widths[0]) {
+      cursor.skip_cell()
+      has_more = cursor.find_cell()
+      width += 1
+    }
+
+    if has_more or width != (widths.first() else width) {
+      fail Damage { at: start, kind: :wrong_cell_count }
+    }
+
+    widths.push(width)
+  }
+
+  widths.size - 1
+}
+
+test "any damage is reported as the plain version finds it" (seed: u32, piece_bytes: u8) {
+  var rng = random.new(seed), text = "a,b,c\n"
+  cells = ["1", "-2.5", "", "NA", "x", "\"3\"", "\"p,\nq\"", "0.12345678901234567"]
+  for _ in 0..rng.below(30) {
+    text.add(List.filled_by(3, _ => cells[rng.below(cells.size)]).join(","))
+    text.add(["\n", "\n", "\r\n", "\n\n"][rng.below(4)])
+  }
+
+  for _ in 0..rng.below(3) {
+    text.insert(6 + rng.below(text.size - 5), ["\"", ",", "\r", "\n", "7"][rng.below(5)])
+  }
+
+  expected = plain_rows(text) catch damage {
+    line = 1 + text.bytes[..damage.at].count(byte => byte == '\n')
+    _ = parse_text(text, ',', 1 + Int(piece_bytes)) catch csv.ParseError(e) {
+      expect e == csv.ParseError { line, kind: damage.kind }
+      return
+    }
+
+    panic("damaged text was accepted")
+  }
+
+  expect parse_text(text, ',', 1 + Int(piece_bytes)).rows == expected
 }
