@@ -4,6 +4,7 @@
 // Vector code has no cheap test for overflow, so the arithmetic here wraps. The bit tricks need
 // that. Offsets and counts are far too small to wrap, and a cell with too many digits is marked as
 // flawed.
+import masks
 import ./cells { missing_markers }
 import ./column { lanes }
 import ./numbers { Places, max_digits, missing, no_digits, powers_of_ten }
@@ -269,10 +270,19 @@ const inverse_eights: [F64; 8] = [1e0, 1e-8, 1e-16, 1e-24, 1e-32, 1e-40, 1e-48, 
 // Far more than the relative error of a correction below, which is a few times 2^-53.
 const leeway = 1e-12
 
-// Writes the float that's nearest to each cell. It estimates the quotient of the digits and the
-// power of ten, and corrects that by the remainder. Only a cell that's almost exactly halfway
-// between two floats needs more.
-pub simd fn to_floats(groups: [Group], edit out: [F64]) {
+// Writes the float that's nearest to each cell.
+pub fn to_floats(groups: [Group], edit out: [F64]) {
+  var close_calls = List<Size>()
+  estimate_floats(groups, edit out, edit close_calls)
+  for at in close_calls {
+    (group, lane) = (groups[at / lanes], at % lanes)
+    out[at] = F64.from_decimal(group.digits[lane], -Int(group.places[lane]))
+  }
+}
+
+// Estimates the quotient of the digits and the power of ten, and corrects that by the remainder.
+// That gives the nearest float, unless a cell is almost exactly halfway between two.
+simd fn estimate_floats(groups: [Group], edit out: [F64], edit close_calls: List<Size>) {
   for index, group in groups {
     var values = [0.0; lanes], rivals = [0.0; lanes]
     for k in 0..lanes {
@@ -292,13 +302,10 @@ pub simd fn to_floats(groups: [Group], edit out: [F64]) {
       cells[k] = if group.digits[k] == gap { missing } else { values[k] }
     }
 
-    close_calls = lane_mask(k => values[k] != rivals[k])
-    if close_calls != 0 { group.round_singly(close_calls, edit cells) }
-  }
-}
-
-fn Group.round_singly(self, chosen: u8, edit cells: [F64]) {
-  for k in 0..lanes {
-    if (chosen >> k) & 1 == 1 { cells[k] = F64.from_decimal(@digits[k], -Int(@places[k])) }
+    var unsure = u64(lane_mask(k => values[k] != rivals[k]))
+    while unsure != 0 {
+      close_calls.push(index * lanes + masks.first_set_bit(unsure))
+      unsure = masks.clear_first_set_bit(unsure)
+    }
   }
 }
