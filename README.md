@@ -59,16 +59,21 @@ Columns are considered fullest first, and then from left to right. Each is kept 
 It exits with 1 for an empty or damaged table, and with 2 for a wrong option or if it can't read or write.
 
 ## How it works
-src/tiles.stet accumulates masked sums with SIMD, for 24 by 24 columns at a time, on all cores. src/correlate.stet bounds each pair's rounding error. If that could be too large, as when an outlier sits in a row that the pair doesn't share, src/careful.stet redoes the pair in three passes.
+1. **Reading.** src/dataset.stet reads pieces of the file on all cores, and src/groups.stet parses eight rows' cells at once. Counts and short decimals are kept as their digits, in 1, 2 or 4 bytes.
+2. **Centering.** src/centering.stet maps each column to whole numbers around zero. Most fit in 16 bits, which the processor multiplies exactly, and four times as fast as floats.
+3. **Sums.** src/bands.stet accumulates masked sums with SIMD, for tiles of 64 such columns or 32 wider ones, 2,048 rows at a time, on all cores.
+4. **Scores.** src/correlate.stet bounds each pair's error. If that could be too large, as when an outlier sits in a row that the pair doesn't share, src/careful.stet redoes the pair in three passes.
 
-These are times for the whole report, on four cores of a Xeon with AVX-512. Everything is held in memory.
+These are times for the whole report, on four cores of a shared Xeon with AVX-512. The tables are a mix of decimals, floats, counts, flags and gaps from `slow/make_load.py COLUMNS ROWS`, unless they say otherwise. The numbers are held in memory, and so is the text if it comes through a pipe.
 
 | Table | Time | Memory |
 |-|-|-|
-| 2,000 columns by 10,000 rows, 5% missing | 0.6 s, or 0.8 s with only AVX2 | 350 MB |
-| The same, with half missing | 1.0 s | |
-| The same, with outliers that have half the pairs redone | 3.6 s | |
-| 10,000 columns by 500 rows | 4 s | 500 MB |
+| 2,000 columns by 50,000 rows (600 MB) | 1.5 s, or 3.5 s with only AVX2 | 455 MB |
+| 2,000 columns by 10,000 rows | 0.45 s | 170 MB |
+| The same size, all floats of 17 digits, 5% missing | 0.8 s | 335 MB |
+| The same size, with outliers that have half the pairs redone | 5 s | 250 MB |
+| 10,000 columns by 500 rows | 2.4 s | 635 MB |
+| 7 columns by a million rows | 0.07 s | 30 MB |
 
 ## What's proved and what's tested
 **Proved,** for runs that finish, and taking the scores and shared row counts as given:
@@ -81,6 +86,7 @@ It's also proved that a pair isn't scored if it was found to have too few shared
 **Only tested:**
 - Shared row counts are exact, and **scores are within 0.000000001** of a plain version that uses exact arithmetic. That's for the cells as they're read, which is to the nearest 64-bit float. The tests include huge, tiny, nearly constant and far-from-zero columns.
 - A pair gets a score exactly when it shares enough rows and both columns vary on them.
+- The 16-bit sums don't overflow, and the vectors read each cell as a plain reader does.
 - Reading the table, ranking the pairs, ordering and drawing the map, and all printing.
 
 test/large.py checks the built program on 2,000 columns, and `PROGRAM=tmp/comove slow/full_size.sh` does so with 10,000 rows. Both need Python.

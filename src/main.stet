@@ -1,6 +1,6 @@
 // comove [FILE]
 //
-// The command line, input and output. Only source.stet touches a file too.
+// The command line and the output. The input is read through source.stet.
 import cli
 import cores
 import csv
