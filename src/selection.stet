@@ -35,6 +35,18 @@ pub fn select(columns: [Column], scores: Matrix, closeness: Closeness) -> List<V
     }
   }
 
+  // A dropped column's leader is preferred to it, and is its strongest match among such kept
+  // columns.
+  claim every at, verdict in result {
+    if verdict is :drop(leader) {
+      is_preferred(columns, leader.column, at) and every other in 0..result.size {
+        if result[other] is :keep and is_preferred(columns, other, at) {
+          not is_stronger(columns, scores, closeness, at, other, leader)
+        }
+      }
+    }
+  }
+
   order = fullest_first(columns)
   var verdicts = List.filled(columns.size, Verdict.keep), kept = List<Size>()
   for turn, at in order {
@@ -57,6 +69,20 @@ pub fn select(columns: [Column], scores: Matrix, closeness: Closeness) -> List<V
       every i in 0..j {
         if verdicts[order[i]] is :keep and verdicts[order[j]] is :keep {
           not is_close(columns, scores, closeness, order[j], order[i])
+        }
+      }
+    }
+
+    invariant every other in kept {
+      every later in turn..order.size { is_preferred(columns, other, order[later]) }
+    }
+
+    invariant every j in 0..turn {
+      if verdicts[order[j]] is :drop(leader) {
+        is_preferred(columns, leader.column, order[j]) and every i in 0..j {
+          if verdicts[order[i]] is :keep {
+            not is_stronger(columns, scores, closeness, order[j], order[i], leader)
+          }
         }
       }
     }
@@ -116,6 +142,20 @@ spec fn follows(
     and shared_rows(columns[at], columns[leader.column]) == leader.shared
 }
 
+// Whether `other` is a better match for the column at `at` than its leader is.
+spec fn is_stronger(
+  columns: [Column],
+  scores: Matrix,
+  closeness: Closeness,
+  at: Size,
+  other: Size,
+  leader: Leader,
+) -> Bool {
+  is_close(columns, scores, closeness, at, other)
+    and scores.score(at, other) is some(score)
+    and score.abs() > leader.score.abs()
+}
+
 // Of the kept columns that this one closely follows, returns the first with the strongest score.
 fn best_leader(
   columns: [Column],
@@ -126,6 +166,12 @@ fn best_leader(
 ) -> Leader? {
   claim if result is some(leader) {
     kept.has(leader.column) and follows(columns, scores, closeness, at, leader)
+  }
+
+  claim if result is some(leader) {
+    every other in kept {
+      not is_stronger(columns, scores, closeness, at, other, leader)
+    }
   }
 
   claim if result is none {
