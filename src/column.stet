@@ -1,6 +1,8 @@
 // A numeric column, in which any cell may be missing.
+part proofs/column
+
 import masks
-import ./numbers { Numbers, max_digits, no_digits, to_float, word_rows }
+import ./numbers { Numbers, max_digits, no_digits, present_floats, to_float, word_rows }
 
 // How many floats the vector code works on at once.
 pub const lanes = 8
@@ -14,15 +16,39 @@ pub type Column {
   pub readonly low: F64,          // The least value, or infinity if there are none.
   pub readonly high: F64,         // The greatest value, or minus infinity if there are none.
 }
+  claim @rows <= @numbers.size < @rows + word_rows
+  claim every row in @rows..@numbers.size { not @numbers.present()[row] }
+  claim is_mask_of(@mask, @numbers.present())
+  claim @count == @numbers.present().count(is_there => is_there)
+
+// Whether each row has a value.
+pub spec fn Column.present(self) -> [Bool] { @numbers.present()[..@rows] }
+
+// The plain count of the rows in which both columns have a value.
+pub spec fn rows_in_both(x: Column, y: Column) -> Int { count_both(x.present(), y.present()) }
+
+spec fn count_both(xs: [Bool], ys: [Bool]) -> Int {
+  range_list(0, min(xs.size, ys.size)).count(row => xs[row] and ys[row])
+}
+
+spec fn is_mask_of(mask: [u64], present: [Bool]) -> Bool {
+  present.size == word_rows * mask.size and every at, word in mask {
+    every k in 0..word_rows { has_bit(word, k) == present[word_rows * at + k] }
+  }
+}
 
 // Each of `values` is finite or `missing`.
 pub fn Column.new(name: Str, values: [F64]) -> Column {
+  claim result.present() == present_floats(values)
+
   var all = Numbers.new(values.size)
   all.add_floats(values)
   Column.of(name, all)
 }
 
 pub fn Column.of(name: Str, take all: Numbers) -> Column {
+  claim result.name == name, result.present() == (old all).present()
+
   rows = all.size
   all.finish()
   var mask = List.filled(all.size / word_rows, u64(0))
@@ -33,13 +59,19 @@ pub fn Column.of(name: Str, take all: Numbers) -> Column {
   }
 
   count = mask.sum(word => word.count_ones())
+  proof ones_are_values(mask, all.present())
   Column { name, rows, numbers: all, mask, count, low, high }
 }
 
 // Fills in the mask, and returns the least and greatest values.
 simd fn survey_floats(all: Numbers, edit mask: [u64]) -> (F64, F64) {
+  proved require all.size == word_rows * mask.size
+  claim is_mask_of(mask, all.present())
+
   var extent = Extent {}
   for at, edit word in mask {
+    invariant is_mask_of(mask[..at], all.present()[..word_rows * at])
+
     cells = all.floats_at(at * word_rows)
     word = masks.bitmask_x64(k => not cells[k].is_nan())
     for start in 0..word_rows by lanes { extent.include(vector_at(cells, start)) }
@@ -49,8 +81,13 @@ simd fn survey_floats(all: Numbers, edit mask: [u64]) -> (F64, F64) {
 }
 
 simd fn survey_decimals(all: Numbers, edit mask: [u64]) -> (F64, F64) {
+  proved require all.size == word_rows * mask.size
+  claim is_mask_of(mask, all.present())
+
   var lows = [max_digits; word_rows], highs = [no_digits; word_rows]
   for at, edit word in mask {
+    invariant is_mask_of(mask[..at], all.present()[..word_rows * at])
+
     cells = all.digits_at(at * word_rows)
     word = masks.bitmask_x64(k => cells[k] != no_digits)
     for k in 0..word_rows {
@@ -72,7 +109,13 @@ pub fn Column.is_constant(self) -> Bool { @low == @high }
 // Counts the rows in which both columns have a value.
 pub fn shared_rows(x: Column, y: Column) -> Size {
   require x.mask.size == y.mask.size
+  claim result == rows_in_both(x, y)
 
+  proof padding_is_not_shared(x, y)
+  proof full_column_shares_all(x, y)
+  proof full_column_shares_all(y, x)
+  proof sharing_is_mutual(x, y)
+  proof common_ones_are_shared(x.mask, y.mask, x.numbers.present(), y.numbers.present())
   if x.count == x.rows and y.rows <= x.rows { return y.count }
   if y.count == y.rows and x.rows <= y.rows { return x.count }
   count_common(x.mask, y.mask)
@@ -80,18 +123,32 @@ pub fn shared_rows(x: Column, y: Column) -> Size {
 
 simd fn count_common(xs: [u64], ys: [u64]) -> Size {
   require xs.size == ys.size
+  claim result == common_ones(xs, ys, xs.size)
 
-  // The counts are at most 64 a word, so they can't wrap.
   var counts = [u64(0); lanes], at = 0, count = 0
   while at + lanes <= xs.size {
+    invariant at <= xs.size, every k in 0..lanes { counts[k] <= word_rows * at }
+    invariant lane_total(counts) == common_ones(xs, ys, at)
+
     for k in 0..lanes {
       counts[k] = counts[k] +% u64((xs[at + k] & ys[at + k]).count_ones())
+    }
+
+    prove every n in at..=at + lanes {
+      n == at
+        or common_ones(xs, ys, n)
+          == common_ones(xs, ys, n - 1) + (xs[n - 1] & ys[n - 1]).count_ones()
     }
 
     at += lanes
   }
 
-  for k in at..xs.size { count += (xs[k] & ys[k]).count_ones() }
+  for k in at..xs.size {
+    invariant lane_total(counts) + count == common_ones(xs, ys, k)
+
+    count += (xs[k] & ys[k]).count_ones()
+  }
+
   var total: u64 = 0
   for k in 0..lanes { total = total +% counts[k] }
   count + Int(total)

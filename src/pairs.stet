@@ -1,5 +1,5 @@
 // Finds the strongest pairs.
-import ./column { Column, shared_rows }
+import ./column { Column, rows_in_both, shared_rows }
 import ./matrix { Matrix }
 import ./score { Score }
 
@@ -13,12 +13,19 @@ fn is_weaker(a: Pair, b: Pair) -> Bool { a.rank() > b.rank() }
 pub data Ranking { strongest: List<Pair>, scored: Size }
 
 pub fn rank(columns: [Column], scores: Matrix, limit: Size) -> Ranking {
+  // Each pair is listed with its own score, and the exact number of rows that it shares.
+  claim every pair in result.strongest { is_true_of(columns, scores, pair) }
+
   var best = Heap<Pair>(), scored = 0
 
   // Most pairs lose on their score alone, which saves counting their rows.
   var least_strength = if limit == 0 { score.perfect + 1 } else { 0 }
   for second in 0..scores.size {
+    invariant every pair in best.items() { is_true_of(columns, scores, pair) }
+
     scores.each_before(second, (first, found) => {
+      invariant every pair in best.items() { is_true_of(columns, scores, pair) }
+
       scored += 1
       if found.abs() < least_strength { return }
       shared = shared_rows(columns[first], columns[second])
@@ -31,4 +38,10 @@ pub fn rank(columns: [Column], scores: Matrix, limit: Size) -> Ranking {
   }
 
   Ranking { strongest: best.unordered().sorted_by(pair => pair.rank()), scored }
+}
+
+spec fn is_true_of(columns: [Column], scores: Matrix, pair: Pair) -> Bool {
+  pair.first < pair.second < columns.size
+    and scores.score(pair.second, pair.first) == pair.score
+    and pair.shared == rows_in_both(columns[pair.first], columns[pair.second])
 }

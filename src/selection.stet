@@ -1,5 +1,5 @@
 // Chooses which columns to keep.
-import ./column { Column, shared_rows }
+import ./column { Column, rows_in_both, shared_rows }
 import ./matrix { Matrix }
 import ./score { Score }
 
@@ -124,10 +124,9 @@ spec fn is_close(
 ) -> Bool {
   at < columns.size
     and other < columns.size
-    and columns[at].mask.size == columns[other].mask.size
     and scores.score(at, other) is some(score)
     and (score >= closeness.threshold or score <= -closeness.threshold)
-    and 100 * shared_rows(columns[at], columns[other]) >= closeness.coverage * columns[at].count
+    and 100 * rows_in_both(columns[at], columns[other]) >= closeness.coverage * columns[at].count
 }
 
 spec fn follows(
@@ -139,7 +138,7 @@ spec fn follows(
 ) -> Bool {
   is_close(columns, scores, closeness, at, leader.column)
     and scores.score(at, leader.column) == leader.score
-    and shared_rows(columns[at], columns[leader.column]) == leader.shared
+    and rows_in_both(columns[at], columns[leader.column]) == leader.shared
 }
 
 // Whether `other` is a better match for the column at `at` than its leader is.
