@@ -1,9 +1,11 @@
 // Scores every pair of columns. Nearly all scores come from the tiles' sums. A pair whose sums may
 // have lost too much to rounding is worked out again by itself.
+part proofs/correlate
+
 import parallel
 import ./bands { Span }
 import ./careful
-import ./column { Column }
+import ./column { Column, rows_in_both, shares_at_most_its_values, sharing_is_mutual }
 import ./matrix { Matrix, unscored }
 import ./score { Score }
 import ./slabs { Member }
@@ -23,76 +25,239 @@ pub fn all_pairs(
   min_shared: MinShared,
   square_size: Size = default_square_size,
 ) -> Matrix {
-  var candidates = List<Size>()
-  for at, column in columns {
-    if column.count >= min_shared and not column.is_constant() { candidates.push(at) }
+  claim result.size == columns.size
+
+  // A pair has the same score either way around.
+  claim every a in 0..columns.size {
+    every b in 0..columns.size { result.score(a, b) == result.score(b, a) }
   }
 
-  unsorted = parallel.map(candidates, at => Member.of(columns[at]))
-  order = List.filled_by(unsorted.size, at => at).sorted_by(at => rank(unsorted[at]))
-  scores = score_members(order.map(at => unsorted[at]), min_shared, square_size)
+  // A pair that shares too few rows, or has a constant column, has no score.
+  claim every a in 0..columns.size {
+    every b in 0..columns.size {
+      if not may_score(columns[a], columns[b], min_shared) { result.score(a, b) is none }
+    }
+  }
 
-  Matrix.among(
-    columns.size,
-    order.map(at => candidates[at]),
-    (i, j) => Score.of(scores[j][i - j - 1]),
-  )
+  // The score that's read for two columns is the one that was worked out for those two.
+  claim every a in 0..columns.size {
+    every b in 0..a {
+      if may_score(columns[a], columns[b], min_shared) {
+        was_worked_out(columns[a], columns[b], min_shared, result.score(a, b))
+          or was_worked_out(columns[b], columns[a], min_shared, result.score(a, b))
+      }
+    }
+  }
+
+  order = candidates(columns, min_shared)
+  unsorted = parallel.map(order, at => Member.of(columns[at]))
+  ranks = List.filled_by(unsorted.size, at => at).sorted_by(at => rank(unsorted[at]))
+  members = ranks.map(at => unsorted[at])
+  scored = ranks.map(at => order[at])
+  scores = score_members(members, min_shared, square_size)
+  matrix = Matrix.among(columns.size, scored, (i, j) => Score.of(scores[j][i - j - 1]))
+  prove every at in order { scored.has(at) }
+  proof reads_back(columns, members, scored, scores, matrix, min_shared)
+  matrix
+}
+
+spec fn may_score(x: Column, y: Column, min_shared: Int) -> Bool {
+  rows_in_both(x, y) >= min_shared and not x.is_constant() and not y.is_constant()
+}
+
+// The columns that could have a score with some other.
+fn candidates(columns: [Column], min_shared: MinShared) -> List<Size> {
+  claim every at in result { at < columns.size }
+  claim every i in 0..result.size {
+    every j in 0..i { result[j] < result[i] }
+  }
+
+  claim every at, column in columns {
+    result.has(at) == (column.count >= min_shared and not column.is_constant())
+  }
+
+  var found = List<Size>()
+  for at, column in columns {
+    if column.count >= min_shared and not column.is_constant() { found.push(at) }
+  }
+
+  found
+}
+
+// Whether `found` is what these two columns get in some square that has them both.
+spec fn was_worked_out(x: Column, y: Column, min_shared: MinShared, found: Score?) -> Bool {
+  opaque
+  any sums: Sums {
+    is_taken(sums) and any i in 0..sums.members.size {
+      any j in i + 1..sums.members.size {
+        identical(sums.members[i].column, x)
+          and identical(sums.members[j].column, y)
+          and is_outcome(sums, i, j, min_shared, found)
+      }
+    }
+  }
+}
+
+// Whether these are the sums that `Sums.of` takes for some square.
+spec fn is_taken(sums: Sums) -> Bool {
+  opaque
+  any square: List<Member> {
+    any count in 1..square.size + 1 {
+      Sums.of(square, count) returns _ and identical(Sums.of(square, count), sums)
+    }
+  }
+}
+
+spec fn is_outcome(sums: Sums, x: Size, y: Size, min_shared: MinShared, found: Score?) -> Bool {
+  opaque
+  x < y < sums.members.size
+    and plain_score(sums, x, y, min_shared) returns _
+    and plain_score(sums, x, y, min_shared) == found
+}
+
+// The plain version of `score_pair`, which keeps nothing from one pair to the next.
+fn plain_score(sums: Sums, x: Size, y: Size, min_shared: MinShared) -> Score? {
+  (first, second, pair) = (sums.members[x], sums.members[y], sums.pair(x, y))
+  error = bands.relative_error(sums.members[0].column.rows)
+  match judge(first, second, pair, min_shared, error) {
+    :unscored => none
+    :sure(found) => score.from_correlation(found)
+    :doubtful => score.from_correlation(
+      try careful.correlation(first.column.values(), second.column.values(), pair.shared)
+    )
+  }
 }
 
 // Returns each member's scores with those after it.
 fn score_members(members: [Member], min_shared: MinShared, square_size: Size) -> List<List<i32>> {
-  count = members.size.ceil_div(square_size)
-  spans = List.filled_by(count, at => {
-    Span { start: at * members.size / count, end: (at + 1) * members.size / count }
-  })
+  claim result.size == members.size
+  claim every x, row in result { has_cells(row, members, x, members.size, min_shared) }
 
   var scores = List.filled(members.size, List<i32>())
+  spans = even_spans(members.size, square_size)
   for at, xs in spans {
-    for ys in spans[at..] {
-      var square = copy members[xs.start..xs.end]
-      first_y = if ys == xs { 0 } else { square.size }
-      if ys != xs { square.extend(members[ys.start..ys.end]) }
-      sums = Sums.of(square, xs.end - xs.start)
-      scores[xs.start..xs.end].parallel_chunks(batch_size, (first_x, edit batch) => {
-        for k, edit row in batch {
-          row.reserve(members.size - (xs.start + first_x + k + 1) - row.size)
-        }
+    invariant is_scored_to(scores, members, start_of(spans, at), 0, 0, min_shared)
 
-        score_batch(square, sums, first_x, first_y, edit batch, min_shared)
-      })
+    for other in at..spans.size {
+      invariant is_scored_to(scores, members, xs.start, xs.end, start_of(spans, other), min_shared)
+
+      score_square(members, xs, spans[other], edit scores[xs.start..xs.end], min_shared)
     }
   }
 
   scores
 }
 
+// Cuts `size` members into as few spans of at most `most` as will do.
+fn even_spans(size: Size, most: Size) -> List<Span> {
+  claim start_of(result, result.size) == size
+  claim every at, span in result {
+    span.start == start_of(result, at) and span.start <= span.end <= size
+  }
+
+  claim every j in 0..result.size {
+    every i in 0..j { result[i].end <= result[j].start }
+  }
+
+  count = size.ceil_div(most)
+  List.filled_by(count, at => Span { start: at * size / count, end: (at + 1) * size / count })
+}
+
+// Adds the scores of the members in `xs` with those in `ys` to their rows.
+fn score_square(
+  members: [Member],
+  xs: Span,
+  ys: Span,
+  edit rows: [List<i32>],
+  min_shared: MinShared,
+) {
+  proved require xs.start + rows.size == xs.end,
+    ys.start <= ys.end <= members.size,
+    ys == xs or xs.end <= ys.start
+  proved require every k, row in rows {
+    has_cells(row, members, xs.start + k, ys.start, min_shared)
+  }
+
+  claim every k, row in rows { has_cells(row, members, xs.start + k, ys.end, min_shared) }
+
+  var square = copy members[xs.start..xs.end]
+  first_y = if ys == xs { 0 } else { square.size }
+  if ys != xs { square.extend(members[ys.start..ys.end]) }
+  sums = Sums.of(square, rows.size)
+  prove is_taken(sums) by { are_taken(square, rows.size, sums) }
+  rows.parallel_chunks(batch_size, (first_x, edit batch) => {
+    invariant every k in 0..min(first_x, rows.size) {
+      has_cells(rows[k], members, xs.start + k, ys.end, min_shared)
+    }
+
+    invariant every k in first_x..rows.size { rows[k] == (old rows)[k] }
+
+    reserve_rows(edit batch, members.size - (xs.start + first_x + 1))
+    score_batch(sums, first_x, first_y, edit batch, min_shared)
+  })
+}
+
+// Makes room for `most` cells in the first row, and one fewer in each after it.
+fn reserve_rows(edit rows: [List<i32>], most: Int) {
+  claim rows == old rows
+
+  for k, edit row in rows { row.reserve(most - k - row.size) }
+}
+
 // Scores some of a square's members, from `first_x` on, with those from `first_y` on that come
 // after them, and adds the scores to their rows.
 simd fn score_batch(
-  square: [Member],
   sums: Sums,
   first_x: Size,
   first_y: Size,
   edit rows: [List<i32>],
   min_shared: MinShared,
 ) {
-  error = bands.relative_error(square[0].column.rows)
+  proved require is_taken(sums)
+  spec batch = Batch { before: old rows, square: sums.members, first_x, first_y, min_shared }
+  claim batch.has_reached(rows, 0, sums.members.size)
+
+  error = bands.relative_error(sums.members[0].column.rows)
   var x_floats = List.filled(rows.size, List<F64>())
-  for y in max(first_y, first_x + 1)..square.size {
+  for y in max(first_y, first_x + 1)..sums.members.size {
+    invariant batch.has_reached(rows, 0, y), batch.are_kept(x_floats)
+
     var y_floats = List<F64>()
     for x in first_x..min(first_x + rows.size, y) {
-      pair = sums.pair(x, y)
-      correlation = match judge(square[x], square[y], pair, min_shared, error) {
-        :unscored => none
-        :sure(found) => some(found)
-        :doubtful =>
-          redo(square[x], square[y], pair.shared, edit x_floats[x - first_x], edit y_floats)
-      }
+      invariant batch.has_reached(rows, x, y), batch.are_kept(x_floats)
+      invariant is_kept(y_floats, sums.members[y])
 
-      cell = if correlation is some(found) { i32(score.from_correlation(found)) } else { unscored }
+      cell = score_pair(sums, x, y, min_shared, error, edit x_floats[x - first_x], edit y_floats)
       rows[x - first_x].push(cell)
     }
   }
+}
+
+inline fn score_pair(
+  sums: Sums,
+  x: Size,
+  y: Size,
+  min_shared: MinShared,
+  error: F64,
+  edit x_floats: List<F64>,
+  edit y_floats: List<F64>,
+) -> i32 {
+  proved require is_taken(sums)
+  proved require x < y < sums.members.size,
+    identical(error, bands.relative_error(sums.members[0].column.rows))
+  proved require is_kept(x_floats, sums.members[x]), is_kept(y_floats, sums.members[y])
+  claim is_kept(x_floats, sums.members[x]), is_kept(y_floats, sums.members[y])
+  claim is_outcome(sums, x, y, min_shared, Score.of(result))
+  claim is_score_of(sums.members[x].column, sums.members[y].column, min_shared, Score.of(result))
+
+  (first, second, pair) = (sums.members[x], sums.members[y], sums.pair(x, y))
+  correlation = match judge(first, second, pair, min_shared, error) {
+    :unscored => none
+    :sure(found) => some(found)
+    :doubtful => redo(first, second, pair.shared, edit x_floats, edit y_floats)
+  }
+
+  if correlation is some(found) { i32(score.from_correlation(found)) } else { unscored }
 }
 
 // A column's values are kept in its list of floats for the next time.

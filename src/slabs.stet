@@ -31,6 +31,8 @@ pub data Member { column: read Column, centering: Centering, density: Density }
 // row costs about as much as visiting a fifth of them, and taking them on the way makes a visit a
 // little slower.
 pub fn Member.of(column: Column) -> Member {
+  claim identical(result.column, column)
+
   centering = Centering.of(column)
   var masking = 0
   for words in column.mask.chunks(slab_rows / word_rows) {

@@ -1,7 +1,7 @@
 // Takes the sums for every pair in a square of the matrix, on all cores.
 import parallel
 import ./bands { Band, Span, takes_products }
-import ./column { shared_rows }
+import ./column { rows_in_both, shared_rows }
 import ./slabs { Member, Moments, Slab, slab_rows }
 
 // Members have to be in this order. A tile's runs are as short as its loudest column needs, so
@@ -10,12 +10,18 @@ pub fn rank(member: Member) -> (Bool, Bool, Int) {
   (not member.centering.is_short(), not member.is_dense(), member.centering.loudness.largest)
 }
 
-pub type Sums { members: [Member], bands: List<Band>, band_of: List<Size>, totals: List<Moments> }
+pub type Sums {
+  pub readonly members: [Member],
+  bands: List<Band>,
+  band_of: List<Size>,
+  totals: List<Moments>,
+}
 
 // Pairs each of the first `count` members with each of the rest or, if there are no more, with each
 // other.
 pub fn Sums.of(members: [Member], count: Size) -> Sums {
   require 0 < count <= members.size
+  claim identical(result.members, members)
 
   (xs, ys) = (Span { start: 0, end: count }, Span { start: count, end: members.size })
   var all = if count == members.size {
@@ -68,6 +74,8 @@ inline fn Sums.side(self, x: Size, y: Size, shared: Size) -> Side {
 pub data PairSums { shared: Size, x: Side, y: Side, products: F64 }
 
 pub inline fn Sums.pair(self, x: Size, y: Size) -> PairSums {
+  claim result.shared == rows_in_both(@members[x].column, @members[y].column)
+
   shared = shared_rows(@members[x].column, @members[y].column)
   (taker, other) = if takes_products(@members, x, y) { (x, y) } else { (y, x) }
   PairSums {

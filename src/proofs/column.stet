@@ -99,3 +99,12 @@ pub proof fn count_is_of_rows(column: Column) {
 pub proof fn sharing_is_mutual(x: Column, y: Column) {
   claim rows_in_both(x, y) == rows_in_both(y, x)
 }
+
+pub proof fn shares_at_most_its_values(x: Column, y: Column) {
+  claim rows_in_both(x, y) <= x.count
+
+  count_is_of_rows(x)
+  prove every n in 0..min(x.rows, y.rows) + 1 {
+    both_before(x.present(), y.present(), n) <= x.present()[..n].count(is_there => is_there)
+  }
+}
