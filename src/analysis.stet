@@ -1,22 +1,35 @@
 // All that's worked out about a table, before any of it is printed.
-import ./correlate { MinShared }
+import ./correlate { MinShared, may_score }
 import ./dataset { Dataset }
 import ./matrix { Matrix }
 import ./selection { Closeness, Verdict }
 
-pub data Analysis {
-  dataset: Dataset,
-  min_shared: MinShared,
-  closeness: Closeness,
-  scores: Matrix,
-  verdicts: List<Verdict>,
+pub type Analysis {
+  pub readonly dataset: Dataset,
+  pub readonly min_shared: MinShared,
+  pub readonly closeness: Closeness,
+  pub readonly scores: Matrix,
+  pub readonly verdicts: List<Verdict>,
 }
+  // Every numeric column is kept or dropped.
+  claim @verdicts.size == @dataset.columns.size
+
+  // No column is dropped unless one that's kept varies, and shares enough rows with it.
+  claim every at, verdict in @verdicts {
+    if verdict is :drop(leader) {
+      @verdicts.get(leader.column) is some(:keep)
+        and may_score(@dataset.columns[at], @dataset.columns[leader.column], @min_shared)
+    }
+  }
 
 pub fn Analysis.new(
   take dataset: Dataset,
   min_shared: MinShared,
   closeness: Closeness,
 ) -> Analysis {
+  claim identical(result.dataset, old dataset)
+  claim result.min_shared == min_shared, result.closeness == closeness
+
   scores = correlate.all_pairs(dataset.columns, min_shared)
   verdicts = selection.select(dataset.columns, scores, closeness)
   Analysis { dataset, min_shared, closeness, scores, verdicts }

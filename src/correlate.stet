@@ -61,7 +61,7 @@ pub fn all_pairs(
   matrix
 }
 
-spec fn may_score(x: Column, y: Column, min_shared: Int) -> Bool {
+pub spec fn may_score(x: Column, y: Column, min_shared: Int) -> Bool {
   rows_in_both(x, y) >= min_shared and not x.is_constant() and not y.is_constant()
 }
 

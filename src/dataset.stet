@@ -26,6 +26,13 @@ const byte_order_mark: [u8; 3] = [0xef, 0xbb, 0xbf]
 
 pub data Dataset { rows: Size, columns: List<Column>, skipped: List<Skipped> }
 
+spec fn Dataset.has_each_of(self, names: [Text]) -> Bool {
+  @columns.size + @skipped.size == names.size and every name: Text {
+    @columns.count(column => column.name == name) + @skipped.count(column => column.name == name)
+      == names.count(other => other == name)
+  }
+}
+
 // A column that isn't numeric, with the first cell that shows it. The header isn't counted as a
 // row.
 pub data Skipped { name: Text, row: Size, cell: Text }
@@ -35,6 +42,11 @@ pub data NoHeader {}
 // If there's no `separator`, it's guessed, and if there's no `piece_bytes`, it's chosen to suit the
 // rows. Damaged input fails with a `csv.ParseError`.
 pub fn parse(source: Source, separator: Separator? = none, piece_bytes: Size? = none) -> Dataset {
+  // Each of the header's columns is either numeric or named as not being so, and only once.
+  claim if succeeds {
+    any read_header returned header { result.has_each_of(header.names) }
+  }
+
   read_table(source, separator else guess_separator(source), piece_bytes) catch Damage(damage) {
     fail csv.ParseError { line: line_at(source, damage.at), kind: damage.kind }
   }
@@ -137,6 +149,10 @@ fn read_round(source: Source, header: Header, start: Size, piece_bytes: Size) ->
 type Growing = numeric(Numbers) | text(TextCell)
 
 fn read_table(source: Source, separator: Separator, piece_bytes: Size?) -> Dataset {
+  claim if succeeds {
+    any read_header returned header { result.has_each_of(header.names) }
+  }
+
   header = read_header(source, separator)
   step = piece_bytes else max(min_piece_bytes, rows_per_piece * header.row_bytes)
   var growing = List.filled(header.names.size, Growing.numeric(Numbers.new(0)))
@@ -189,30 +205,51 @@ fn Growing.add(edit self, parts: [Part], position: Size) {
   }
 }
 
-fn finish(names: [Text], take growing: List<Growing>, rows: Size) -> Dataset {
-  var skipped = List<Skipped>()
-  for position, cells in growing {
-    :text(cell) = cells else continue
-    skipped.push(Skipped { name: names[position], row: cell.row + 1, cell: cell.text })
-  }
+type Finished = numeric(Column) | text(Skipped)
 
-  var finished = List<Column?>.filled(names.size, none)
+fn Finished.of(name: Str, take cells: Growing) -> Finished {
+  match take cells {
+    :numeric(all) => :numeric(Column.of(name, all))
+    :text(cell) => :text(Skipped { name, row: cell.row + 1, cell: cell.text })
+  }
+}
+
+spec fn Finished.name(self) -> Str {
+  match self {
+    :numeric(column) => column.name
+    :text(column) => column.name
+  }
+}
+
+fn finish(names: [Text], take growing: List<Growing>, rows: Size) -> Dataset {
+  require growing.size == names.size
+  claim result.has_each_of(names)
+
+  var finished = List<Finished?>.filled(names.size, none)
   parallel.each_index(names.size, position => {
-    if edit growing[position] is :numeric(all) {
-      finished[position] = Column.of(names[position], replace(edit all, Numbers.new(0)))
-    }
+    invariant every at in 0..position { finished[at] is some(done) and done.name() == names[at] }
+
+    cells = replace(edit growing[position], :numeric(Numbers.new(0)))
+    finished[position] = Finished.of(names[position], cells)
   })
 
-  var columns = List<Column>()
-  for found in take finished {
-    if take found is some(column) { columns.push(column) }
+  var dataset = Dataset { rows, columns: [], skipped: [] }
+  for position, found in take finished {
+    invariant dataset.has_each_of(names[..position])
+
+    match take found else panic("every column was finished") {
+      :numeric(column) => dataset.columns.push(column)
+      :text(column) => dataset.skipped.push(column)
+    }
   }
 
-  Dataset { rows, columns, skipped }
+  dataset
 }
 
 // Adds its position to each name that's empty or repeated, so that a name always means one column.
 fn distinct_names(headings: [Text]) -> List<Text> {
+  claim result.size == headings.size
+
   var uses_of = Map<Text, Int>()
   for heading in headings { uses_of.increment(heading) }
   List.filled_by(headings.size, at => {
