@@ -20,9 +20,20 @@ pub fn Source.size(self) -> Size {
   }
 }
 
+// Whether the source has these bytes. A file has if every read so far has agreed with them.
+pub spec fn Source.holds(self, input: [u8]) -> Bool {
+  match self {
+    :file(file, size) => size == input.size and io.holds(file.name, input)
+    :bytes(all) => all == input
+  }
+}
+
 // Returns the bytes from `start` up to `end`, or up to the source's own end if that's sooner.
 pub fn Source.read(self, start: Size, end: Size) -> List<u8> {
   require start <= end, start <= @size()
+  claim every input: List<u8> {
+    if succeeds and @holds(input) { result == input[start..min(end, input.size)] }
+  }
 
   count = min(end, @size()) - start
   match self {
