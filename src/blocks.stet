@@ -25,6 +25,8 @@ pub type Block {
 
 // Adds a column's cells to `all`, or returns the first that isn't a number.
 pub fn Block.add_to(self, edit all: Numbers, position: Size) -> TextCell? {
+  claim if result is none { all.size == old all.size + @rows }
+
   match @runs[position] {
     :decimals(at, places) => all.add_decimals(@digits[at..at + @rows], places)
     :floats(at) => all.add_floats(@floats[at..at + @rows])
@@ -43,6 +45,7 @@ fn Table.cursor(self, at: Size) -> Cursor { Cursor.new(@text[..@input_size], @se
 // Reads the rows that begin at `starts`. Fails with their first damage.
 pub fn Block.of(source: Table, starts: [Size]) -> Block {
   require 0 < starts.size <= max_rows
+  claim if succeeds { result.rows == starts.size }
 
   read_columns(source, starts) catch Damage(_) {
     for start in starts { check_row(source, start) }
@@ -66,6 +69,8 @@ inline fn end_cell(edit cursor: Cursor, is_last: Bool, row_start: Size) {
 type Oddities { numbers: List<(Size, F64)> = [], text: TextCell? = none }
 
 fn read_columns(source: Table, starts: [Size]) -> Block {
+  claim if succeeds { result.rows == starts.size }
+
   var block = Block { rows: starts.size }, oddities = Oddities {}
   block.runs.reserve(source.width)
   block.digits.reserve(source.width * starts.size)

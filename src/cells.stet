@@ -14,7 +14,10 @@ const max_quick_digits = 18
 // `at` is an offset in the input.
 pub data Damage { at: Size, kind: ErrorKind }
 
-pub type Cursor { input: [u8], separator: Separator, pub readonly at: Size }
+pub type Cursor { pub readonly input: [u8], separator: Separator, pub readonly at: Size }
+  claim every method {
+    @input == old @input and if old @at <= @input.size { @at <= @input.size }
+  }
 
 pub fn Cursor.new(input: [u8], separator: Separator, at: Size) -> Cursor {
   Cursor { input, separator, at }

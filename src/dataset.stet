@@ -1,5 +1,7 @@
 // Turns a CSV table into columns. It goes in rounds, so that little of the text is ever in memory:
 // all cores read pieces of it, and then all cores add those pieces' numbers to the columns.
+part proofs/dataset
+
 import cores
 import csv { Separator }
 import parallel
@@ -7,7 +9,7 @@ import ./blocks { Block, TextCell }
 import ./cells { Cursor, Damage }
 import ./column { Column }
 import ./numbers { Numbers }
-import ./pieces { Piece }
+import ./pieces { Piece, begins_line, row_starts }
 import ./source { Source }
 
 // How much of the text is looked at to guess its separator and the length of its rows.
@@ -33,6 +35,11 @@ spec fn Dataset.has_each_of(self, names: [Text]) -> Bool {
   }
 }
 
+spec fn Dataset.has_rows_of(self, input: [u8], first: Size) -> Bool {
+  @rows == row_starts(input, first, input.size).size
+    and every column in @columns { column.rows == @rows }
+}
+
 // A column that isn't numeric, with the first cell that shows it. The header isn't counted as a
 // row.
 pub data Skipped { name: Text, row: Size, cell: Text }
@@ -47,14 +54,35 @@ pub fn parse(source: Source, separator: Separator? = none, piece_bytes: Size? = 
     any read_header returned header { result.has_each_of(header.names) }
   }
 
+  // However the input is cut up, each column has a cell for each row after the header, and no more.
+  claim every input: List<u8> {
+    if succeeds and source.holds(input) {
+      any read_header returned header { result.has_rows_of(input, header.end) }
+    }
+  }
+
+  claim never uses files except [files.read]
+
   read_table(source, separator else guess_separator(source), piece_bytes) catch Damage(damage) {
     fail csv.ParseError { line: line_at(source, damage.at), kind: damage.kind }
   }
 }
 
 fn line_at(source: Source, at: Size) -> Size {
+  claim every input: List<u8> {
+    if succeeds and source.holds(input) and at <= input.size {
+      result == 1 + input[..at].count(byte => byte == '\n')
+    }
+  }
+
   var line = 1
   for start in 0..at by sample_bytes {
+    invariant every input: List<u8> {
+      if source.holds(input) and at <= input.size {
+        line == 1 + input[..min(start, at)].count(byte => byte == '\n')
+      }
+    }
+
     line += source.read(start, min(start + sample_bytes, at)).count(byte => byte == '\n')
   }
 
@@ -76,6 +104,10 @@ fn guess_separator(source: Source) -> Separator {
 data Header { names: List<Text>, separator: Separator, end: Size, row_bytes: Size }
 
 fn read_header(source: Source, separator: Separator) -> Header {
+  claim every input: List<u8> {
+    if succeeds and source.holds(input) { result.end <= input.size }
+  }
+
   has_mark = source.read(0, byte_order_mark.size) == byte_order_mark
   var start = if has_mark { byte_order_mark.size } else { 0 }
   while start < source.size() {
@@ -88,6 +120,8 @@ fn read_header(source: Source, separator: Separator) -> Header {
 }
 
 fn header_of(piece: Piece, separator: Separator) -> Header {
+  claim if succeeds { result.end <= piece.end }
+
   var cursor = Cursor.new(piece.input(), separator, piece.rows[0])
   var names: List<Text> = [cursor.read_text()]
   while cursor.find_cell() { names.push(cursor.read_text()) }
@@ -108,6 +142,12 @@ inline fn in_input<T: Owned>(piece: Piece, read_text: fn() -> T fails Damage) ->
 data Part { start: Size, end: Size, blocks: List<Block> }
 
 fn read_part(piece: Piece, header: Header) -> Part {
+  claim if succeeds {
+    result.start == piece.start
+      and result.end == piece.end
+      and result.blocks.sum(block => block.rows) == piece.rows.size
+  }
+
   rows = blocks.Table {
     text: piece.text,
     input_size: piece.input().size,
@@ -115,14 +155,31 @@ fn read_part(piece: Piece, header: Header) -> Part {
     width: header.names.size,
   }
 
-  found =
-    in_input(piece, () => piece.rows.chunks(blocks.max_rows).map(starts => Block.of(rows, starts)))
+  var found = List<Block>()
+  for at in 0..piece.rows.size by blocks.max_rows {
+    invariant found.sum(block => block.rows) == min(at, piece.rows.size)
+
+    starts = piece.rows[at..].first_items(blocks.max_rows)
+    found.push(in_input(piece, () => Block.of(rows, starts)))
+  }
+
   Part { start: piece.start, end: piece.end, blocks: found }
 }
 
 // Reads some pieces at once, each from a guess at where its first row is. If a guess was wrong or
 // met damage, that piece is read again from where the last one ended.
 fn read_round(source: Source, header: Header, start: Size, piece_bytes: Size) -> List<Part> {
+  claim every input: List<u8> {
+    if succeeds and source.holds(input) and begins_line(input, header.end, start) {
+      has_rows(
+        input,
+        header.end,
+        end_of(result, start),
+        row_starts(input, header.end, start).size + rows_in(result),
+      )
+    }
+  }
+
   margin = 2 * header.row_bytes + piece_bytes / 64
   count = min(pieces_per_round, (source.size() - start).ceil_div(piece_bytes))
   froms = List.filled_by(count, at => start + at * piece_bytes)
@@ -131,8 +188,23 @@ fn read_round(source: Source, header: Header, start: Size, piece_bytes: Size) ->
     some(read_part(piece, header)) catch Damage(_) { none }
   })
 
+  prove every input: List<u8> {
+    if source.holds(input) {
+      every guess in guesses {
+        if guess is some(part) { part.is_cut_from(input, header.end) }
+      }
+    }
+  }
+
   var parts = List<Part>(), end = start
   for guess in take guesses {
+    invariant end == end_of(parts, start)
+    invariant every input: List<u8> {
+      if source.holds(input) and begins_line(input, header.end, start) {
+        has_rows(input, header.end, end, row_starts(input, header.end, start).size + rows_in(parts))
+      }
+    }
+
     limit = froms[parts.size] + piece_bytes
     part = match take guess {
       some(guessed) if guessed.start == end => guessed
@@ -153,11 +225,22 @@ fn read_table(source: Source, separator: Separator, piece_bytes: Size?) -> Datas
     any read_header returned header { result.has_each_of(header.names) }
   }
 
+  claim every input: List<u8> {
+    if succeeds and source.holds(input) {
+      any read_header returned header { result.has_rows_of(input, header.end) }
+    }
+  }
+
   header = read_header(source, separator)
   step = piece_bytes else max(min_piece_bytes, rows_per_piece * header.row_bytes)
   var growing = List.filled(header.names.size, Growing.numeric(Numbers.new(0)))
   var at = header.end, rows = 0
   while at < source.size() {
+    invariant every cells in growing { cells.has_rows(rows) }
+    invariant every input: List<u8> {
+      if source.holds(input) { has_rows(input, header.end, at, rows) }
+    }
+
     parts = read_round(source, header, at, step)
     at = parts[parts.size - 1].end
     new_rows = parts.sum(part => part.blocks.sum(block => block.rows))
@@ -166,7 +249,7 @@ fn read_table(source: Source, separator: Separator, piece_bytes: Size?) -> Datas
       growing.fill(:numeric(Numbers.new(expected)))
     }
 
-    growing.parallel_each((position, edit cells) => cells.add(parts, position))
+    add_parts(edit growing, parts, proof_only(rows))
     rows += new_rows
   }
 
@@ -194,9 +277,35 @@ simd fn count_cell_ends(text: [u8], separator: u8) -> Size {
   text.count(byte => (byte == separator) | (byte == '\n'))
 }
 
+fn add_parts(edit growing: [Growing], parts: [Part], rows: ProofOnly<Int>) {
+  proved require every cells in growing { cells.has_rows(rows) }
+  claim every cells in growing { cells.has_rows(rows + rows_in(parts)) }
+
+  growing.parallel_each((position, edit cells) => {
+    invariant every at in 0..position { growing[at].has_rows(rows + rows_in(parts)) }
+    invariant every at in position..growing.size { growing[at].has_rows(rows) }
+
+    cells.add(parts, position)
+  })
+}
+
 fn Growing.add(edit self, parts: [Part], position: Size) {
-  for part in parts {
-    for block in part.blocks {
+  claim if self is :numeric(all) {
+    old self is :numeric(before) and all.size == before.size + rows_in(parts)
+  }
+
+  for at, part in parts {
+    invariant if self is :numeric(all) {
+      old self is :numeric(before) and all.size == before.size + rows_in(parts[..at])
+    }
+
+    for done, block in part.blocks {
+      invariant if self is :numeric(all) {
+        old self is :numeric(before)
+          and all.size
+            == before.size + rows_in(parts[..at]) + part.blocks[..done].sum(other => other.rows)
+      }
+
       :numeric(all) = edit self else return
       if block.add_to(edit all, position) is some(cell) {
         self = :text(TextCell { row: all.size + cell.row, text: cell.text })
@@ -214,20 +323,17 @@ fn Finished.of(name: Str, take cells: Growing) -> Finished {
   }
 }
 
-spec fn Finished.name(self) -> Str {
-  match self {
-    :numeric(column) => column.name
-    :text(column) => column.name
-  }
-}
-
 fn finish(names: [Text], take growing: List<Growing>, rows: Size) -> Dataset {
   require growing.size == names.size
+  proved require every cells in growing { cells.has_rows(rows) }
   claim result.has_each_of(names)
+  claim result.rows == rows, every column in result.columns { column.rows == rows }
 
   var finished = List<Finished?>.filled(names.size, none)
   parallel.each_index(names.size, position => {
-    invariant every at in 0..position { finished[at] is some(done) and done.name() == names[at] }
+    invariant every at in 0..position { finished[at] is some(done) and done.is_of(names[at], rows) }
+
+    invariant every at in position..growing.size { growing[at].has_rows(rows) }
 
     cells = replace(edit growing[position], :numeric(Numbers.new(0)))
     finished[position] = Finished.of(names[position], cells)

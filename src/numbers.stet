@@ -74,7 +74,11 @@ spec fn are_within(digits: [i32], largest: Int) -> Bool {
 }
 
 // Room for `expected_size` numbers is set aside once it's known how wide they are.
-pub fn Numbers.new(expected_size: Size) -> Numbers { Numbers { expected_size } }
+pub fn Numbers.new(expected_size: Size) -> Numbers {
+  claim result.size == 0
+
+  Numbers { expected_size }
+}
 
 pub fn Numbers.are_decimals(self) -> Bool { @store is not :floats(_) }
 

@@ -52,6 +52,7 @@ spec fn is_blank(input: [u8], at: Int) -> Bool {
 // the plain version finds there, and it ends where another line starts.
 pub spec fn Piece.is_cut_from(self, input: [u8]) -> Bool {
   @offset <= @start <= @end <= input.size
+    and (@start < @end or @rows.is_empty())
     and input[@offset..@end].is_prefix_of(@text)
     and every first in 0..=@start {
       if begins_line(input, first, @start) {
