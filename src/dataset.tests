@@ -1,4 +1,5 @@
 import random
+import ./plain_csv
 
 fn parse_text(text: Str, separator: Separator? = none, piece_bytes: Size? = none) -> Dataset {
   parse(:bytes(copy text.bytes), separator, piece_bytes)
@@ -146,4 +147,67 @@ test "any damage is reported as the plain version finds it" (seed: u32, piece_by
   }
 
   expect parse_text(text, ',', 1 + Int(piece_bytes)).rows == expected
+}
+
+// The cells here are never markers such as NA, so a cell is text unless it's empty or a number.
+fn expect_plain_table(text: Str, piece_bytes: Size) {
+  expected = plain_csv.rows(text) catch damage {
+    _ = parse_text(text, ',', piece_bytes) catch csv.ParseError(e) {
+      expect e == damage
+      return
+    }
+
+    panic("damaged text was accepted")
+  }
+
+  dataset = parse_text(text, ',', piece_bytes)
+  expect dataset.rows == expected.size - 1
+  for position, name in expected[0] {
+    cells = expected[1..].map(row => row[position])
+    if cells.find_where(cell => not cell.is_empty() and cell.to_float() is none) is some(row) {
+      expect dataset.skipped.has(Skipped { name, row: row + 1, cell: cells[row] })
+    } else {
+      at = dataset.columns.find_where(column => column.name == name) else panic("{name} is missing")
+      expect cells_of(dataset, at) == cells.map(cell => cell.to_float())
+    }
+  }
+}
+
+test "every short table is read or refused as the plain reader does, wherever it's cut" {
+  set_time_limit(120s)
+  (header, first) = (each("a\n", "a,b\n"), each(0..5))
+  symbols = ["1", ",", "\"", "\n", "\r"]
+  var bodies: List<Text> = [symbols[first]]
+  for _ in 0..5 {
+    for body in bodies {
+      for piece_bytes in 1..=body.size { expect_plain_table(header + body, piece_bytes) }
+    }
+
+    bodies = bodies.flat_map(body => symbols.map(symbol => body + symbol))
+  }
+}
+
+// A quoted cell looks like more rows, which is what misleads the guess at where a piece starts.
+const tricky_cells: List<Text> = [
+  "1", "-2.5", "", "\"3\"", "0.12345678901234567", "\"4\n5,6,7\n8\"", "\"\"\"\n,,\n\"", "\"\n\"",
+]
+
+test "long tables are read or refused as the plain reader does" (seed: u32, piece_bytes: u8) {
+  var rng = random.new(seed), text = "a,b,c\n"
+  kinds = List.filled_by(3, _ => 1 + rng.below(tricky_cells.size))
+  for row in 0..rng.below(200) {
+    text.add(
+      kinds
+        .map(kind => if rng.chance(0.5) { "{row}" } else { tricky_cells[rng.below(kind)] })
+        .join(",")
+    )
+    text.add(["\n", "\n", "\r\n", "\n\r\n"][rng.below(4)])
+  }
+
+  for _ in 0..rng.below(3) {
+    text.insert(6 + rng.below(text.size - 5), ["\"", ",", "\r", "\n", "x"][rng.below(5)])
+  }
+
+  // The larger pieces have more than one block of rows.
+  expect_plain_table(text, (1 + Int(piece_bytes)) * [1, 50][rng.below(2)])
 }

@@ -1,0 +1,50 @@
+// The plain reader that tables are compared with. It takes a byte at a time, and calls none of the
+// program's code.
+import csv { ErrorKind, ParseError }
+
+type State = cell_start | bare | quoted | after_quote
+
+// Returns each row's cells, with the header first, or fails with the first damage. A row with the
+// wrong number of cells is damaged where it starts, and an unclosed quote where it opens.
+pub fn rows(text: Str) -> List<List<Text>> {
+  var found = List<List<Text>>(), row = List<Text>(), cell = List<u8>(), state = State.cell_start
+  var line = 1, row_line = 1, cell_line = 1
+  for at in 0..=text.size {
+    byte = text.get(at)
+    if state is :quoted {
+      inside = byte else damage(cell_line, :unclosed_quote)
+      if inside == '"' { state = :after_quote } else { cell.push(inside) }
+    } else if byte == '"' {
+      if state is :bare { damage(line, :bare_quote) }
+      if state is :after_quote { cell.push('"') } else { cell_line = line }
+      state = :quoted
+    } else if byte == '\r' {
+      if text.get(at + 1) != '\n' { damage(line, :bare_cr) }
+    } else if byte is some(other) and other is not ',' | '\n' {
+      if state is :after_quote { damage(line, :text_after_quote) }
+      cell.push(other)
+      state = :bare
+    } else {
+      is_last = byte != ','
+      is_blank = is_last and row.is_empty() and state is :cell_start
+      if not is_blank { row.push(cell.trim().utf8_lossy()) }
+      if not is_blank and found.first() is some(header) and is_last != (row.size == header.size) {
+        damage(row_line, :wrong_cell_count)
+      }
+
+      if is_last and not is_blank { found.push(replace(edit row, [])) }
+      if is_last { row_line = line + 1 }
+      (cell, state) = ([], :cell_start)
+    }
+
+    if byte == '\n' { line += 1 }
+  }
+
+  found
+}
+
+fn damage(line: Size, kind: ErrorKind) -> never { fail ParseError { line, kind } }
+
+expect rows("a,b\r\n\n\"1,\n\"\"\", 2\n,") == [["a", "b"], ["1,\n\"", "2"], ["", ""]]
+expect rows("a,b\n\n\"1\n\"\n") fails ParseError { line: 3, kind: :wrong_cell_count }
+expect rows("a,b\n\"1\n\",\"\n\n") fails ParseError { line: 3, kind: :unclosed_quote }
