@@ -4,7 +4,8 @@
 // to 0, the sum of xy needs no mask, so it's a matrix product. The sums of x and x² are masked by
 // y. Those visit only the rows where y has a value or, if it has fewer gaps than values, only its
 // gaps, which are then subtracted from x's totals. A sparse y takes its products on the way.
-import ./centering { Loudness, limb_base }
+import ./centering { limb_base }
+import ./loudness { Loudness }
 import ./short_tiles
 import ./slabs { Density, Floats, Member, Moments, Row, Slab, Strand, slab_rows }
 import ./wide_tiles

@@ -5,15 +5,13 @@
 // and are split into several integers, called limbs, to be multiplied by a short column's.
 import math
 import ./column { Column, lanes, scale_for, vector_at }
+import ./loudness { Loudness, sum_of_squares, word_is_covered }
 import ./numbers { no_digits, powers_of_ten, word_rows }
 
 // A limb is worth this many times the one below it, and its magnitude is at most half of this.
 pub const limb_base = 8192
 
 pub type LimbCount = Int where 1 <= it <= 4
-
-// How large a column's limbs get. `norm` bounds the square root of their squares over any one word.
-pub data Loudness { largest: Int, norm: Int } where 0 < largest, 0 < norm
 
 const wide_loudness = Loudness { largest: limb_base / 2, norm: limb_base / 2 * word_rows.isqrt() }
 
@@ -42,8 +40,26 @@ pub type Centering {
 // Every sum of a short column's numbers, or of their squares, is exact.
 pub fn Centering.is_short(self) -> Bool { @limbs == 1 }
 
+// A short column's numbers are no louder than is said, and a wide one's limbs have room to be as
+// large as is said in every row.
+pub spec fn Centering.suits(self, column: Column) -> Bool {
+  if @is_short() {
+    @mapping is :digits(mean)
+      and @loudness.covers(centered(column, mean))
+      and @loudness.norm <= max_norm
+  } else {
+    8 * @loudness.largest <= @loudness.norm
+  }
+}
+
+// The column's digits less their mean, with 0 for a missing cell.
+spec fn centered(column: Column, mean: i32) -> [Int] {
+  column.numbers.digits().map(digits => if digits == no_digits { 0 } else { digits - mean })
+}
+
 pub fn Centering.of(column: Column) -> Centering {
   require column.low < column.high
+  claim result.suits(column)
 
   by_digits(column) else by_floats(column)
 }
@@ -52,12 +68,15 @@ pub fn Centering.of(column: Column) -> Centering {
 fn limit(limbs: LimbCount) -> F64 { F64(limb_base).powi(limbs) / 2.0 }
 
 fn by_digits(column: Column) -> Centering? {
+  claim if result is some(centering) { centering.suits(column) }
+
   if not column.numbers.are_decimals() { return none }
   unit = powers_of_ten[column.numbers.places]
   (low, high) = ((column.low * unit).round(), (column.high * unit).round())
   mean = (sum_of_digits(column) / F64(column.count)).round().clamp(low, high)
-  mapping = Mapping.digits(i32(mean.to_int() else panic("digits fit in an i32")))
-  (squares, peak) = squares_of(column, mapping)
+  center = i32(mean.to_int() else panic("digits fit in an i32"))
+  mapping = Mapping.digits(center)
+  squares = squares_of(column, mapping)
 
   // Scores are for the floats that are nearest to the decimals.
   blur = if unit == 1.0 { 0.0 } else { max(-low, high) * F64.epsilon() / 2.0 }
@@ -65,22 +84,71 @@ fn by_digits(column: Column) -> Centering? {
 
   most_nonzero = squares.to_int(0, column.count) else column.count
   largest = max(high - mean, mean - low)
-  if largest.to_int(1, i16.max_value()) is some(short)
-      and peak.sqrt().ceil().to_int(1, max_norm) is some(norm)
-      and squares < max_exact {
-    return Centering {
-      mapping,
-      limbs: 1,
-      loudness: Loudness { largest: short, norm },
-      most_nonzero,
-      blur,
-    }
+  if largest <= F64(i16.max_value())
+      and squares < max_exact
+      and loudness_of(column, center) is some(loudness) {
+    return Centering { mapping, limbs: 1, loudness, most_nonzero, blur }
   }
 
   Centering { mapping, limbs: if largest <= limit(2) { 2 } else { 3 }, most_nonzero, blur }
 }
 
+// Returns none if the column is too loud to be short.
+simd fn loudness_of(column: Column, mean: i32) -> Loudness? {
+  claim if result is some(loudness) {
+    loudness.covers(centered(column, mean)) and loudness.norm <= max_norm
+  }
+
+  spec all = centered(column, mean)
+  var largest = 1, peak = 1
+  for word in 0..column.numbers.size / word_rows {
+    invariant every row in 0..word_rows * word { -largest <= all[row] <= largest }
+    invariant every done in 0..word {
+      sum_of_squares(all[word_rows * done..word_rows * done + word_rows]) <= peak
+    }
+
+    (word_largest, word_squares) = measure(
+      column.numbers.digits_at(word_rows * word),
+      mean,
+      proof_only(all[word_rows * word..word_rows * word + word_rows]),
+    )
+    if word_largest > i16.max_value() { return none }
+    (largest, peak) = (max(largest, word_largest), max(peak, word_squares))
+  }
+
+  norm = (peak - 1).isqrt() + 1
+  prove peak <= norm * norm
+  if norm <= max_norm { Loudness { largest, norm } } else { none }
+}
+
+// Returns how far the digits get from the mean and, if that fits in an i16, the sum of the squares.
+inline fn measure(digits: [i32; word_rows], mean: i32, all: ProofOnly<List<Int>>) -> (Int, Int) {
+  proved require all.size == word_rows,
+    every k in 0..word_rows {
+      all[k] == if digits[k] == no_digits { 0 } else { digits[k] - mean }
+    }
+
+  claim every number in all { -result.0 <= number <= result.0 }
+  claim if result.0 <= i16.max_value() { result.1 == sum_of_squares(all) }
+
+  var largest: u32 = 0, total = 0
+  for k in 0..word_rows {
+    invariant every number in all[..k] { -Int(largest) <= number <= largest }
+    invariant if largest <= i16.max_value() { total == sum_of_squares(all[..k]) }
+
+    filled = if digits[k] == no_digits { mean } else { digits[k] }
+    distance = u32.wrap(max(filled, mean) -% min(filled, mean))
+    largest = max(largest, distance)
+    short = min(distance, 0xffff)
+    total += Int(short * short)
+  }
+
+  (largest, total)
+}
+
 fn by_floats(column: Column) -> Centering {
+  claim result.suits(column)
+
   var zoom = Zoom { scale: scale_for(column.low, column.high) }
   zoom.mean = moments_of(column, zoom).0 / F64(column.count)
   typical = (moments_of(column, zoom).1 / F64(column.count)).sqrt()
@@ -127,9 +195,9 @@ simd fn sum_of_digits(column: Column) -> F64 {
   math.sum(sums)
 }
 
-// Returns the sum of the numbers' squares, and the most that any one word adds to it.
-simd fn squares_of(column: Column, mapping: Mapping) -> (F64, F64) {
-  var total = 0.0, peak = 0.0
+// Returns the sum of the numbers' squares.
+simd fn squares_of(column: Column, mapping: Mapping) -> F64 {
+  var total = 0.0
   for at in 0..column.numbers.size by word_rows {
     values = mapping.floats_at(column, at)
     var squares = [0.0; lanes]
@@ -140,12 +208,10 @@ simd fn squares_of(column: Column, mapping: Mapping) -> (F64, F64) {
       }
     }
 
-    word = sum_of_lanes(squares)
-    total += word
-    if word > peak { peak = word }
+    total += sum_of_lanes(squares)
   }
 
-  (total, peak)
+  total
 }
 
 pub inline fn sum_of_lanes(v: [F64; lanes]) -> F64 {
@@ -182,8 +248,14 @@ pub inline fn Centering.floats_at(self, column: Column, at: Size) -> [F64; word_
   @mapping.floats_at(column, at)
 }
 
-// The same, for a short column. Nothing wraps, since its numbers fit in an i16.
+// The same, for a short column.
 pub inline fn Centering.shorts_at(self, column: Column, at: Size) -> [i16; word_rows] {
+  proved require @is_short(), @suits(column), at % word_rows == 0
+
+  // Nothing wraps.
+  claim @mapping is :digits(mean) and result == centered(column, mean)[at..at + word_rows]
+  claim @loudness.covers(result)
+
   :digits(mean) = @mapping else panic("a short column is made of digits")
   var digits = column.numbers.digits_at(at), shorts = [i16(0); word_rows]
   for k in 0..word_rows {
@@ -191,6 +263,8 @@ pub inline fn Centering.shorts_at(self, column: Column, at: Size) -> [i16; word_
   }
 
   for k in 0..word_rows { shorts[k] = i16.wrap(digits[k]) }
+  proof word_is_covered(@loudness, centered(column, mean), at)
+  prove shorts == centered(column, mean)[at..at + word_rows]
   shorts
 }
 

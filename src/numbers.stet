@@ -44,6 +44,18 @@ pub spec fn Numbers.present(self) -> [Bool] {
   @store.present()
 }
 
+// Each decimal's digits, or `no_digits`.
+pub spec fn Numbers.digits(self) -> [i32] {
+  claim result.size == @size
+
+  match @store {
+    :bytes(all) => all.map(cell => if cell == i8.min_value() { no_digits } else { i32(cell) })
+    :shorts(all) => all.map(cell => if cell == i16.min_value() { no_digits } else { i32(cell) })
+    :longs(all) => all
+    :floats(all) => all.map(_ => no_digits)
+  }
+}
+
 spec fn Store.present(self) -> [Bool] {
   match self {
     :bytes(all) => all.map(cell => cell != i8.min_value())
@@ -93,6 +105,7 @@ pub inline fn to_float(digits: i32, places: Places) -> F64 {
 pub inline fn Numbers.digits_at(self, at: Size) -> [i32; word_rows] {
   claim at + word_rows <= @size
   claim every k in 0..word_rows { (result[k] != no_digits) == @present()[at + k] }
+  claim every k in 0..word_rows { result[k] == @digits()[at + k] }
 
   var digits = [no_digits; word_rows]
   match @store {

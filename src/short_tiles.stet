@@ -3,7 +3,7 @@
 // One instruction multiplies two rows of 16 columns and adds both products to 32-bit sums, which is
 // a *step*. It wraps, and no other does the job, so the sums are moved into floats after each *run*
 // of steps, and a run is kept short enough that they can't overflow. So they're exact.
-import ./centering { Loudness }
+import ./loudness { Loudness }
 import ./numbers { word_rows }
 import ./slabs { Row, Strand, slab_rows }
 

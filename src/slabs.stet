@@ -3,6 +3,10 @@
 import masks
 import ./centering { Centering, split, sum_of_lanes }
 import ./column { Column, lanes, vector_at }
+import ./loudness {
+  Loudness, add_unchecked, is_within, norm_from_largest, silence_is_covered, squares_grow,
+  sum_of_squares, word_is_covered, word_keeps_cover,
+}
 import ./numbers { word_rows }
 
 pub const slab_rows = 2048
@@ -23,9 +27,14 @@ pub data Moments { sum: F64 = 0.0, squares: F64 = 0.0 }
 pub type Density = dense | sparse | rare
 
 // A column that varies, and how its sums are to be taken.
-pub data Member { column: read Column, centering: Centering, density: Density }
+pub type Member {
+  pub readonly column: read Column,
+  pub readonly centering: Centering,
+  pub readonly density: Density,
+}
   where density is not :sparse or column.count < column.rows,
     density is not :rare or centering.is_short()
+  claim @centering.suits(@column)
 
 // Chooses the density that's the least work, counted in visits to a row. Taking products over every
 // row costs about as much as visiting a fifth of them, and taking them on the way makes a visit a
@@ -76,26 +85,41 @@ pub type Slab {
 
   // The limbs of the factors, or of a dense and wide column's numbers.
   pub readonly limbs: List<Strand>,
+
+  pub readonly loudness: Loudness,
 }
+  claim every strand in @shorts { @loudness.covers(strand) }
+  claim every strand in @limbs { is_within(strand, @loudness.largest) }
+  claim not @shorts.is_empty() or 8 * @loudness.largest <= @loudness.norm
 
 pub fn Slab.new(member: Member) -> Slab {
+  proof silence_is_covered(member.centering.loudness, [0; slab_rows])
   is_short = member.centering.is_short()
   limbs = if is_short and member.is_dense() { 0 } else { member.centering.limbs }
   Slab {
     shorts: List.filled(Int(is_short), [0; slab_rows]),
     floats: List.filled(Int(not is_short), [0.0; slab_rows]),
     limbs: List.filled(limbs, [0; slab_rows]),
+    loudness: member.centering.loudness,
   }
 }
 
 // A dense column's limbs.
 pub fn Slab.strands(self) -> [Strand] {
+  claim every strand in result { @loudness.covers(strand) }
+
+  prove every strand in @limbs {
+    if @shorts.is_empty() { @loudness.covers(strand) }
+  } by {
+    norm_from_largest(@loudness, strand)
+  }
+
   if @shorts.is_empty() { @limbs } else { @shorts }
 }
 
-// `start` and `height` are whole numbers of words.
 pub fn Slab.load(edit self, member: Member, start: Size, height: Size) {
-  require height <= slab_rows
+  require height <= slab_rows, start % word_rows == 0, height % word_rows == 0
+  require @loudness == member.centering.loudness
 
   @moments = if member.centering.is_short() {
     load_shorts(edit @shorts[0], member, start, height)
@@ -112,31 +136,56 @@ pub fn Slab.load(edit self, member: Member, start: Size, height: Size) {
   }
 
   match member.density {
-    :dense => if @floats.first() is some(floats) { split_all(floats[..height], edit @limbs) }
+    :dense => if @floats.first() is some(floats) {
+      split_all(floats[..height], @loudness.largest, edit @limbs)
+    }
     :sparse => {
       gather(@shorts, @floats, @visits, edit @factors)
-      split_all(@factors, edit @limbs)
+      split_all(@factors, @loudness.largest, edit @limbs)
     }
     :rare => {
       list_rows(nonzero_mask(@shorts[0][..height]), false, edit @nonzero)
       gather(@shorts, @floats, @nonzero, edit @factors)
-      split_all(@factors, edit @limbs)
+      split_all(@factors, @loudness.largest, edit @limbs)
     }
   }
 }
 
-// Nothing wraps: a word's squares add up to at most its norm squared, and so does any part of them.
 simd fn load_shorts(edit strand: Strand, member: Member, start: Size, height: Size) -> Moments {
+  proved require member.centering.is_short(), start % word_rows == 0
+  proved require member.centering.loudness.covers(strand)
+  claim member.centering.loudness.covers(strand)
+
   var sums = [i32(0); 16], squares = [0.0; 16]
   for at in 0..height by word_rows {
+    invariant at % word_rows == 0, member.centering.loudness.covers(strand)
+    invariant is_within(sums, 2048 * at)
+
     shorts = member.centering.shorts_at(member.column, start + at)
+    prove sum_of_squares(shorts) <= i32.max_value() by {
+      word_is_covered(member.centering.loudness, shorts, 0)
+      prove shorts[0..word_rows] == shorts
+    }
+
+    spec before = strand
     strand[at..at + word_rows].copy_from(shorts)
+    proof word_keeps_cover(member.centering.loudness, before, strand, at)
     var word = [i32(0); 16], wide = [0.0; 16]
     for half in 0..2 {
+      invariant is_within(sums, 2048 * at + 65536 * half)
+      invariant every k in 0..16 { 0 <= word[k] <= sum_of_squares(shorts[..32 * half]) }
+
       for k in 0..16 {
+        invariant every j in 0..16 {
+          (if j < k { 65536 } else { 0 }) + 2048 * at + 65536 * half >= Int(sums[j]).abs()
+        }
+
+        invariant every j in 0..16 { 0 <= word[j] <= sum_of_squares(shorts[..32 * half + 2 * k]) }
+
         (a, b) = (i32(shorts[32 * half + 2 * k]), i32(shorts[32 * half + 2 * k + 1]))
-        sums[k] = sums[k] +% (a + b)
-        word[k] = word[k] +% (a * a +% b * b)
+        proof squares_grow(shorts, 32 * half + 2 * k)
+        sums[k] = add_unchecked(sums[k], a + b)
+        word[k] = add_unchecked(word[k], add_unchecked(a * a, b * b))
       }
     }
 
@@ -202,10 +251,29 @@ fn gather(shorts: [Strand], floats: [Floats], rows: [Row], edit factors: List<F6
   }
 }
 
-simd fn split_all(all: [F64], edit limbs: [Strand]) {
+// Limbs come from floats, whose rounding a proof can't follow, so their size is checked.
+simd fn split_all(all: [F64], largest: Int, edit limbs: [Strand]) {
+  proved require every strand in limbs { is_within(strand, largest) }
+  claim every strand in limbs { is_within(strand, largest) }
+
   for at in 0..all.size by word_rows {
+    invariant every strand in limbs { is_within(strand, largest) }
+
     var word = [0.0; word_rows]
     word.copy_from(all[at..at + word_rows])
-    split(word, limbs.size, (limb, shorts) => limbs[limb][at..at + word_rows].copy_from(shorts))
+    split(word, limbs.size, (limb, shorts) => {
+      invariant every strand in limbs { is_within(strand, largest) }
+
+      if largest_of(shorts) > largest { panic("a limb is no larger than its column's loudness") }
+      limbs[limb][at..at + word_rows].copy_from(shorts)
+    })
   }
+}
+
+inline fn largest_of(shorts: [i16; word_rows]) -> u16 {
+  claim is_within(shorts, result)
+
+  var largest: u16 = 0
+  for short in shorts { largest = max(largest, short.abs()) }
+  largest
 }

@@ -1,0 +1,83 @@
+// How large a column's 16-bit numbers get, which decides how many of their products fit in an i32.
+import ./numbers { word_rows }
+
+// `norm` bounds the square root of the numbers' squares over any one word.
+pub data Loudness { largest: Int, norm: Int } where 0 < largest <= i16.max_value(), 0 < norm
+
+pub spec fn Loudness.covers(self, numbers: [Int]) -> Bool {
+  is_within(numbers, @largest) and every word in 0..numbers.size / word_rows {
+    sum_of_squares(numbers[word_rows * word..word_rows * word + word_rows]) <= @norm * @norm
+  }
+}
+
+pub spec fn is_within(numbers: [Int], largest: Int) -> Bool {
+  every number in numbers { -largest <= number <= largest }
+}
+
+pub spec fn sum_of_squares(numbers: [Int]) -> Int { numbers.sum(number => number * number) }
+
+// Vector code has no cheap test for overflow, so each caller proves that there's none.
+pub inline fn add_unchecked(a: i32, b: i32) -> i32 {
+  proved require i32.min_value() <= a + b <= i32.max_value()
+  claim result == a + b
+
+  a +% b
+}
+
+// Numbers that are no larger than this have a norm of at most eight times as much.
+pub proof fn norm_from_largest(loudness: Loudness, numbers: [Int]) {
+  require is_within(numbers, loudness.largest), 8 * loudness.largest <= loudness.norm
+  claim loudness.covers(numbers)
+
+  most = loudness.largest * loudness.largest
+  prove every number in numbers { number * number <= most }
+  prove 64 * most <= loudness.norm * loudness.norm
+  prove every word in 0..numbers.size / word_rows {
+    sum_of_squares(numbers[word_rows * word..word_rows * word + word_rows]) <= 64 * most
+  }
+}
+
+pub proof fn silence_is_covered(loudness: Loudness, numbers: [Int]) {
+  require every number in numbers { number == 0 }
+  claim loudness.covers(numbers)
+
+  prove every word in 0..numbers.size / word_rows {
+    sum_of_squares(numbers[word_rows * word..word_rows * word + word_rows]) == 0
+  }
+}
+
+pub proof fn word_is_covered(loudness: Loudness, numbers: [Int], at: Int) {
+  require loudness.covers(numbers), 0 <= at, at % word_rows == 0, at + word_rows <= numbers.size
+  claim loudness.covers(numbers[at..at + word_rows])
+  claim sum_of_squares(numbers[at..at + word_rows]) <= loudness.norm * loudness.norm
+
+  word = numbers[at..at + word_rows]
+  prove at == word_rows * (at / word_rows)
+  prove sum_of_squares(word) <= loudness.norm * loudness.norm
+  prove word[0..word_rows] == word
+}
+
+// Overwriting one word with another that's covered keeps the whole covered.
+pub proof fn word_keeps_cover(loudness: Loudness, before: [Int], after: [Int], at: Int) {
+  require 0 <= at, at % word_rows == 0, at + word_rows <= after.size, before.size == after.size
+  require loudness.covers(before), loudness.covers(after[at..at + word_rows])
+  require every row in 0..after.size { at <= row < at + word_rows or after[row] == before[row] }
+  claim loudness.covers(after)
+
+  prove every word in 0..after.size / word_rows {
+    from = word_rows * word
+    from == at or after[from..from + word_rows] == before[from..from + word_rows]
+  }
+}
+
+// Two more numbers add their squares, and no part has more than the whole.
+pub proof fn squares_grow(numbers: [Int], at: Int) {
+  require 0 <= at, at + 2 <= numbers.size
+  claim sum_of_squares(numbers[..at + 2])
+    == sum_of_squares(numbers[..at]) + numbers[at] * numbers[at] + numbers[at + 1] * numbers[at + 1]
+  claim 0 <= sum_of_squares(numbers[..at]),
+    sum_of_squares(numbers[..at + 2]) <= sum_of_squares(numbers)
+
+  prove every number in numbers { number * number >= 0 }
+  prove sum_of_squares(numbers[at + 2..]) >= 0
+}
