@@ -5,7 +5,7 @@
 // y. Those visit only the rows where y has a value or, if it has fewer gaps than values, only its
 // gaps, which are then subtracted from x's totals. A sparse y takes its products on the way.
 import ./centering { limb_base }
-import ./loudness { Loudness }
+import ./loudness { Loudness, is_within, louder_covers, quietest }
 import ./short_tiles
 import ./slabs { Density, Floats, Member, Moments, Row, Slab, Strand, slab_rows }
 import ./wide_tiles
@@ -147,14 +147,23 @@ inline fn Band.prefetch<n>(self, at: u32, slabs: [Slab], other: Size) {
 }
 
 fn Band.add_short(edit self, members: [Member], slabs: [Slab], height: Size) {
-  var columns = List<read Strand>(), largest = 1, norm = 1
-  for at in @columns.start..@columns.end {
-    columns.push(slabs[at].shorts[0])
-    largest = max(largest, members[at].centering.loudness.largest)
-    norm = max(norm, members[at].centering.loudness.norm)
+  var columns = List<read Strand>(), loudest = quietest
+  own = slabs[@columns.start..@columns.end]
+  for at, slab in own {
+    invariant columns.size == at
+    invariant every k in 0..at {
+      own[k].loudness.covers(columns[k]) and own[k].loudness.is_at_most(loudest)
+    }
+
+    columns.push(slab.shorts[0])
+    loudest = loudest.max(slab.loudness)
   }
 
-  tile = short_tiles.Tile.new(columns, height, Loudness { largest, norm })
+  prove every k, strand in columns { loudest.covers(strand) } by {
+    louder_covers(own[k].loudness, loudest, strand)
+  }
+
+  tile = short_tiles.Tile.new(columns, height, loudest)
   @visit_short(tile, members, slabs)
   @multiply_short(tile, members, slabs)
 }
@@ -163,7 +172,7 @@ simd fn Band.visit_short(edit self, tile: short_tiles.Tile, members: [Member], s
   whole = @whole_slab<short_tiles.width>(slabs)
   for other in @others.start..@others.end {
     (slots, member, slab) = (@slots[other - @others.start], members[other], slabs[other])
-    largest = member.centering.loudness.largest
+    largest = slab.loudness.largest
     if slots.takes_products_as(member, :rare) {
       _ = @visit_short_with<1>(tile, other, slab.nonzero, slab.limbs, largest)
     }
@@ -192,6 +201,8 @@ inline fn Band.visit_short_with<n>(
   limbs: [Strand],
   largest: Int,
 ) -> Masked<short_tiles.width> {
+  proved require every strand in limbs { is_within(strand, largest) }
+
   zeros = [0.0; short_tiles.width]
   var sums = zeros, squares = zeros, products = [zeros; n]
   tile.visit<n>(edit sums, edit squares, edit products, rows, limbs, largest)
@@ -200,33 +211,49 @@ inline fn Band.visit_short_with<n>(
 }
 
 simd fn Band.multiply_short(edit self, tile: short_tiles.Tile, members: [Member], slabs: [Slab]) {
-  var strands = List<read Strand>(), owners = List<(Size, Int)>()
+  var limbs = List<Limb>()
   for other in @dense_others(members, slabs) {
-    for limb, strand in slabs[other].strands() {
-      strands.push(strand)
-      owners.push((other, limb))
+    for place, strand in slabs[other].strands() {
+      limbs.push(Limb { strand, loudness: slabs[other].loudness, other, place })
     }
   }
 
-  // The last strip is filled out, and followed by another, with a strand whose products aren't
-  // used.
   size = short_tiles.strip_size
-  while strands.size < owners.size.round_up(size) + size {
-    strands.push(slabs[@columns.start].shorts[0])
+  for start in 0..limbs.size by size {
+    (strands, loudest) = strip_at(limbs, start)
+    var products = [[0.0; short_tiles.width]; short_tiles.strip_size]
+    tile.add_products(edit products, strands, loudest, strip_at(limbs, start + size).0)
+    for at, limb in limbs[start..].first_items(size) {
+      @add_products(limb.other, products[at], limb.place)
+    }
+  }
+}
+
+// The limb at `place` of the member at `other`.
+type Limb { strand: read Strand, loudness: Loudness, other: Size, place: Int }
+  claim @loudness.covers(@strand)
+
+// Returns the strands from `start` on, and the loudest's loudness. The last strand is repeated to
+// fill out the strip.
+inline fn strip_at(limbs: [Limb], start: Size) -> (List<read Strand>, Loudness) {
+  claim every strand in result.0 { result.1.covers(strand) }
+
+  var strands = List<read Strand>(), loudest = quietest
+  for at in start..start + short_tiles.strip_size {
+    invariant every strand in strands { loudest.covers(strand) }
+
+    limb = limbs[min(at, limbs.size - 1)]
+    louder = loudest.max(limb.loudness)
+    prove every strand in strands { louder.covers(strand) } by {
+      louder_covers(loudest, louder, strand)
+    }
+
+    proof louder_covers(limb.loudness, louder, limb.strand)
+    strands.push(limb.strand)
+    loudest = louder
   }
 
-  for start in 0..owners.size by size {
-    strip = owners[start..].first_items(size)
-    var products = [[0.0; short_tiles.width]; short_tiles.strip_size], norm = 1
-    for (other, _) in strip { norm = max(norm, members[other].centering.loudness.norm) }
-    tile.add_products(
-      edit products,
-      strands[start..][..size],
-      norm,
-      strands[start + size..][..size],
-    )
-    for at, (other, limb) in strip { @add_products(other, products[at], limb) }
-  }
+  (strands, loudest)
 }
 
 fn Band.add_wide(edit self, members: [Member], slabs: [Slab], height: Size) {

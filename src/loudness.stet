@@ -4,6 +4,17 @@ import ./numbers { word_rows }
 // `norm` bounds the square root of the numbers' squares over any one word.
 pub data Loudness { largest: Int, norm: Int } where 0 < largest <= i16.max_value(), 0 < norm
 
+pub const quietest = Loudness { largest: 1, norm: 1 }
+
+pub spec fn Loudness.is_at_most(self, other: Loudness) -> Bool {
+  @largest <= other.largest and @norm <= other.norm
+}
+
+// The least loudness that covers all that either does.
+pub inline fn Loudness.max(self, other: Loudness) -> Loudness {
+  Loudness { largest: max(@largest, other.largest), norm: max(@norm, other.norm) }
+}
+
 pub spec fn Loudness.covers(self, numbers: [Int]) -> Bool {
   is_within(numbers, @largest) and every word in 0..numbers.size / word_rows {
     sum_of_squares(numbers[word_rows * word..word_rows * word + word_rows]) <= @norm * @norm
@@ -80,4 +91,11 @@ pub proof fn squares_grow(numbers: [Int], at: Int) {
 
   prove every number in numbers { number * number >= 0 }
   prove sum_of_squares(numbers[at + 2..]) >= 0
+}
+
+pub proof fn louder_covers(quiet: Loudness, loud: Loudness, numbers: [Int]) {
+  require quiet.covers(numbers), quiet.is_at_most(loud)
+  claim loud.covers(numbers)
+
+  prove quiet.norm * quiet.norm <= loud.norm * loud.norm
 }

@@ -24,7 +24,8 @@ test "products are exact, however loud the numbers" {
   (xs, ys) = (loud_strands(width - 1, largest, 1), loud_strands(strip_size, largest, 2))
   var products = [[0.0; width]; strip_size], strip = List<read Strand>()
   for y in ys { strip.push(y) }
-  tile_of(xs, height, largest).add_products(edit products, strip, 8 * largest, strip)
+  tile_of(xs, height, largest)
+    .add_products(edit products, strip, Loudness { largest, norm: 8 * largest }, strip)
   for j, y in ys {
     for i, x in xs {
       var expected = 0
