@@ -132,6 +132,53 @@ test "each odd cell is read as the plain version reads it" {
   expect_plain_block("{cell},{cell}" + each("", "\n", "\r\n"), 2)
 }
 
+// Reads one column, and compares it with the library's reading of each cell.
+fn expect_library_numbers(cells: [Text]) {
+  var text = "", starts = List<Size>(), all = Numbers.new(0)
+  for cell in cells {
+    starts.push(text.size)
+    text.add("{cell},0\n")
+  }
+
+  found = block_of(text, 2, starts).add_to(edit all, 0)
+  expect found?.row == cells.find_where(cell => cell.trim().to_float() is none)
+  if found is none {
+    expect all.to_floats().map(value => some(value)) == cells.map(cell => cell.trim().to_float())
+  }
+}
+
+// The last two would pass for small numbers, if their digits wrapped at 2^63 or 2^64.
+const long_digits: List<Text> = [
+  "99999999999999999999999999",
+  "12345678901234567890123456",
+  "00000000000000000000000001",
+  "92233720368547758090000000",
+  "18446744073709551617000000",
+]
+
+test "a decimal of any length, with its point anywhere, is read as the library reads it" {
+  (digits, sign) = (each(long_digits), each("", "-"))
+  for length in 1..=digits.size {
+    var cells: List<Text> = [sign + digits[..length]]
+    for point in 0..=length {
+      cells.push("{sign}{digits[..point]}.{digits[point..length]}")
+    }
+
+    expect_library_numbers(cells)
+    for cell in cells { expect_library_numbers([cell]) }
+  }
+}
+
+test "a stray byte anywhere in a cell is read as the library reads it" {
+  cell = each("12345678901234567", "-1234567.89012345678")
+  for at in 0..=cell.size {
+    for byte in 0..128 {
+      if u8(byte) is ',' | '"' | '\n' | '\r' { continue }  // These would end the cell.
+      expect_library_numbers(["{cell[..at]}{Char(u8(byte))}{cell[at..]}"])
+    }
+  }
+}
+
 test "a printed float reads back" (values: List<F64>) {
   lines = values.first_items(max_rows).map(value => "{value.frexp().0},{value}\n")
   expect_plain_block(lines.join(""), 2)

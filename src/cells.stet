@@ -94,21 +94,59 @@ inline fn Cursor.read_short_decimal(edit self) -> F64? {
   is_negative = @input.get(@at) == '-'
   start = @at + Int(is_negative)
   var digits = 0
-  point = add_digits(edit digits, @input, start)
+  point = add_digits(edit digits, @input, start, proof_only(0))
   has_point = @input.get(point) == '.'
-  end = if has_point { add_digits(edit digits, @input, point + 1) } else { point }
+  end = if has_point {
+    add_digits(edit digits, @input, point + 1, proof_only(point - start))
+  } else {
+    point
+  }
+
   places = end - point - Int(has_point)
   if not (1 <= point - start + places <= max_quick_digits) { return none }
   if not @ends_cell(try @input.get(end)) { return none }
   @at = end
-  F64.from_decimal(digits, -places) * F64(1 - 2 * Int(is_negative))
+  spec whole = with_digits(0, @input, start, point)
+  size = from_exact(digits, places, proof_only(with_digits(whole, @input, end - places, end)))
+  size * F64(1 - 2 * Int(is_negative))
 }
 
-// Appends a run of digits to `number`, and returns where it ends. A run that's too long wraps, and
-// the caller then discards the number.
-inline fn add_digits(edit number: Int, input: [u8], start: Size) -> Size {
+inline fn from_exact(digits: Int, places: Int, exact: ProofOnly<Int>) -> F64 {
+  proved require digits == exact  // They haven't wrapped.
+
+  F64.from_decimal(digits, -places)
+}
+
+// `number`, with the digits from `start` up to `end` written after it.
+spec fn with_digits(number: Int, input: [u8], start: Int, end: Int) -> Int {
+  decreases end
+
+  if end <= start or end <= 0 or end > input.size { return number }
+  10 * with_digits(number, input, start, end - 1) + input[end - 1] - '0'
+}
+
+// Appends a run of digits to a number that has `had` of them, and returns where it ends. A run
+// that's too long wraps, and the caller then discards the number.
+inline fn add_digits(edit number: Int, input: [u8], start: Size, had: ProofOnly<Int>) -> Size {
+  proved require had >= 0, had > max_quick_digits or 0 <= number < 10.power(had)
+  claim result >= start
+  claim if had + result - start <= max_quick_digits {
+    number == with_digits(old number, input, start, result)
+      and 0 <= number < 10.power(had + result - start)
+  }
+
   var at = start
   while input.get(at) is some(byte) and byte.is_digit() {
+    invariant at >= start
+    invariant if had + at - start <= max_quick_digits {
+      number == with_digits(old number, input, start, at)
+        and 0 <= number < 10.power(had + at - start)
+    }
+
+    prove if had + at - start < max_quick_digits {
+      10.power(had + at - start) <= 100_000_000_000_000_000
+    }
+
     number = number *% 10 +% Int(byte - '0')
     at += 1
   }

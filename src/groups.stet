@@ -2,8 +2,8 @@
 // lane takes eight bytes of its cell at a time, as one word.
 //
 // Vector code has no cheap test for overflow, so the arithmetic here wraps. The bit tricks need
-// that. Offsets and counts are far too small to wrap, and a cell with too many digits is marked as
-// flawed.
+// that. Offsets and counts are far too small to wrap, and it's proved that a cell is marked as
+// flawed before its digits could.
 import masks
 import ./cells { missing_markers }
 import ./column { lanes }
@@ -68,11 +68,33 @@ inline fn map_bytes(words: Words, change: fn(u8) -> u8) -> Words {
 
 // Sets the lowest bit of each byte that passes the test, and clears all other bits.
 inline fn mark(words: Words, is_marked: fn(u8) -> Bool) -> Words {
+  claim every k in 0..lanes { is_marks(result[k]) }
+
   map_bytes(words, byte => if is_marked(byte) { 1 } else { 0 })
+}
+
+spec fn is_marks(word: u64) -> Bool { word & 0xfefe_fefe_fefe_fefe == 0 }
+
+// A word has at most eight bytes before its first ender, and at least one if any of them is odd.
+proof fn count_is_small(enders: u64, others: u64) {
+  require is_marks(enders)
+
+  spec inside = (enders -% 1) & ~enders
+  claim others & inside == 0 or inside.count_ones() >= 8
+}
+
+// More than a word can add to a cell's digits, whatever its bytes are.
+const most_per_word = 3_000_000_000
+
+// How large a cell's digits can be before word number `index` is read.
+spec fn most_before(index: Int) -> Int {
+  if index == 1 { most_per_word } else { most_per_word * 100_000_001 }
 }
 
 // Each byte of a word is a digit from 0 to 9, and the lowest byte is the most significant.
 inline fn eight_digits(words: Words) -> [Int; lanes] {
+  claim every k in 0..lanes { 0 <= result[k] <= most_per_word }
+
   var bytes = as_bytes(words)
   var twos = [i16(0); 4 * lanes], fours = [i32(0); 2 * lanes], wholes = [0; lanes]
   for k in 0..4 * lanes { twos[k] = i16(bytes[2 * k]) * 10 + i16(bytes[2 * k + 1]) }
@@ -116,7 +138,13 @@ pub simd fn read_cells(edit groups: [Group], text: [u8], ender: u8) -> Extremes 
 // Reads word number `index` of each cell, and returns whether any that may be a plain decimal goes
 // on. All the words are fetched first, since a vector can't be loaded quickly from fresh stores.
 inline fn read_words(edit groups: [Group], text: [u8], ender: u8, index: Int) -> Bool {
+  proved require 0 <= index < max_words,
+    index == 0 or every group in groups { group.is_ready_for(index) }
+  claim index == max_words - 1 or every group in groups { group.is_ready_for(index + 1) }
+
   for edit group in groups {
+    invariant index == 0 or every other in groups { other.is_ready_for(index) }
+
     for k in 0..lanes {
       if index == 0 {
         group.heads[k] = text.load_le64(group.ends[k] +% 1)
@@ -127,12 +155,36 @@ inline fn read_words(edit groups: [Group], text: [u8], ender: u8, index: Int) ->
   }
 
   var goes_on: u8 = 0
-  for edit group in groups { goes_on |= group.read_word(ender, index) }
+  for at, edit group in groups {
+    invariant index == 0 or every other in groups[at..] { other.is_ready_for(index) }
+    invariant index == max_words - 1
+      or every other in groups[..at] { other.is_ready_for(index + 1) }
+
+    goes_on |= group.read_word(ender, index)
+  }
+
   goes_on != 0
+}
+
+spec fn Group.is_ready_for(self, index: Int) -> Bool {
+  every k in 0..lanes { 0 <= @digits[k] <= most_before(index) }
+}
+
+// Whether `after` is `before` with up to eight more digits, in exact arithmetic.
+spec fn has_more_digits(after: Int, before: Int) -> Bool {
+  any count in 0..9 { 0 <= after - before * whole_powers[count] <= most_per_word }
 }
 
 // A cell that has ended is left as it is, since its next word begins with `ender`.
 inline fn Group.read_word(edit self, ender: u8, index: Int) -> u8 {
+  proved require 0 <= index < max_words, index == 0 or @is_ready_for(index)
+  claim index == max_words - 1 or @is_ready_for(index + 1)
+
+  // A cell's digits don't wrap, unless it's marked as flawed.
+  claim every k in 0..lanes {
+    if index > 0 and @flaws[k] <= 1 { has_more_digits(@digits[k], (old @digits)[k]) }
+  }
+
   var words = if index == 0 { copy @heads } else { copy @words }, starts = @ends
   if index == 0 {
     for k in 0..lanes { starts[k] = starts[k] +% 1 }
@@ -148,6 +200,8 @@ inline fn Group.read_word(edit self, ender: u8, index: Int) -> u8 {
   others = mark(values, value => value > 9)
   var flaws = @flaws, places = @places, lengths = zeros, counts = zeros
   for k in 0..lanes {
+    invariant every j in 0..lanes { counts[j] & 15 <= 8 }
+
     inside = (enders[k] -% 1) & ~enders[k]
     bits = u64(inside.count_ones())
     odd = others[k] & inside
@@ -162,13 +216,18 @@ inline fn Group.read_word(edit self, ender: u8, index: Int) -> u8 {
     places[k] = places[k] +% (if flaws[k] == 0 { 0 } else { after_point })
     lengths[k] = bits >> 3
     counts[k] = if odd == 0 { lengths[k] } else { lengths[k] -% 1 }
+    prove counts[k] & 15 <= 8 by { count_is_small(enders[k], others[k]) }
   }
 
   var digits = eight_digits(values)
   if index > 0 {
     for k in 0..lanes {
+      invariant every j in k..lanes { 0 <= digits[j] <= most_per_word }
+      invariant every j in 0..k { flaws[j] > 1 or has_more_digits(digits[j], @digits[j]) }
+      invariant index > 1 or every j in 0..k { 0 <= digits[j] <= most_before(2) }
+
       (so_far, count) = (u64.wrap(@digits[k]), Int(counts[k] & 15))
-      digits[k] = digits[k] +% Int.wrap(so_far *% whole_powers[count])
+      digits[k] = with_more_digits(so_far, count, digits[k])
       if index == max_words - 1 {
         flaws[k] = if (so_far >= room[count]) | (lengths[k] == 8) { 2 } else { flaws[k] }
       }
@@ -178,6 +237,16 @@ inline fn Group.read_word(edit self, ender: u8, index: Int) -> u8 {
   for k in 0..lanes { starts[k] = starts[k] +% Int.wrap(lengths[k]) }
   (@ends, @digits, @places, @flaws) = (starts, digits, places, flaws)
   lane_mask(k => (lengths[k] == 8) & (flaws[k] <= 1))
+}
+
+inline fn with_more_digits(so_far: u64, count: Int, more: Int) -> Int {
+  proved require 0 <= count <= 8, 0 <= more <= most_per_word
+  claim if so_far < room[count] { has_more_digits(result, so_far) } by { cases count }
+  claim if so_far <= most_before(1) { so_far < room[count] and 0 <= result <= most_before(2) } by {
+    cases count
+  }
+
+  more +% Int.wrap(so_far *% whole_powers[count])
 }
 
 inline fn lane_mask(is_set: fn(Int) -> Bool) -> u8 {
