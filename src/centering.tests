@@ -45,3 +45,29 @@ test "a column has as few limbs as will do" {
   expect limbs_for([20_000_000.01, 20_000_000.02]) == 3  // Their floats are far from the decimals.
   expect limbs_for(List.filled_by(1000, row => 1.0 / F64(row + 1))) == 4
 }
+
+// How far a whole number is from the value that it stands for. What a step rounds off is added
+// back.
+fn distance(centering: Centering, column: Column, value: F64, whole: F64) -> F64 {
+  match centering.mapping {
+    :digits(mean) => value.mul_add(powers_of_ten[column.numbers.places], -(whole + F64(mean))).abs()
+    :floats(zoom) => {
+      scaled = value * zoom.scale
+      moved = scaled - zoom.mean
+      of_mean = moved - scaled
+      lost = (scaled - (moved - of_mean)) - (zoom.mean + of_mean)
+      (moved.mul_add(zoom.factor, -whole) + lost * zoom.factor).abs()
+    }
+  }
+}
+
+test "each whole number is within the blur of its value" (seed: u32, rows: u8) {
+  for column in samples.awkward_columns(seed, 8, rows) {
+    if column.low >= column.high { continue }
+    centering = Centering.of(column)
+    wholes = whole_numbers(column, centering)
+    for row, value in column.values() {
+      expect value.is_nan() or distance(centering, column, value, wholes[row]) <= centering.blur
+    }
+  }
+}

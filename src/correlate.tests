@@ -94,3 +94,66 @@ test "a flag that isn't set in the shared rows needs no second look" {
   columns = [Column.new("x", [0.0, 0.0, 0.0, 1.0]), Column.new("y", [6.0, 4.0, 2.0, missing])]
   expect judgment_of(columns) is :unscored
 }
+
+// Ways to hide a column's spread on the shared rows, each of which strains one term of the bound.
+type Strain =
+  | outlier       // A row that isn't shared sets the scale, so the others are blurred.
+  | far_gaps      // The rows that aren't shared are far off, and their sums are subtracted.
+  | far_counts    // The same in whole numbers, which have no blur.
+  | far_decimals  // Decimals that are so long that their floats are blurred.
+
+// The larger `far` is, the more is lost to rounding.
+fn strained(strain: Strain, far: F64, signal: F64, row: Int, is_shared: Bool) -> F64 {
+  match strain {
+    :outlier => if row == 0 { far * far } else { signal }
+    :far_gaps => if is_shared { signal } else { far + signal }
+    :far_counts => (signal * 30.0 + if is_shared { 0.0 } else { 100.0 * far }).round()
+    :far_decimals => (2e9 + signal * if is_shared { 2e6 / far } else { 3e4 }).round() / 1000.0
+  }
+}
+
+test "a sure correlation is within the bound, right up to where the sums stop being trusted" {
+  set_time_limit(120s)
+  (strain, rows, one_in) = (each(Strain.all), each(24, slab_rows + 100), each(2, 10))
+  var rng = random.new(7), far = 1.0, kinds = Set<Bool>()
+  signals = List.filled_by(rows, _ => rng.normal())
+  y = Column.new("y", List.filled_by(rows, row => {
+    if row % one_in == 0 { missing } else { signals[row] + rng.normal() }
+  }))
+
+  while far < 1e7 {
+    x = Column.new(
+      "x",
+      List.filled_by(rows, row => strained(strain, far, signals[row], row, row % one_in != 0)),
+    )
+    judgment = judgment_of([x, y])
+    if judgment is :sure(found) {
+      exact = plain.correlate(x.values(), y.values()).correlation
+        else panic("a constant column was scored")
+      expect (found - exact).abs() <= score.max_error
+    }
+
+    _ = kinds.add(judgment is :sure(_))
+    far *= 1.7
+  }
+
+  expect kinds.size == 2  // The edge was crossed.
+}
+
+test "a column that's constant on the shared rows gets no score, however near the others are" {
+  (level, step, rows) = (each(0.1, 7.0, 1e9 / 3.0), each(1e-15, 1e-6, 1.0, 1e9), each(20, 700))
+  is_sparse = each(false, true)
+  x = List.filled_by(rows, row => if (row % 5 == 0) == is_sparse {
+    level
+  } else {
+    level * (1.0 + step * F64(row + 1))
+  })
+
+  y = List.filled_by(rows, row => if (row % 5 == 0) == is_sparse {
+    F64(row).sqrt()
+  } else {
+    missing
+  })
+
+  expect all_pairs([Column.new("x", x), Column.new("y", y)], 2).score(0, 1) is none
+}
