@@ -143,3 +143,54 @@ test "a reader that goes away ends the tool with 141" with scenarios {
     expect process.wait_for_exit(1m) == 141
   })
 }
+
+table Heading | text: Str {
+  empty       | ""
+  plain       | "a"
+  numbered    | "a#2"
+  position    | "#1"
+}
+
+table Kind | cells: [Str; 3] {
+  rising   | ["1", "2", "3"]
+  peaked   | ["1", "9", "1"]
+  constant | ["7", "7", "7"]
+  empty    | ["", "", ""]
+  text     | ["1", "2", "x"]
+}
+
+// The cells of the rows below a title in the report.
+fn section_of(report: Str, title: Str) -> List<List<Text>> {
+  lines = report.lines()
+  at = lines.find_where(line => line.starts_with(title)) else return []
+  rows = lines[at + 2..]
+  rows[..rows.find_where(line => line.is_empty()) else rows.size].map(
+    line => line.words().map(word => "{word}")
+  )
+}
+
+test "each column is printed once, under a name of its own" (others: List<(Heading, Kind)>)
+    with scenarios {
+  columns = [(Heading.plain, Kind.rising)] + others.first_items(12)
+  var input = columns.map(column => column.0.text).join(",") + "\n"
+  for row in 0..3 {
+    input.add(columns.map(column => column.1.cells[row]).join(",") + "\n")
+  }
+
+  with_tool(() => {
+    listed = csv.rows(run_command("--min-shared 3 --print columns", input).stdout, ',')[1..]
+    expect listed.size == columns.size and Set.of(listed.map(row => row[0])).size == columns.size
+    expect listed.count(row => row[1] == "not numeric")
+      == columns.count(column => column.1 is :text)
+
+    report = run_command("--min-shared 3", input).stdout
+    for (title, at, verdict) in [
+      ("Keep", 1, "keep"),
+      ("Drop", 2, "drop"),
+      ("Not numeric", 0, "not numeric"),
+    ] {
+      expect section_of(report, title).map(row => row[at])
+        == listed.filter(row => row[1] == verdict).map(row => row[0])
+    }
+  })
+}
