@@ -16,6 +16,7 @@
 
 ## Other rules
 - Blank lines, a byte-order mark and spaces around a cell's contents are ignored. Bytes that aren't UTF-8 are shown as U+FFFD.
+- A file is read up to the size that it had when it was opened. One that's cut short meanwhile can't be read.
 - `inf`, a number too large for a 64-bit float, and a number with a comma or a unit in it count as text.
 - A column name that's empty or repeated gets its position added, as in `price#7`.
 - Pairs of equal strength are listed with the most shared rows first, and then in the table's order.

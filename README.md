@@ -76,17 +76,24 @@ These are times for the whole report, on four cores of a shared Xeon with AVX-51
 | 7 columns by a million rows | 0.07 s | 30 MB |
 
 ## What's proved and what's tested
-**Proved,** for runs that finish, and taking the scores and shared row counts as given:
-- Every numeric column is either kept or dropped.
-- Every dropped column names a kept one, with which it meets the threshold and the coverage.
-- No kept column meets them with a kept one that was considered before it.
+**Proved,** for runs that finish:
+- **Shared row counts are exact.** Each is the number of rows in which both columns have a value, and storing a column never loses a value or fills a gap. Telling a number from a missing cell in the text is only tested.
+- **A pair gets no score if it shares too few rows,** or if a column's least and greatest values are equal. Finding those two values is only tested, and so is noticing a column that's constant on just the shared rows.
+- **A pair's score is the one that was worked out for those two columns,** and is the same either way around. That the sums behind it are the right ones is only tested.
+- **Every dropped column names a kept one,** with which it meets the threshold and the coverage. That's its strongest such match among the kept columns that were considered before it, and no kept column has such a match. These take the scores as given.
+- **Each of the header's columns is kept, dropped or named as not numeric,** and only once. Reading the header is only tested.
+- **Every row is read once, wherever the pieces are cut,** as long as the file doesn't change meanwhile. Each piece that's used has just the rows that a plain scan finds there, and each numeric column ends up with as many cells as the table has rows. That each cell has the right number is only tested.
+- **The 16-bit sums don't overflow,** and nor does the count of shared rows. A number's digits don't wrap as they're gathered, unless the cell is then marked to be read another way. Offsets and counts within a cell also use wrapping arithmetic, and are only tested.
+- Each of the strongest pairs comes with its own score and shared row count. That they're the strongest is only tested.
 
-It's also proved that a pair isn't scored if it was found to have too few shared rows or a constant column. Finding that out, and storing the scores, are only tested.
+**Checked on every run:** the 16-bit limbs that are made from floats are no larger than the proof about overflow needs. If one were, the program would stop.
 
 **Only tested:**
-- Shared row counts are exact, and **scores are within 0.000000001** of a plain version that uses exact arithmetic. That's for the cells as they're read, which is to the nearest 64-bit float. The tests include huge, tiny, nearly constant and far-from-zero columns.
-- A pair gets a score exactly when it shares enough rows and both columns vary on them.
-- The 16-bit sums don't overflow, and the vectors read each cell as a plain reader does.
-- Reading the table, ranking the pairs, ordering and drawing the map, and all printing.
+- **Scores are within 0.000000001** of a plain version that uses exact arithmetic. That's for the cells as they're read, which is to the nearest 64-bit float. The tests include huge, tiny, nearly constant and far-from-zero columns.
+- The error bound that decides which pairs are redone. It's argued in src/correlate.stet, and tested on columns that are strained until the sums are no longer trusted.
+- Every pair that shares enough rows, on which both columns vary, gets a score.
+- A damaged table is refused at its first damage. That's compared with a plain reader on every mix of up to five digits, commas, quotes and line endings, at every piece size, and on long random tables. Turning the damage's offset into a line number is proved.
+- The vectors read each cell as a plain reader does.
+- Ordering and drawing the map, and all printing.
 
-test/large.py checks the built program on 2,000 columns, and `PROGRAM=tmp/comove slow/full_size.sh` does so with 10,000 rows. Both need Python.
+`stet prove --list-claims` lists the claims, and the longer proofs are in src/proofs/. test/large.py checks the built program on 2,000 columns, and `PROGRAM=tmp/comove slow/full_size.sh` does so with 10,000 rows. test/damage.py damages a large file around its cuts. All three need Python.
