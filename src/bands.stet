@@ -149,12 +149,7 @@ inline fn Band.prefetch<n>(self, at: u32, slabs: [Slab], other: Size) {
 fn Band.add_short(edit self, members: [Member], slabs: [Slab], height: Size) {
   var columns = List<read Strand>(), loudest = quietest
   own = slabs[@columns.start..@columns.end]
-  for at, slab in own {
-    invariant columns.size == at
-    invariant every k in 0..at {
-      own[k].loudness.covers(columns[k]) and own[k].loudness.is_at_most(loudest)
-    }
-
+  for slab in own {
     columns.push(slab.shorts[0])
     loudest = loudest.max(slab.loudness)
   }
@@ -240,17 +235,9 @@ inline fn strip_at(limbs: [Limb], start: Size) -> (List<read Strand>, Loudness) 
 
   var strands = List<read Strand>(), loudest = quietest
   for at in start..start + short_tiles.strip_size {
-    invariant every strand in strands { loudest.covers(strand) }
-
     limb = limbs[min(at, limbs.size - 1)]
-    louder = loudest.max(limb.loudness)
-    prove every strand in strands { louder.covers(strand) } by {
-      louder_covers(loudest, louder, strand)
-    }
-
-    proof louder_covers(limb.loudness, louder, limb.strand)
     strands.push(limb.strand)
-    loudest = louder
+    loudest = loudest.max(limb.loudness)
   }
 
   (strands, loudest)

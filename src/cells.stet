@@ -137,16 +137,6 @@ inline fn add_digits(edit number: Int, input: [u8], start: Size, had: ProofOnly<
 
   var at = start
   while input.get(at) is some(byte) and byte.is_digit() {
-    invariant at >= start
-    invariant if had + at - start <= max_quick_digits {
-      number == with_digits(old number, input, start, at)
-        and 0 <= number < 10.power(had + at - start)
-    }
-
-    prove if had + at - start < max_quick_digits {
-      10.power(had + at - start) <= 100_000_000_000_000_000
-    }
-
     number = number *% 10 +% Int(byte - '0')
     at += 1
   }

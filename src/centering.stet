@@ -117,7 +117,6 @@ simd fn loudness_of(column: Column, mean: i32) -> Loudness? {
   }
 
   norm = (peak - 1).isqrt() + 1
-  prove peak <= norm * norm
   if norm <= max_norm { Loudness { largest, norm } } else { none }
 }
 
@@ -133,9 +132,6 @@ inline fn measure(digits: [i32; word_rows], mean: i32, all: ProofOnly<List<Int>>
 
   var largest: u32 = 0, total = 0
   for k in 0..word_rows {
-    invariant every number in all[..k] { -Int(largest) <= number <= largest }
-    invariant if largest <= i16.max_value() { total == sum_of_squares(all[..k]) }
-
     filled = if digits[k] == no_digits { mean } else { digits[k] }
     distance = u32.wrap(max(filled, mean) -% min(filled, mean))
     largest = max(largest, distance)
@@ -264,7 +260,6 @@ pub inline fn Centering.shorts_at(self, column: Column, at: Size) -> [i16; word_
 
   for k in 0..word_rows { shorts[k] = i16.wrap(digits[k]) }
   proof word_is_covered(@loudness, centered(column, mean), at)
-  prove shorts == centered(column, mean)[at..at + word_rows]
   shorts
 }
 

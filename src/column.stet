@@ -70,8 +70,6 @@ simd fn survey_floats(all: Numbers, edit mask: [u64]) -> (F64, F64) {
 
   var extent = Extent {}
   for at, edit word in mask {
-    invariant is_mask_of(mask[..at], all.present()[..word_rows * at])
-
     cells = all.floats_at(at * word_rows)
     word = masks.bitmask_x64(k => not cells[k].is_nan())
     for start in 0..word_rows by lanes { extent.include(vector_at(cells, start)) }
@@ -86,8 +84,6 @@ simd fn survey_decimals(all: Numbers, edit mask: [u64]) -> (F64, F64) {
 
   var lows = [max_digits; word_rows], highs = [no_digits; word_rows]
   for at, edit word in mask {
-    invariant is_mask_of(mask[..at], all.present()[..word_rows * at])
-
     cells = all.digits_at(at * word_rows)
     word = masks.bitmask_x64(k => cells[k] != no_digits)
     for k in 0..word_rows {
@@ -114,7 +110,6 @@ pub fn shared_rows(x: Column, y: Column) -> Size {
   proof padding_is_not_shared(x, y)
   proof full_column_shares_all(x, y)
   proof full_column_shares_all(y, x)
-  proof sharing_is_mutual(x, y)
   proof common_ones_are_shared(x.mask, y.mask, x.numbers.present(), y.numbers.present())
   if x.count == x.rows and y.rows <= x.rows { return y.count }
   if y.count == y.rows and x.rows <= y.rows { return x.count }

@@ -225,7 +225,6 @@ simd fn score_batch(
     var y_floats = List<F64>()
     for x in first_x..min(first_x + rows.size, y) {
       invariant batch.has_reached(rows, x, y), batch.are_kept(x_floats)
-      invariant is_kept(y_floats, sums.members[y])
 
       cell = score_pair(sums, x, y, min_shared, error, edit x_floats[x - first_x], edit y_floats)
       rows[x - first_x].push(cell)

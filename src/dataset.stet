@@ -157,8 +157,6 @@ fn read_part(piece: Piece, header: Header) -> Part {
 
   var found = List<Block>()
   for at in 0..piece.rows.size by blocks.max_rows {
-    invariant found.sum(block => block.rows) == min(at, piece.rows.size)
-
     starts = piece.rows[at..].first_items(blocks.max_rows)
     found.push(in_input(piece, () => Block.of(rows, starts)))
   }
@@ -281,12 +279,7 @@ fn add_parts(edit growing: [Growing], parts: [Part], rows: ProofOnly<Int>) {
   proved require every cells in growing { cells.has_rows(rows) }
   claim every cells in growing { cells.has_rows(rows + rows_in(parts)) }
 
-  growing.parallel_each((position, edit cells) => {
-    invariant every at in 0..position { growing[at].has_rows(rows + rows_in(parts)) }
-    invariant every at in position..growing.size { growing[at].has_rows(rows) }
-
-    cells.add(parts, position)
-  })
+  growing.parallel_each((position, edit cells) => cells.add(parts, position))
 }
 
 fn Growing.add(edit self, parts: [Part], position: Size) {
@@ -295,10 +288,6 @@ fn Growing.add(edit self, parts: [Part], position: Size) {
   }
 
   for at, part in parts {
-    invariant if self is :numeric(all) {
-      old self is :numeric(before) and all.size == before.size + rows_in(parts[..at])
-    }
-
     for done, block in part.blocks {
       invariant if self is :numeric(all) {
         old self is :numeric(before)
@@ -332,8 +321,6 @@ fn finish(names: [Text], take growing: List<Growing>, rows: Size) -> Dataset {
   var finished = List<Finished?>.filled(names.size, none)
   parallel.each_index(names.size, position => {
     invariant every at in 0..position { finished[at] is some(done) and done.is_of(names[at], rows) }
-
-    invariant every at in position..growing.size { growing[at].has_rows(rows) }
 
     cells = replace(edit growing[position], :numeric(Numbers.new(0)))
     finished[position] = Finished.of(names[position], cells)

@@ -143,8 +143,6 @@ inline fn read_words(edit groups: [Group], text: [u8], ender: u8, index: Int) ->
   claim index == max_words - 1 or every group in groups { group.is_ready_for(index + 1) }
 
   for edit group in groups {
-    invariant index == 0 or every other in groups { other.is_ready_for(index) }
-
     for k in 0..lanes {
       if index == 0 {
         group.heads[k] = text.load_le64(group.ends[k] +% 1)
@@ -155,14 +153,7 @@ inline fn read_words(edit groups: [Group], text: [u8], ender: u8, index: Int) ->
   }
 
   var goes_on: u8 = 0
-  for at, edit group in groups {
-    invariant index == 0 or every other in groups[at..] { other.is_ready_for(index) }
-    invariant index == max_words - 1
-      or every other in groups[..at] { other.is_ready_for(index + 1) }
-
-    goes_on |= group.read_word(ender, index)
-  }
-
+  for edit group in groups { goes_on |= group.read_word(ender, index) }
   goes_on != 0
 }
 
@@ -223,7 +214,6 @@ inline fn Group.read_word(edit self, ender: u8, index: Int) -> u8 {
   if index > 0 {
     for k in 0..lanes {
       invariant every j in k..lanes { 0 <= digits[j] <= most_per_word }
-      invariant every j in 0..k { flaws[j] > 1 or has_more_digits(digits[j], @digits[j]) }
       invariant index > 1 or every j in 0..k { 0 <= digits[j] <= most_before(2) }
 
       (so_far, count) = (u64.wrap(@digits[k]), Int(counts[k] & 15))
@@ -241,10 +231,8 @@ inline fn Group.read_word(edit self, ender: u8, index: Int) -> u8 {
 
 inline fn with_more_digits(so_far: u64, count: Int, more: Int) -> Int {
   proved require 0 <= count <= 8, 0 <= more <= most_per_word
-  claim if so_far < room[count] { has_more_digits(result, so_far) } by { cases count }
-  claim if so_far <= most_before(1) { so_far < room[count] and 0 <= result <= most_before(2) } by {
-    cases count
-  }
+  claim if so_far < room[count] { has_more_digits(result, so_far) }
+  claim if so_far <= most_before(1) { so_far < room[count] and 0 <= result <= most_before(2) }
 
   more +% Int.wrap(so_far *% whole_powers[count])
 }

@@ -48,15 +48,6 @@ pub proof fn norm_from_largest(loudness: Loudness, numbers: [Int]) {
   }
 }
 
-pub proof fn silence_is_covered(loudness: Loudness, numbers: [Int]) {
-  require every number in numbers { number == 0 }
-  claim loudness.covers(numbers)
-
-  prove every word in 0..numbers.size / word_rows {
-    sum_of_squares(numbers[word_rows * word..word_rows * word + word_rows]) == 0
-  }
-}
-
 pub proof fn word_is_covered(loudness: Loudness, numbers: [Int], at: Int) {
   require loudness.covers(numbers), 0 <= at, at % word_rows == 0, at + word_rows <= numbers.size
   claim loudness.covers(numbers[at..at + word_rows])
@@ -65,20 +56,6 @@ pub proof fn word_is_covered(loudness: Loudness, numbers: [Int], at: Int) {
   word = numbers[at..at + word_rows]
   prove at == word_rows * (at / word_rows)
   prove sum_of_squares(word) <= loudness.norm * loudness.norm
-  prove word[0..word_rows] == word
-}
-
-// Overwriting one word with another that's covered keeps the whole covered.
-pub proof fn word_keeps_cover(loudness: Loudness, before: [Int], after: [Int], at: Int) {
-  require 0 <= at, at % word_rows == 0, at + word_rows <= after.size, before.size == after.size
-  require loudness.covers(before), loudness.covers(after[at..at + word_rows])
-  require every row in 0..after.size { at <= row < at + word_rows or after[row] == before[row] }
-  claim loudness.covers(after)
-
-  prove every word in 0..after.size / word_rows {
-    from = word_rows * word
-    from == at or after[from..from + word_rows] == before[from..from + word_rows]
-  }
 }
 
 // Two more numbers add their squares, and no part has more than the whole.
@@ -88,14 +65,9 @@ pub proof fn squares_grow(numbers: [Int], at: Int) {
     == sum_of_squares(numbers[..at]) + numbers[at] * numbers[at] + numbers[at + 1] * numbers[at + 1]
   claim 0 <= sum_of_squares(numbers[..at]),
     sum_of_squares(numbers[..at + 2]) <= sum_of_squares(numbers)
-
-  prove every number in numbers { number * number >= 0 }
-  prove sum_of_squares(numbers[at + 2..]) >= 0
 }
 
 pub proof fn louder_covers(quiet: Loudness, loud: Loudness, numbers: [Int]) {
   require quiet.covers(numbers), quiet.is_at_most(loud)
   claim loud.covers(numbers)
-
-  prove quiet.norm * quiet.norm <= loud.norm * loud.norm
 }

@@ -314,8 +314,6 @@ fn as_decimals(values: [F64]) -> Numbers? {
 
   var decimals = Numbers.new(values.size), digits = List<i32>(), places: Places = 0
   for at in 0..values.size by word_rows {
-    invariant decimals.present() == present_floats(values[..at])
-
     word = values[at..min(at + word_rows, values.size)]
     while not find_digits(word, places, edit digits) { places = try Places.of(places + 1) }
     decimals.add_decimals(digits, places)
@@ -330,9 +328,7 @@ fn find_digits(values: [F64], places: Places, edit digits: List<i32>) -> Bool {
   claim if result { present_digits(digits) == present_floats(values) }
 
   digits.clear()
-  for at, value in values {
-    invariant present_digits(digits) == present_floats(values[..at])
-
+  for value in values {
     if value.is_nan() {
       digits.push(no_digits)
       continue

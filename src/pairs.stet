@@ -24,8 +24,6 @@ pub fn rank(columns: [Column], scores: Matrix, limit: Size) -> Ranking {
     invariant every pair in best.items() { is_true_of(columns, scores, pair) }
 
     scores.each_before(second, (first, found) => {
-      invariant every pair in best.items() { is_true_of(columns, scores, pair) }
-
       scored += 1
       if found.abs() < least_strength { return }
       shared = shared_rows(columns[first], columns[second])

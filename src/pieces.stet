@@ -114,8 +114,6 @@ fn Piece.of(take text: List<u8>, offset: Size, start: Size, limit: Size, size: S
 
   prove if end > offset + whole_end and end == offset + text.size {
     rows == row_starts(text, start - offset, text.size)
-  } by {
-    last_row(text, start - offset, whole_end)
   }
 
   prove every input: List<u8> {

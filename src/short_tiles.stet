@@ -15,6 +15,7 @@ pub const width = 64
 pub const strip_size = 6
 
 const steps_per_word = word_rows / 2
+const most_per_step = 2 * 32_768  // What a step can add to a plain sum.
 const max_sum = Int(i32.max_value())
 
 // A sum for each of the tile's columns.
@@ -56,10 +57,8 @@ pub fn Tile.new(columns: [read Strand], height: Size, loudness: Loudness) -> Til
   var some_steps = [[[i16(0); 32]; 4]; 16], some_rows = [[[i16(0); 32]; 2]; 32]
   for start in 0..height by 32 {
     invariant start % 32 == 0, 2 * steps.size == start, are_steps_of(steps, columns, 0)
-    invariant every row in rows { is_row_within(row, loudness.largest) }
 
     transpose(columns, start, edit some_steps)
-    prove every step in some_steps { is_row_within(step, loudness.largest) }
     unweave_all(some_steps, edit some_rows, proof_only(loudness.largest))
     steps.extend(some_steps)
     rows.extend(some_rows)
@@ -79,8 +78,6 @@ simd fn transpose(columns: [read Strand], start: Size, edit steps: [[Shorts; 4];
   claim are_steps_of(steps, columns, start)
 
   for part in 0..4 {
-    invariant every done in 0..part { is_part_of(steps, done, columns, start) }
-
     var square = [[i16(0); 32]; 16]
     for at in 0..16 {
       strand = columns[min(16 * part + at, columns.size - 1)]
@@ -209,10 +206,6 @@ inline fn add_step(edit sums: [i32; 16], x: Shorts, y: Shorts) {
   claim every k in 0..16 { sums[k] == (old sums)[k] + step_of(x, y, k) }
 
   for k in 0..16 {
-    invariant every j in 0..16 {
-      sums[j] == (old sums)[j] + if j < k { step_of(x, y, j) } else { 0 }
-    }
-
     (first, second) = (i32(x[2 * k]) * i32(y[2 * k]), i32(x[2 * k + 1]) * i32(y[2 * k + 1]))
     sums[k] = add_unchecked(sums[k], add_unchecked(first, second))
   }
@@ -251,8 +244,6 @@ pub simd fn Tile.add_products(
 
       for at in 0..strip_size { upcoming[at].prefetch(32 * line) }
       for step in 16 * line..16 * line + 16 {
-        invariant every at in 0..strip_size { now.has_products(sums[at], strands[at], step) }
-
         xs = @steps[step]
         add_steps(edit sums[0], xs, a, step, proof_only(now))
         add_steps(edit sums[1], xs, b, step, proof_only(now))
@@ -291,16 +282,7 @@ inline fn add_steps(
     step_fits(run, part, k, strand, step, y)
   }
 
-  for part in 0..4 {
-    invariant every other in 0..4 {
-      every k in 0..16 {
-        sums[other][k]
-          == run.product(16 * other + k, strand, if other < part { step + 1 } else { step })
-      }
-    }
-
-    add_step(edit sums[part], xs[part], y)
-  }
+  for part in 0..4 { add_step(edit sums[part], xs[part], y) }
 }
 
 // Adds up the tile's columns over some rows, with their squares, and their products with each of
@@ -320,27 +302,18 @@ pub simd fn Tile.visit<n>(
   run = max_sum / (2 * @loudness.largest * max(@loudness.largest, largest))
   steps = rows.size / 2
   spec loudest = max(@loudness.largest, largest)
-  spec most = 2 * @loudness.largest * loudest  // What a step can add.
+  spec most = 2 * @loudness.largest * loudest  // What a step can add to the other sums.
   var all_sums = no_sums
   for start in 0..steps by run {
-    invariant are_within(all_sums, 65_536 * min(start, steps), 0, 0)
-
     var run_squares = no_sums, run_products = [no_sums; n]
     spec var used = 0
     for step in start..min(start + run, steps) {
       invariant used == (step - start) * most
-      invariant are_within(all_sums, 65_536 * step, 0, 0), are_within(run_squares, used, 0, 0)
-      invariant every at in 0..n { are_within(run_products[at], used, 0, 0) }
 
-      proof run_has_room(step - start, most)
       (first, second) = (@rows[rows[2 * step]], @rows[rows[2 * step + 1]])
       for part in 0..4 {
-        invariant are_within(all_sums, 65_536 * step, part, 65_536),
-          are_within(run_squares, used, part, most)
-        invariant every at in 0..n { are_within(run_products[at], used, part, most) }
-
         x = weave(first[part / 2], second[part / 2], part % 2)
-        add_to_part(edit all_sums, part, x, [1; 32], proof_only((65_536 * step, 32_768, 1)))
+        add_to_part(edit all_sums, part, x, [1; 32], proof_only((most_per_step * step, 32_768, 1)))
         add_to_part(edit run_squares, part, x, x, proof_only((used, @loudness.largest, loudest)))
         for at in 0..n {
           invariant every other in 0..n {
@@ -379,10 +352,6 @@ inline fn add_to_part(
   proved require part < 4, are_within(sums, bounds.0, part, most), bounds.0 + most <= max_sum
   proved require is_within(x, bounds.1), is_within(y, bounds.2)
   claim are_within(sums, bounds.0, part + 1, most)
-
-  prove every k in 0..16 { step_of(x, y, k).abs() <= most } by {
-    step_is_bounded(x, y, k, bounds.1, bounds.2)
-  }
 
   add_step(edit sums[part], x, y)
 }

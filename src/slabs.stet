@@ -4,8 +4,8 @@ import masks
 import ./centering { Centering, split, sum_of_lanes }
 import ./column { Column, lanes, vector_at }
 import ./loudness {
-  Loudness, add_unchecked, is_within, norm_from_largest, silence_is_covered, squares_grow,
-  sum_of_squares, word_is_covered, word_keeps_cover,
+  Loudness, add_unchecked, is_within, norm_from_largest, squares_grow, sum_of_squares,
+  word_is_covered,
 }
 import ./numbers { word_rows }
 
@@ -93,7 +93,6 @@ pub type Slab {
   claim not @shorts.is_empty() or 8 * @loudness.largest <= @loudness.norm
 
 pub fn Slab.new(member: Member) -> Slab {
-  proof silence_is_covered(member.centering.loudness, [0; slab_rows])
   is_short = member.centering.is_short()
   limbs = if is_short and member.is_dense() { 0 } else { member.centering.limbs }
   Slab {
@@ -159,27 +158,19 @@ simd fn load_shorts(edit strand: Strand, member: Member, start: Size, height: Si
   var sums = [i32(0); 16], squares = [0.0; 16]
   for at in 0..height by word_rows {
     invariant at % word_rows == 0, member.centering.loudness.covers(strand)
-    invariant is_within(sums, 2048 * at)
+    invariant is_within(sums, 2048 * at)  // A lane takes one row in 16, of up to 32,768.
 
     shorts = member.centering.shorts_at(member.column, start + at)
     prove sum_of_squares(shorts) <= i32.max_value() by {
       word_is_covered(member.centering.loudness, shorts, 0)
-      prove shorts[0..word_rows] == shorts
     }
 
-    spec before = strand
     strand[at..at + word_rows].copy_from(shorts)
-    proof word_keeps_cover(member.centering.loudness, before, strand, at)
     var word = [i32(0); 16], wide = [0.0; 16]
     for half in 0..2 {
-      invariant is_within(sums, 2048 * at + 65536 * half)
-      invariant every k in 0..16 { 0 <= word[k] <= sum_of_squares(shorts[..32 * half]) }
+      invariant is_within(sums, 2048 * at + 65_536 * half)
 
       for k in 0..16 {
-        invariant every j in 0..16 {
-          (if j < k { 65536 } else { 0 }) + 2048 * at + 65536 * half >= Int(sums[j]).abs()
-        }
-
         invariant every j in 0..16 { 0 <= word[j] <= sum_of_squares(shorts[..32 * half + 2 * k]) }
 
         (a, b) = (i32(shorts[32 * half + 2 * k]), i32(shorts[32 * half + 2 * k + 1]))
@@ -257,13 +248,9 @@ simd fn split_all(all: [F64], largest: Int, edit limbs: [Strand]) {
   claim every strand in limbs { is_within(strand, largest) }
 
   for at in 0..all.size by word_rows {
-    invariant every strand in limbs { is_within(strand, largest) }
-
     var word = [0.0; word_rows]
     word.copy_from(all[at..at + word_rows])
     split(word, limbs.size, (limb, shorts) => {
-      invariant every strand in limbs { is_within(strand, largest) }
-
       if largest_of(shorts) > largest { panic("a limb is no larger than its column's loudness") }
       limbs[limb][at..at + word_rows].copy_from(shorts)
     })

@@ -58,10 +58,6 @@ proof fn ones_are_values(mask: [u64], present: [Bool]) {
   prove every n in 0..mask.size + 1 {
     common_ones(mask, mask, n) == mask[..n].sum(word => word.count_ones())
   }
-
-  prove every n in 0..present.size + 1 {
-    both_before(present, present, n) == present[..n].count(is_there => is_there)
-  }
 }
 
 proof fn padding_is_not_shared(x: Column, y: Column) {
@@ -81,19 +77,10 @@ proof fn full_column_shares_all(x: Column, y: Column) {
 
   count_is_of_rows(x)
   count_is_of_rows(y)
-  if x.count == x.rows and y.rows <= x.rows {
-    prove every is_there in x.present() { is_there }
-    prove every n in 0..y.rows + 1 {
-      both_before(x.present(), y.present(), n) == y.present()[..n].count(is_there => is_there)
-    }
-  }
 }
 
 pub proof fn count_is_of_rows(column: Column) {
   claim column.count == column.present().count(is_there => is_there)
-
-  all = column.numbers.present()
-  prove all[column.rows..].count(is_there => is_there) == 0
 }
 
 pub proof fn sharing_is_mutual(x: Column, y: Column) {

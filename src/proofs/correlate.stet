@@ -131,9 +131,7 @@ proof fn reads_back(
       if not may_score(columns[a], columns[b], min_shared) { matrix.score(a, b) is none }
     }
   } by {
-    sharing_is_mutual(columns[a], columns[b])
     unfold is_score_of(columns[a], columns[b], min_shared, matrix.score(a, b))
-    unfold is_score_of(columns[b], columns[a], min_shared, matrix.score(a, b))
   }
 
   claim every a in 0..columns.size {
@@ -145,7 +143,6 @@ proof fn reads_back(
     }
   } by {
     sharing_is_mutual(columns[a], columns[b])
-    shares_at_most_its_values(columns[a], columns[b])
     shares_at_most_its_values(columns[b], columns[a])
     unfold is_score_of(columns[a], columns[b], min_shared, matrix.score(a, b))
     unfold is_score_of(columns[b], columns[a], min_shared, matrix.score(a, b))

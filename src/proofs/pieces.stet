@@ -38,8 +38,6 @@ proof fn skips_others(
   require has_scanned(text, first, from, row, is_quoted, rows), from <= to <= text.size
   require every at in from..to { not is_mark(text, at) }
   claim has_scanned(text, first, to, row, is_quoted, rows)
-
-  prove every at in from..to + 1 { is_in_quotes(text, first, at) == is_quoted }
 }
 
 proof fn adds_row(text: [u8], first: Int, row: Int, end: Int) {
@@ -56,18 +54,6 @@ proof fn adds_row(text: [u8], first: Int, row: Int, end: Int) {
   claim if is_blank(text, row) {
     begins_line(text, first, row + if text[row] == '\r' { 2 } else { 1 })
   }
-
-  prove every at in row + 1..end + 1 {
-    row_starts(text, first, at) == row_starts(text, first, row + 1)
-  }
-}
-
-// Text that's left after the last line ending is a row.
-proof fn last_row(text: [u8], first: Int, row: Int) {
-  require begins_line(text, first, row), row < text.size, is_one_line(text, first, row, text.size)
-  claim row_starts(text, first, text.size) == row_starts(text, first, row) + [row]
-
-  adds_row(text, first, row, text.size)
 }
 
 // Scanning a stretch of the input from the start of any line finds the same rows there.
@@ -84,11 +70,6 @@ proof fn same_rows(input: [u8], first: Int, text: [u8], offset: Int, start: Int,
     is_in_quotes(input, first, offset + at) == is_in_quotes(text, start, at)
   }
 
-  prove every at in start..end + 1 {
-    begins_line(input, first, offset + at) == begins_line(text, start, at)
-  }
-
-  prove every at in start..end { is_blank(input, offset + at) == is_blank(text, at) }
   prove every at in start..end + 1 {
     row_starts(input, first, offset + at)
       == row_starts(input, first, offset + start)

@@ -29,13 +29,7 @@ proof fn column_is_covered(
   claim loudness.covers(column_of(steps, column))
 
   (all, strand) = (column_of(steps, column), columns[min(column, columns.size - 1)])
-  prove is_part_of(steps, column / 16, columns, 0)
   prove every row in 0..all.size { all[row] == strand[row] }
-  prove loudness.covers(strand)
-  prove every word in 0..all.size / word_rows {
-    all[word_rows * word..word_rows * word + word_rows]
-      == strand[word_rows * word..word_rows * word + word_rows]
-  }
 }
 
 // A run of `add_products`, of at most `words` words from `start` on.
@@ -79,18 +73,8 @@ proof fn step_fits(run: Run, part: Int, k: Int, strand: Strand, step: Int, y: Sh
 
   (xs, x) = (column_of(run.tile.steps, 16 * part + k), run.tile.steps[step][part])
   prove xs[2 * step] == x[2 * k] and xs[2 * step + 1] == x[2 * k + 1]
-  prove y[2 * k] == strand[2 * step] and y[2 * k + 1] == strand[2 * step + 1]
-  prove run.tile.loudness.covers(xs)
-  product_is_bounded(x[2 * k], y[2 * k], 32_767, 32_767)
-  product_is_bounded(x[2 * k + 1], y[2 * k + 1], 32_767, 32_767)
   word = step / steps_per_word
   words_are_bounded(xs, strand, run.tile.loudness, run.loudness, run.start, word, 2 * step + 2)
-  run_has_room(word - run.start, run.tile.loudness.norm * run.loudness.norm)
-}
-
-proof fn run_has_room(done: Int, most: Int) {
-  require most > 0, 0 <= done < max_sum / most
-  claim done * most + most <= max_sum
 }
 
 // Each word, or part of one, adds at most the product of the norms.
@@ -127,10 +111,6 @@ proof fn dot_splits(xs: [Int], ys: [Int], from: Int, middle: Int, to: Int) {
 proof fn part_has_fewer_squares(xs: [Int], from: Int, to: Int, end: Int) {
   require 0 <= from <= to <= end <= xs.size
   claim dot(xs, xs, from, to) <= sum_of_squares(xs[from..end])
-
-  prove every at in from..end + 1 { dot(xs, xs, from, at) == sum_of_squares(xs[from..at]) }
-  prove every number in xs { number * number >= 0 }
-  prove every at in to..end + 1 { dot(xs, xs, from, to) <= dot(xs, xs, from, at) }
 }
 
 proof fn cauchy_schwarz(xs: [Int], ys: [Int], from: Int, to: Int, a: Int, b: Int) {
@@ -169,17 +149,13 @@ proof fn one_more_square(xy: Int, xx: Int, yy: Int, x: Int, y: Int, a: Int, b: I
   require 2 * a * b * xy <= b * b * xx + a * a * yy
   claim 2 * a * b * (xy + x * y) <= b * b * (xx + x * x) + a * a * (yy + y * y)
 
+  // This is what the right side gains over the left.
   prove (b * x - a * y) * (b * x - a * y) >= 0
 }
 
 proof fn scaled_down(xy: Int, xx: Int, yy: Int, a: Int, b: Int) {
   require a > 0, b > 0, xx <= a * a, yy <= b * b, 2 * a * b * xy <= b * b * xx + a * a * yy
   claim xy <= a * b
-
-  prove b * b * xx <= b * b * (a * a)
-  prove a * a * yy <= a * a * (b * b)
-  prove a * b > 0
-  prove (a * b) * xy <= (a * b) * (a * b)
 }
 
 // No sum is larger than `bound`, or than `more` above that in the first `parts` parts.
@@ -187,17 +163,4 @@ spec fn are_within(sums: Sums, bound: Int, parts: Int, more: Int) -> Bool {
   every part in 0..4 {
     is_within(sums[part], if part < parts { bound + more } else { bound })
   }
-}
-
-proof fn step_is_bounded(x: Shorts, y: Shorts, k: Int, x_most: Int, y_most: Int) {
-  require 0 <= k < 16, is_within(x, x_most), is_within(y, y_most)
-  claim step_of(x, y, k).abs() <= 2 * x_most * y_most
-
-  product_is_bounded(x[2 * k], y[2 * k], x_most, y_most)
-  product_is_bounded(x[2 * k + 1], y[2 * k + 1], x_most, y_most)
-}
-
-proof fn product_is_bounded(x: Int, y: Int, x_most: Int, y_most: Int) {
-  require -x_most <= x <= x_most, -y_most <= y <= y_most
-  claim -(x_most * y_most) <= x * y <= x_most * y_most
 }
