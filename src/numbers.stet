@@ -2,7 +2,6 @@
 //
 // Most columns are counts or short decimals. Those are kept as their digits, without the point, in
 // 1, 2 or 4 bytes each. The number itself is the float that's nearest to the decimal.
-import arrays
 
 // Numbers are read in words of this many rows, which is what one word of a mask covers.
 pub const word_rows = 64
@@ -22,8 +21,11 @@ pub const powers_of_ten: [F64; max_places + 1] = [
   1e0, 1e1, 1e2, 1e3, 1e4, 1e5, 1e6, 1e7, 1e8, 1e9, 1e10, 1e11, 1e12, 1e13, 1e14, 1e15,
 ]
 
-const whole_powers: [Size; max_places + 1] =
-  arrays.map(powers_of_ten, power => { Size(power.to_int() else panic("a power of ten is whole")) })
+const whole_powers: [Size; max_places + 1] = [
+  1, 10, 100, 1000, 10_000, 100_000, 1_000_000, 10_000_000, 100_000_000, 1_000_000_000,
+  10_000_000_000, 100_000_000_000, 1_000_000_000_000, 10_000_000_000_000, 100_000_000_000_000,
+  1_000_000_000_000_000,
+]
 
 type Store = bytes(List<i8>) | shorts(List<i16>) | longs(List<i32>) | floats(List<F64>)
 
