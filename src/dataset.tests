@@ -49,6 +49,31 @@ test "the separator is guessed" {
   expect names_in("a,b\n1,2\n".replace(",", each(",", "\t", ";", "|"))) == ["a", "b"]
 }
 
+test "a sound table isn't refused for the commas in its names and its text" {
+  text = "Name, first;Height, cm;Weight, kg\nAnn, B;170;65\nBo, C;180;80\n"
+  expect names_in(text) == ["Height, cm", "Weight, kg"]
+}
+
+test "numbers with a decimal comma aren't cut in two and scored" {
+  dataset = parse_text("Height, m;Weight, kg\n1,7;65,5\n1,8;80,1\n2,1;71,9\n")
+  expect dataset.skipped.map(column => column.name) == ["Height, m", "Weight, kg"]
+}
+
+test "damage isn't hidden or moved by another separator" {
+  (text, line) = each(
+    ("x,Q1; agree,y\n0.12,a;b,71\n0.63,a;b,49\n1,0.98,a;b,74\n", 4),
+    ("tags,x,y\n7\na;b;c,5,0.41\na;b,70,0.86\n", 2),
+    ("Export\nx|y\n66|0.18\n38|0.39\n", 2),
+  )
+
+  expect refusal_of(text, none) == csv.ParseError { line, kind: :wrong_cell_count }
+}
+
+fn refusal_of(text: Str, separator: Separator?) -> csv.ParseError? {
+  _ = parse_text(text, separator) catch csv.ParseError(e) { return e }
+  none
+}
+
 test "a column with text in it is skipped" {
   expect parse_text("a,b\n1,2\n3,n.d.\n5,x\n").skipped
     == [Skipped { name: "b", row: 2, cell: "n.d." }]
