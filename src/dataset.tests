@@ -74,6 +74,50 @@ fn refusal_of(text: Str, separator: Separator?) -> csv.ParseError? {
   none
 }
 
+// Names and cells that hold the other separators.
+const busy_names: List<Text> = ["x", "Height, cm", "Q1; agree", "a|b", "tab\tstop", "two\nlines"]
+
+const busy_cells: List<Text> = [
+  "12", "-0.25", "NA", "", "1,5", "Ayr, UK", "red;green", "r;g;b", "Drama|Crime", "a\tb",
+  "5\" nail",
+]
+
+type Fault = sound | long_row | short_row | stray_quote | title
+
+fn line_of(cells: [Text], separator: Separator) -> Text {
+  var out = csv.Writer.for_programs(separator, line_ending: :lf)
+  out.write_row(cells)
+  out.take_text()
+}
+
+// Each table has the two numeric columns that a score needs, and some rows that aren't damaged.
+test "a table is read or refused just as if its separator were named" (seed: u32, fault: Fault) {
+  var rng = random.new(seed)
+  separator: Separator = each(',', '\t', ';', '|')
+  names = List.filled_by(1 + rng.below(2), _ => busy_names[rng.below(busy_names.size)])
+  var cells = List.filled_by(rng.below(4), _ => busy_cells[rng.below(busy_cells.size)])
+  cells.extend(["7", "0.5"])
+  rng.shuffle(edit cells)
+
+  var lines = List.filled(3 + rng.below(30), line_of(cells, separator))
+  lines[0] = line_of(cells.map(_ => names[rng.below(names.size)]), separator)
+  at = 1 + rng.below(lines.size)
+  match fault {
+    :sound => {}
+    :long_row => lines.insert(at, line_of(cells + cells[..1], separator))
+    :short_row => lines.insert(at, line_of(cells[1..], separator))
+    :stray_quote => lines.insert(at, "5\"" + lines[1])
+    :title => lines.insert(0, "Export\n")
+  }
+
+  text = ["", "\u{feff}", "\n"][rng.below(3)] + lines.join("")
+  expect (refusal_of(text, separator) is none) == (fault is :sound)
+  expect refusal_of(text, none) == refusal_of(text, separator)
+  if fault is :sound {
+    expect names_in(text) == parse_text(text, separator).columns.map(column => column.name)
+  }
+}
+
 test "a column with text in it is skipped" {
   expect parse_text("a,b\n1,2\n3,n.d.\n5,x\n").skipped
     == [Skipped { name: "b", row: 2, cell: "n.d." }]
