@@ -16,6 +16,7 @@
 
 ## Other rules
 - Blank lines, a byte-order mark and spaces around a cell's contents are ignored. Bytes that aren't UTF-8 are shown as U+FFFD.
+- The separator is guessed from the first 20 rows. Of those that split the header, it's the one that finds the most numbers in rows as wide as the header. A tie goes to the one with the most such rows, and then the most columns. A first line that nothing splits is taken for a title if a later one is split, and the table is refused.
 - A file is read up to the size that it had when it was opened. One that's cut short meanwhile can't be read.
 - `inf`, a number too large for a 64-bit float, and a number with a comma or a unit in it count as text.
 - A column name that's empty or repeated gets its position added, as in `price#7`.

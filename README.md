@@ -93,6 +93,7 @@ These are times for the whole report, on four cores of a shared Xeon with AVX-51
 - The error bound that decides which pairs are redone. It's argued in src/correlate.stet, and tested on columns that are strained until the sums are no longer trusted.
 - Every pair that shares enough rows, on which both columns vary, gets a score.
 - A damaged table is refused at its first damage. That's compared with a plain reader on every mix of up to five digits, commas, quotes and line endings, at every piece size, and on long random tables. Turning the damage's offset into a line number is proved.
+- The guess at the separator. It's compared with naming the separator, on sound and damaged tables whose names and cells hold the other separators. A table that can be read in two ways may still need `--separator`.
 - The vectors read each cell as a plain reader does.
 - Ordering and drawing the map, and all printing.
 

@@ -58,7 +58,7 @@ table misplaced(byte: u8) -> ErrorKind {
 }
 
 // Returns the cell without the quotes or spaces around it. A quote inside it is still doubled.
-fn Cursor.read_bytes(edit self) -> [u8] {
+pub fn Cursor.read_bytes(edit self) -> [u8] {
   start = @at
   if @input.get(start) != '"' {
     while @input.get(@at) is some(byte) and not @ends_cell(byte) and byte != '"' { @at += 1 }
@@ -84,7 +84,7 @@ pub inline fn Cursor.read_number(edit self) -> F64? {
   @read_short_decimal() else number_in(@read_bytes())
 }
 
-fn number_in(cell: [u8]) -> F64? {
+pub fn number_in(cell: [u8]) -> F64? {
   if cell.to_float() is some(number) { return number }
   if missing_markers.any(marker => cell.equals_no_case_ascii(marker)) { missing } else { none }
 }

@@ -10,9 +10,10 @@ import ./cells { Cursor, Damage }
 import ./column { Column }
 import ./numbers { Numbers }
 import ./pieces { Piece, begins_line, row_starts }
+import ./separators
 import ./source { Source }
 
-// How much of the text is looked at to guess its separator and the length of its rows.
+// How much of the text is looked at first, to guess its separator and the length of its rows.
 const sample_bytes = 1 << 19
 
 // A piece should stay in a core's cache, but have enough rows to be worth the work on each column.
@@ -90,14 +91,24 @@ fn line_at(source: Source, at: Size) -> Size {
 }
 
 fn guess_separator(source: Source) -> Separator {
-  var text = source.read(0, 2 * sample_bytes)
-  while text.size < source.size() and not text[sample_bytes..].has('\n') {
-    text = source.read(0, 2 * text.size)
+  piece = first_piece(source, separators.sample_rows)
+  separators.guess(piece.input(), piece.rows)
+}
+
+// Returns a piece that has at least the first `count` rows, or all of them if there are fewer.
+fn first_piece(source: Source, count: Size) -> Piece {
+  claim every input: List<u8> {
+    if succeeds and source.holds(input) { result.end <= input.size }
   }
 
-  sample = text.first_items(sample_bytes)
-  whole_lines = sample.size + text[sample.size..].find_or_end('\n')
-  csv.guess_separator(text[..whole_lines].utf8_lossy())
+  has_mark = source.read(0, byte_order_mark.size) == byte_order_mark
+  start = if has_mark { byte_order_mark.size } else { 0 }
+  var limit = start + sample_bytes
+  loop {
+    piece = pieces.starting_at(source, start, limit, sample_bytes / 8)
+    if piece.rows.size >= count or piece.end == source.size() { return piece }
+    limit = 2 * piece.end
+  }
 }
 
 // `row_bytes` is a guess at the length of a row.
@@ -108,15 +119,9 @@ fn read_header(source: Source, separator: Separator) -> Header {
     if succeeds and source.holds(input) { result.end <= input.size }
   }
 
-  has_mark = source.read(0, byte_order_mark.size) == byte_order_mark
-  var start = if has_mark { byte_order_mark.size } else { 0 }
-  while start < source.size() {
-    piece = pieces.starting_at(source, start, start + sample_bytes, sample_bytes / 8)
-    if not piece.rows.is_empty() { return in_input(piece, () => header_of(piece, separator)) }
-    start = piece.end
-  }
-
-  fail NoHeader {}
+  piece = first_piece(source, 1)
+  if piece.rows.is_empty() { fail NoHeader {} }
+  in_input(piece, () => header_of(piece, separator))
 }
 
 fn header_of(piece: Piece, separator: Separator) -> Header {
