@@ -2,7 +2,7 @@
 import ./correlate { MinShared, may_score }
 import ./dataset { Dataset }
 import ./matrix { Matrix }
-import ./selection { Closeness, Verdict }
+import ./selection { Closeness, Verdict, follows }
 
 pub type Analysis {
   pub readonly dataset: Dataset,
@@ -19,6 +19,19 @@ pub type Analysis {
     if verdict is :drop(leader) {
       @verdicts.get(leader.column) is some(:keep)
         and may_score(@dataset.columns[at], @dataset.columns[leader.column], @min_shared)
+    }
+  }
+
+  // Each dropped column meets the threshold and the coverage that were asked for, by these scores.
+  claim every at, verdict in @verdicts {
+    if verdict is :drop(leader) { follows(@dataset.columns, @scores, @closeness, at, leader) }
+  }
+
+  // A pair that shares too few rows, or has a constant column, has no score.
+  claim @scores.size == @dataset.columns.size
+  claim every a, x in @dataset.columns {
+    every b, y in @dataset.columns {
+      if not may_score(x, y, @min_shared) { @scores.score(a, b) is none }
     }
   }
 

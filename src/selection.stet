@@ -129,7 +129,7 @@ spec fn is_close(
     and 100 * rows_in_both(columns[at], columns[other]) >= closeness.coverage * columns[at].count
 }
 
-spec fn follows(
+pub spec fn follows(
   columns: [Column],
   scores: Matrix,
   closeness: Closeness,
