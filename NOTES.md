@@ -5,17 +5,19 @@
 - **How few shared rows are too few, and how close is close?** Fewer than 10 rows, and a strength of 0.9 or more. Both are options.
 - **Should a constant column be dropped?** It's useless, but every dropped column has to name one that it follows, and a constant one has no score. So it's kept, and pointed out.
 - **Is a strong score on a sliver of a column enough to drop it?** No. The kept column has to have values in at least half of the rows where the dropped one does. That's an option too.
+- **Should a file that changes while it's read be refused?** Today it isn't, so that one that's being added to can be read. But if it's overwritten in place, old and new rows may be scored together with no warning.
+- **Are 16 digits enough?** Each cell is read to the nearest 64-bit float, so a column of consecutive 19-digit ids may be called constant. The alternative is to keep long whole numbers exactly.
 
 ## Rules that must always hold
 1. The number of rows that two columns share is exact.
-2. A score uses only the rows where both columns have values, and is within 0.000000001 of the plain calculation, however large, small or far from zero the values are.
+2. A score uses only the rows where both columns have values, and is within 0.000000001 of the plain calculation on the cells' nearest 64-bit floats, however large, small or far from zero those are.
 3. A pair gets no score if it shares too few rows, or if either column is constant on those rows. Every other pair gets one.
 4. Every dropped column names a kept one that it closely follows.
 5. No column goes missing: each one is kept, dropped, or named as not numeric.
 6. A damaged table is refused with its line number, and is never scored in part.
 
 ## Other rules
-- Blank lines, a byte-order mark and spaces around a cell's contents are ignored. Bytes that aren't UTF-8 are shown as U+FFFD.
+- Empty lines, a byte-order mark and spaces around a cell's contents are ignored. A line of spaces is a row, and a space outside a cell's quotes is damage. Bytes that aren't UTF-8 are shown as U+FFFD.
 - The separator is guessed from the first 20 rows. Of those that split the header, it's the one that finds the most numbers in rows as wide as the header. A tie goes to the one with the most such rows, and then the most columns. A first line that nothing splits is taken for a title if a later one is split, and the table is refused.
 - A file is read up to the size that it had when it was opened. One that's cut short meanwhile can't be read.
 - `inf`, a number too large for a 64-bit float, and a number with a comma or a unit in it count as text.

@@ -64,7 +64,7 @@ It exits with 1 for an empty or damaged table, and with 2 for a wrong option or 
 3. **Sums.** src/bands.stet accumulates masked sums with SIMD, for tiles of 64 such columns or 32 wider ones, 2,048 rows at a time, on all cores.
 4. **Scores.** src/correlate.stet bounds each pair's error. If that could be too large, as when an outlier sits in a row that the pair doesn't share, src/careful.stet redoes the pair in three passes.
 
-These are times for the whole report, on four cores of a shared Xeon with AVX-512. The tables are a mix of decimals, floats, counts, flags and gaps from `slow/make_load.py COLUMNS ROWS`, unless they say otherwise. The numbers are held in memory, and so is the text if it comes through a pipe.
+These are times for the whole report, on four cores of a shared Xeon with AVX-512. The tables are a mix of decimals, floats, counts, flags and gaps from `slow/make_load.py COLUMNS ROWS`, unless they say otherwise. The numbers are held in memory, and so is the text if it comes through a pipe. Time and memory also grow with the square of the number of numeric columns, even constant ones.
 
 | Table | Time | Memory |
 |-|-|-|
@@ -76,25 +76,25 @@ These are times for the whole report, on four cores of a shared Xeon with AVX-51
 | 7 columns by a million rows | 0.07 s | 30 MB |
 
 ## What's proved and what's tested
-**Proved,** for runs that finish:
+**Proved,** for runs that finish. Passing the options in, and printing the answers, are only tested.
 - **Shared row counts are exact.** Each is the number of rows in which both columns have a value, and storing a column never loses a value or fills a gap. Telling a number from a missing cell in the text is only tested.
 - **A pair gets no score if it shares too few rows,** or if a column's least and greatest values are equal. Finding those two values is only tested, and so is noticing a column that's constant on just the shared rows.
 - **A pair's score is the one that was worked out for those two columns,** and is the same either way around. That the sums behind it are the right ones is only tested.
 - **Every dropped column names a kept one,** with which it meets the threshold and the coverage. That's its strongest such match among the kept columns that were considered before it, and no kept column has such a match. These take the scores as given.
 - **Each of the header's columns is kept, dropped or named as not numeric,** and only once. Reading the header is only tested.
-- **Every row is read once, wherever the pieces are cut,** as long as the file doesn't change meanwhile. Each piece that's used has just the rows that a plain scan finds there, and each numeric column ends up with as many cells as the table has rows. That each cell has the right number is only tested.
+- **Every row is read once, wherever the pieces are cut,** as long as the file doesn't change meanwhile. If it's overwritten during the run, old and new rows may be mixed with no warning. Each piece that's used has just the rows that a plain scan finds there, and each numeric column ends up with as many cells as the table has rows. That each cell has the right number is only tested.
 - **The 16-bit sums don't overflow,** and nor does the count of shared rows. A number's digits don't wrap as they're gathered, unless the cell is then marked to be read another way. Offsets and counts within a cell also use wrapping arithmetic, and are only tested.
 - Each of the strongest pairs comes with its own score and shared row count. That they're the strongest is only tested.
 
 **Checked on every run:** the 16-bit limbs that are made from floats are no larger than the proof about overflow needs. If one were, the program would stop.
 
 **Only tested:**
-- **Scores are within 0.000000001** of a plain version that uses exact arithmetic. That's for the cells as they're read, which is to the nearest 64-bit float. The tests include huge, tiny, nearly constant and far-from-zero columns.
+- **Scores are within 0.000000001** of a plain version that uses exact arithmetic. That's for the cells as they're read, which is to the nearest 64-bit float, or about 16 digits. Numbers that differ only after that, as 19-digit ids may, can count as equal. The tests include huge, tiny, nearly constant and far-from-zero columns.
 - The error bound that decides which pairs are redone. It's argued in src/correlate.stet, and tested on columns that are strained until the sums are no longer trusted.
 - Every pair that shares enough rows, on which both columns vary, gets a score.
 - A damaged table is refused at its first damage. That's compared with a plain reader on every mix of up to five digits, commas, quotes and line endings, at every piece size, and on long random tables. Turning the damage's offset into a line number is proved.
 - The guess at the separator. It's compared with naming the separator, on sound and damaged tables whose names and cells hold the other separators. A table that can be read in two ways may still need `--separator`.
 - The vectors read each cell as a plain reader does.
-- Ordering and drawing the map, and all printing.
+- Ordering and drawing the map.
 
 `stet prove --list-claims` lists the claims, and the longer proofs are in src/proofs/. test/large.py checks the built program on 2,000 columns, and `PROGRAM=tmp/comove slow/full_size.sh` does so with 10,000 rows. test/damage.py damages a large file around its cuts. All three need Python.
