@@ -1,5 +1,7 @@
 // These tests run the real main on a simulated machine.
-import server/scenarios { CommandResult, run_command, start_command }
+import sim
+import tasks
+import server/scenarios { CommandResult, run_command, start_command, write_file }
 
 const weather = """
   town,celsius,fahrenheit,heating,wind,year
@@ -133,6 +135,34 @@ test "each failure has its exit code, and prints no report" with scenarios {
     for option in ["--min-shared 1", "--threshold 1.5", "--threshold nan", "--coverage 101"] {
       expect run_command("weather.csv {option}").exit_code == 2
     }
+  })
+}
+
+const refused_as_changed = CommandResult {
+  exit_code: 2,
+  stderr: "comove: \"t.csv\": changed while it was read\n",
+}
+
+// Runs the tool on t.csv, and calls `change` just before one of its file operations. Returns none
+// if the tool didn't make that many.
+fn run_while(operation: Int, change: concurrent fn()) -> CommandResult? {
+  (printed, changed) = sim.pause_at_file_operation(
+    operation,
+    1m,
+    () => run_command("t.csv --min-shared 2 --print pairs"),
+    _ => {
+      _ = tasks.sleep(1s)
+      change()
+    },
+  )
+
+  if changed is none { none } else { printed }
+}
+
+test "a file that's overwritten during a run gets no scores" with scenarios {
+  with_tool(() => {
+    write_file("t.csv", "x,y\n1,1\n2,2\n")
+    expect run_while(6, () => write_file("t.csv", "x,y\n1,2\n2,1\n")) == refused_as_changed
   })
 }
 
