@@ -166,6 +166,42 @@ test "a file that's overwritten during a run gets no scores" with scenarios {
   })
 }
 
+type Change = overwritten | damaged | touched | cut_short | emptied | added_to | half_a_row
+
+fn Change.of(self, text: Str) -> Text {
+  match self {
+    :overwritten => text.replace(",1", ",9")
+    :damaged => text.replace("2", "\"")
+    :touched => text
+    :cut_short => text[..text.size / 2]
+    :emptied => ""
+    :added_to => "{text}4,0\n"
+    :half_a_row => "{text}4"
+  }
+}
+
+// These open the file and take the first look at it.
+const opening_operations = 2
+
+test "any change at any point of the reading is refused, whatever else is wrong" with scenarios {
+  before = each("x,y\n1,1\n2,2\n", "x,y\n1,1\n2\n", "\n", "")
+  after = each(Change.all).of(before)
+  with_tool(() => {
+    write_file("t.csv", after)
+    undisturbed = run_command("t.csv --min-shared 2 --print pairs")
+    var operation = 1
+    loop {
+      write_file("t.csv", before)
+      printed = run_while(operation, () => write_file("t.csv", after)) else break
+      expect printed
+        == if operation <= opening_operations { undisturbed } else { refused_as_changed }
+      operation += 1
+    }
+
+    expect operation > opening_operations + 1
+  })
+}
+
 test "a reader that goes away ends the tool with 141" with scenarios {
   with_tool(() => {
     process = start_command("weather.csv")
