@@ -5,8 +5,6 @@
 - **How few shared rows are too few, and how close is close?** Fewer than 10 rows, and a strength of 0.9 or more. Both are options.
 - **Should a constant column be dropped?** It's useless, but every dropped column has to name one that it follows, and a constant one has no score. So it's kept, and pointed out.
 - **Is a strong score on a sliver of a column enough to drop it?** No. The kept column has to have values in at least half of the rows where the dropped one does. That's an option too.
-- **Should a file that changes while it's read be refused?** Today it isn't, so that one that's being added to can be read. But if it's overwritten in place, old and new rows may be scored together with no warning.
-- **Are 16 digits enough?** Each cell is read to the nearest 64-bit float, so a column of consecutive 19-digit ids may be called constant. The alternative is to keep long whole numbers exactly.
 
 ## Rules that must always hold
 1. The number of rows that two columns share is exact.
@@ -15,11 +13,13 @@
 4. Every dropped column names a kept one that it closely follows.
 5. No column goes missing: each one is kept, dropped, or named as not numeric.
 6. A damaged table is refused with its line number, and is never scored in part.
+7. A file that's seen to change while it's read gets no scores.
 
 ## Other rules
 - Empty lines, a byte-order mark and spaces around a cell's contents are ignored. A line of spaces is a row, and a space outside a cell's quotes is damage. Bytes that aren't UTF-8 are shown as U+FFFD.
 - The separator is guessed from the first 20 rows. Of those that split the header, it's the one that finds the most numbers in rows as wide as the header. A tie goes to the one with the most such rows, and then the most columns. A first line that nothing splits is taken for a title if a later one is split, and the table is refused.
-- A file is read up to the size that it had when it was opened. One that's cut short meanwhile can't be read.
+- A file is refused if its size or modification time changes between its opening and the end of its reading, even if it only grows. That comes before any report of damage. Renaming isn't a change.
+- Each cell is read to the nearest 64-bit float, so a column of consecutive 19-digit ids may be called constant.
 - `inf`, a number too large for a 64-bit float, and a number with a comma or a unit in it count as text.
 - A column name that's empty or repeated gets its position added, as in `price#7`.
 - Pairs of equal strength are listed with the most shared rows first, and then in the table's order.

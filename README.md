@@ -56,7 +56,13 @@ Columns are considered fullest first, and then from left to right. Each is kept 
 | `--print WHAT` | `report` | `pairs` prints every pair as CSV, to nine places, and `columns` prints every column's verdict. |
 | `--separator NAME` | a guess | `comma`, `tab`, `semicolon` or `bar`. |
 
-It exits with 1 for an empty or damaged table, and with 2 for a wrong option or if it can't read or write.
+It exits with 1 for an empty or damaged table, and with 2 for a wrong option, a file that changes while it's read, or if it can't read or write.
+
+A file has changed if its size or modification time at the end of the reading isn't what it was at the opening, whether it's named or redirected to standard input. One that's only renamed, or has another renamed over it, is scored as it was when opened. These can go unnoticed:
+- A change that keeps both the size and the time. That can be one within a tick of the disk's clock after the last (a few milliseconds, or 2 s on FAT), one that puts the time back, a write through a memory mapping, or the rest of a single write that began before the opening.
+- A change that a network disk hasn't reported yet.
+- A half-written file whose writer is idle for the whole reading.
+- Any change to a file that comes through a pipe, as in `cat FILE | comove`.
 
 ## How it works
 1. **Reading.** src/dataset.stet reads pieces of the file on all cores, and src/groups.stet parses eight rows' cells at once. Counts and short decimals are kept as their digits, in 1, 2 or 4 bytes.
@@ -82,7 +88,7 @@ These are times for the whole report, on four cores of a shared Xeon with AVX-51
 - **A pair's score is the one that was worked out for those two columns,** and is the same either way around. That the sums behind it are the right ones is only tested.
 - **Every dropped column names a kept one,** with which it meets the threshold and the coverage. That's its strongest such match among the kept columns that were considered before it, and no kept column has such a match. These take the scores as given.
 - **Each of the header's columns is kept, dropped or named as not numeric,** and only once. Reading the header is only tested.
-- **Every row is read once, wherever the pieces are cut,** as long as the file doesn't change meanwhile. If it's overwritten during the run, old and new rows may be mixed with no warning. Each piece that's used has just the rows that a plain scan finds there, and each numeric column ends up with as many cells as the table has rows. That each cell has the right number is only tested.
+- **Every row is read once, wherever the pieces are cut,** as long as the file doesn't change meanwhile. Refusing one that does is only tested. Each piece that's used has just the rows that a plain scan finds there, and each numeric column ends up with as many cells as the table has rows. That each cell has the right number is only tested.
 - **The 16-bit sums don't overflow,** and nor does the count of shared rows. A number's digits don't wrap as they're gathered, unless the cell is then marked to be read another way. Offsets and counts within a cell also use wrapping arithmetic, and are only tested.
 - Each of the strongest pairs comes with its own score and shared row count. That they're the strongest is only tested.
 
@@ -97,4 +103,4 @@ These are times for the whole report, on four cores of a shared Xeon with AVX-51
 - The vectors read each cell as a plain reader does.
 - Ordering and drawing the map.
 
-`stet prove --list-claims` lists the claims, and the longer proofs are in src/proofs/. test/large.py checks the built program on 2,000 columns, and `PROGRAM=tmp/comove slow/full_size.sh` does so with 10,000 rows. test/damage.py damages a large file around its cuts. All three need Python.
+`stet prove --list-claims` lists the claims, and the longer proofs are in src/proofs/. test/large.py checks the built program on 2,000 columns, and `PROGRAM=tmp/comove slow/full_size.sh` does so with 10,000 rows. test/damage.py damages a large file around its cuts, and test/changing.py changes one while it's read. They all need Python.

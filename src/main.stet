@@ -13,7 +13,7 @@ import ./export
 import ./report
 import ./score
 import ./selection { Closeness, Percent }
-import ./source
+import ./source { Changed }
 
 type Strength = F64 where 0.0 <= it <= 1.0, "must be from 0 to 1"
 
@@ -43,7 +43,8 @@ Options is cli.Cli {
 }
 
 fn run(options: Options) {
-  parsed = dataset.parse(source.open(options.file?.path()), options.separator?.byte)
+  parsed =
+    source.with_input(options.file?.path(), input => dataset.parse(input, options.separator?.byte))
   threshold = score.from_correlation(options.threshold)
   closeness = Closeness { threshold, coverage: options.coverage }
   analysis = Analysis.new(parsed, options.min_shared, closeness)
@@ -66,6 +67,7 @@ fn main() -> u8 {
     return match failure {
       NoHeader(_) => stop(1, "the table is empty")
       csv.ParseError(e) => stop(1, "{e}")
+      Changed(file) => stop(2, "\"{file.name}\": changed while it was read")
       io.Error(e) => stop(2, "{e}")
     }
   }

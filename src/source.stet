@@ -3,14 +3,52 @@ import io
 
 // A regular file is read a piece at a time, up to the size that it had when it was opened. Anything
 // else, such as a pipe, is held in memory.
-pub type Source = file(io.File, Size) | bytes(List<u8>)
+pub type Source = file(read io.File, Size) | bytes(List<u8>)
 
-// Opens standard input if there's no path.
-pub fn open(path: Path?) -> Source {
+// A file's size or modification time changed between its opening and the end of its reading.
+pub data Changed { name: Text }
+
+// Calls `use` with the file's bytes, or with standard input's if there's no path. If a file changes
+// meanwhile, this fails with `Changed`, whatever `use` made of it.
+pub fn with_input<T: Owned, E>(path: Path?, use: fn(Source) -> T fails E) -> T {
   opened = if path is some(named) { some(io.open(named)) } else { io.open_stdin() }
-  file = take opened else return :bytes(io.read_stdin())
-  size = file.reader().size() else 0
-  if size > 0 { :file(file, size) } else { :bytes(file.into_reader().read_all()) }
+  file = take opened else return use(:bytes(read_stdin()))
+  before = file.stat()
+  unless_changed(file.name, before, () => file.stat(), () => use(Source.of(file, before)))
+}
+
+fn Source.of(file: io.File, stat: io.Stat) -> Source {
+  if stat.kind is :file and stat.size > 0 {
+    :file(file, stat.size)
+  } else {
+    :bytes(file.reader().read_all())
+  }
+}
+
+// This is usually a pipe, but may be a file that's partly read already or is open for writing too.
+fn read_stdin() -> List<u8> {
+  before = io.stat("/dev/stdin") else return io.read_stdin()
+  unless_changed("standard input", before, () => io.stat("/dev/stdin"), () => io.read_stdin())
+}
+
+fn unless_changed<T: Owned, E>(
+  name: Str,
+  before: io.Stat,
+  stat: fn() -> io.Stat? fails io.Error,
+  read_it: fn() -> T fails E,
+) -> T {
+  found = read_it() catch failure {
+    if has_changed(before, stat()) { fail Changed { name } }
+    fail failure
+  }
+
+  if has_changed(before, stat()) { fail Changed { name } }
+  found
+}
+
+// Only a regular file counts, since a named pipe's time changes with each write.
+fn has_changed(before: io.Stat, now: io.Stat?) -> Bool {
+  before.kind is :file and (now?.size != before.size or now?.modified != before.modified)
 }
 
 pub fn Source.size(self) -> Size {

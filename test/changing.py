@@ -50,6 +50,7 @@ def stop_partway(process):
 
 def run_while(launch, change):
     for _ in range(50):
+        TABLE.unlink(missing_ok=True)  # Emptying it would wait for the disk.
         TABLE.write_bytes(b"\n" + TEXT)
         os.utime(TABLE, (1, 1))
         process = launch()
