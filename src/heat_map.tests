@@ -34,3 +34,15 @@ test "a small map shows the strongest pair in each cell" {
 }
 
 expect sample_map(0) == ""
+
+test "each line has its first column's whole name" (stem: Text, length: u8) {
+  columns = List.filled_by(6, at => Column.new("{stem}{"é".repeat(length)}{at}", []))
+  scores = Matrix.new(6, (_, _) => 0)
+  per_line = each(1, 2, 6)
+  lines = draw(columns, scores, 6 / per_line).lines()[2..]
+  order = ordering.related_adjacent(scores)
+  for at in 0..6 / per_line {
+    name = printf.replace_control_chars(columns[order[at * per_line]].name)
+    expect lines[at].ends_with(if per_line == 1 { "  {name}" } else { "  {name} +{per_line - 1}" })
+  }
+}
