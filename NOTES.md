@@ -24,4 +24,4 @@
 - A column name that's empty or repeated gets its position added, as in `price#7`.
 - Pairs of equal strength are listed with the most shared rows first, and then in the table's order.
 - A dropped column names its strongest match among the kept columns that were considered before it.
-- The heat map leaves out columns that have no score at all.
+- The heat map leaves out columns that have no score at all. Each line is labelled with its first column's whole name, and `+N` if it holds N more.

@@ -1,13 +1,10 @@
 // Draws the scores as text. If there are more columns than lines, neighbors share a line.
 import parallel
 import printf
-import unicode
 import ./column { Column }
 import ./matrix { Matrix }
 import ./ordering
 import ./score { Score }
-
-const name_width = 24
 
 // How far apart the numbers above the map are, in cells.
 const tick_step = 5
@@ -54,7 +51,7 @@ fn strongest_by_line(scores: Matrix, lines: [[Size]]) -> List<List<Int>> {
 }
 
 fn label(columns: [Column], line: [Size]) -> Text {
-  name = unicode.truncate(printf.replace_control_chars(columns[line[0]].name), name_width)
+  name = printf.replace_control_chars(columns[line[0]].name)
   if line.size == 1 { name } else { "{name} +{line.size - 1}" }
 }
 
