@@ -7,8 +7,9 @@ import sys
 import time
 from pathlib import Path
 
-ROWS = 4_000_000
-TEXT = b"x,y\n" + b"1,1\n2,2\n" * (ROWS // 2)
+ROWS = 100_000
+NOTE = b"n" * 300  # This makes the file slow to read, but not to score.
+TEXT = b"note,x,y\n" + (NOTE + b",1,1\n" + NOTE + b",2,2\n") * (ROWS // 2)
 SCORED = (0, f"column,with,shared,score\nx,y,{ROWS},1.000000000\n", "")
 COMMAND = [os.environ["PROGRAM"], "--print", "pairs"]
 TABLE = Path("table.csv")
@@ -69,7 +70,7 @@ def write_at(offset, text):
 
 
 def add_and_keep_the_time():
-    write_at(1 + len(TEXT), b"3,3\n")
+    write_at(1 + len(TEXT), b"n,3,3\n")
     os.utime(TABLE, (1, 1))
 
 
@@ -79,7 +80,7 @@ def rename_another_over():
 
 
 CHANGES = {
-    "overwritten": lambda: write_at(5, b"1,2\n2,1\n" * (ROWS // 2)),
+    "overwritten": lambda: write_at(1, TEXT.replace(b"1,1", b"1,3")),
     "damaged": lambda: write_at(len(TEXT) - 1, b'"'),
     "cut short": lambda: os.truncate(TABLE, 100),
     "added to": add_and_keep_the_time,
