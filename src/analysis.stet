@@ -2,7 +2,7 @@
 import ./correlate { MinShared, may_score }
 import ./dataset { Dataset }
 import ./matrix { Matrix }
-import ./selection { Closeness, Verdict, follows }
+import ./selection { Closeness, Verdict, follows, is_strongest }
 
 pub type Analysis {
   pub readonly dataset: Dataset,
@@ -25,6 +25,13 @@ pub type Analysis {
   // Each dropped column meets the threshold and the coverage that were asked for, by these scores.
   claim every at, verdict in @verdicts {
     if verdict is :drop(leader) { follows(@dataset.columns, @scores, @closeness, at, leader) }
+  }
+
+  // It names its strongest such match among the kept columns that were considered before it.
+  claim every at, verdict in @verdicts {
+    if verdict is :drop(leader) {
+      is_strongest(@dataset.columns, @scores, @closeness, @verdicts, at, leader)
+    }
   }
 
   // A pair that shares too few rows, or has a constant column, has no score.

@@ -390,3 +390,57 @@ test "a long name's control characters are replaced in the map" with scenarios {
     expect run_command("--top 0", input) == CommandResult { stdout: expected }
   })
 }
+
+test "a dropped column follows its strongest match, and not its first" with scenarios {
+  input = """
+    a,b,c
+    10,9,9
+    20,29,25
+    30,23,26
+    40,27,32
+    50,28,37
+    60,41,49
+    70,95,85
+    80,93,88
+    90,60,72
+    100,91,95
+    """
+
+  expected = """
+    column,verdict,follows,shared,score
+    a,keep,,,
+    b,keep,,,
+    c,drop,b,10,0.977909264
+
+    """
+
+  with_tool(() => {
+    expect run_command("--print columns", input) == CommandResult { stdout: expected }
+  })
+}
+
+test "ids that differ only after 16 digits count as constant" with scenarios {
+  input = """
+    n,id
+    0,1700000000000000000
+    1,1700000000000000001
+    2,1700000000000000002
+    3,1700000000000000003
+    4,1700000000000000004
+    5,1700000000000000005
+    6,1700000000000000006
+    7,1700000000000000007
+    8,1700000000000000008
+    9,1700000000000000009
+    """
+
+  expected = """
+    column,with,shared,score
+    n,id,10,
+
+    """
+
+  with_tool(() => {
+    expect run_command("--print pairs", input) == CommandResult { stdout: expected }
+  })
+}

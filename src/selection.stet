@@ -38,13 +38,7 @@ pub fn select(columns: [Column], scores: Matrix, closeness: Closeness) -> List<V
   // A dropped column's leader is preferred to it, and is its strongest match among such kept
   // columns.
   claim every at, verdict in result {
-    if verdict is :drop(leader) {
-      is_preferred(columns, leader.column, at) and every other in 0..result.size {
-        if result[other] is :keep and is_preferred(columns, other, at) {
-          not is_stronger(columns, scores, closeness, at, other, leader)
-        }
-      }
-    }
+    if verdict is :drop(leader) { is_strongest(columns, scores, closeness, result, at, leader) }
   }
 
   order = fullest_first(columns)
@@ -153,6 +147,23 @@ spec fn is_stronger(
   is_close(columns, scores, closeness, at, other)
     and scores.score(at, other) is some(score)
     and score.abs() > leader.score.abs()
+}
+
+// Whether the leader was considered before the column at `at`, and no kept column that also was is
+// a better match.
+pub spec fn is_strongest(
+  columns: [Column],
+  scores: Matrix,
+  closeness: Closeness,
+  verdicts: [Verdict],
+  at: Size,
+  leader: Leader,
+) -> Bool {
+  is_preferred(columns, leader.column, at) and every other in 0..verdicts.size {
+    if verdicts[other] is :keep and is_preferred(columns, other, at) {
+      not is_stronger(columns, scores, closeness, at, other, leader)
+    }
+  }
 }
 
 // Of the kept columns that this one closely follows, returns the first with the strongest score.
