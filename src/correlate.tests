@@ -95,6 +95,13 @@ test "a flag that isn't set in the shared rows needs no second look" {
   expect judgment_of(columns) is :unscored
 }
 
+test "a total in a row that isn't shared needs no second look" {
+  sales = List.filled_by(5000, row => F64(1000 + row % 7))
+  prices = List.filled_by(5000, row => F64(row % 11))
+  columns = [Column.new("sales", sales + [5_014_995.0]), Column.new("price", prices + [missing])]
+  expect judgment_of(columns) is :sure(_)
+}
+
 // Ways to hide a column's spread on the shared rows, each of which strains one term of the bound.
 type Strain =
   | outlier       // A row that isn't shared sets the scale, so the others are blurred.

@@ -444,3 +444,38 @@ test "ids that differ only after 16 digits count as constant" with scenarios {
     expect run_command("--print pairs", input) == CommandResult { stdout: expected }
   })
 }
+
+test "a row of totals counts in every pair that shares it" with scenarios {
+  input = """
+    units,price,sales,open
+    8,9.6,67.24,1
+    19,10.2,186.57,1
+    18,10.0,166.67,1
+    5,,42.72,1
+    12,10.3,122.92,1
+    30,9.8,284.46,1
+    20,8.9,196.06,1
+    16,8.1,151.57,1
+    21,10.6,202.0,1
+    19,9.4,174.21,1
+    3,10.2,30.93,1
+    20,10.6,196.62,1
+    900000000,,8550000000.25,50000000
+    """
+
+  expected = """
+    column,with,shared,score
+    units,price,11,-0.027640439
+    units,sales,13,1.000000000
+    units,open,13,1.000000000
+    price,sales,11,-0.000743539
+    price,open,11,
+    sales,open,13,1.000000000
+
+    """
+
+  with_tool(() => {
+    write_file("shop.csv", input)
+    expect run_command("--print pairs shop.csv") == CommandResult { stdout: expected }
+  })
+}
