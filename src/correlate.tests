@@ -102,6 +102,47 @@ test "a total in a row that isn't shared needs no second look" {
   expect judgment_of(columns) is :sure(_)
 }
 
+fn doubtful_pairs(columns: [Column]) -> Size {
+  members =
+    candidates(columns, 10).map(at => Member.of(columns[at])).sorted_by(member => rank(member))
+  if members.is_empty() { return 0 }
+  (sums, error) = (Sums.of(members, members.size), bands.relative_error(columns[0].rows))
+  var count = 0
+  for y in 0..members.size {
+    for x in 0..y {
+      count += Int(judge(members[x], members[y], sums.pair(x, y), 10, error) is :doubtful)
+    }
+  }
+
+  count
+}
+
+// A run is slow if its pairs are redone, or if its columns don't fit in 16 bits.
+test "any one far-out row leaves the scores right, and as quick to work out" (seed: u32, at: u8) {
+  ordinary = samples.ordinary_columns(seed, 6, 255)
+  columns = samples.with_far_row(seed, ordinary, at)
+  expect doubtful_pairs(columns) == 0
+  for k in candidates(ordinary, 10) {
+    expect Member.of(columns[k]).centering.limbs <= Member.of(ordinary[k]).centering.limbs
+  }
+
+  expect_plain_scores(columns, 10)
+}
+
+test "a far-out row may be in any slab" {
+  at = each(0, slab_rows - 1, slab_rows, slab_rows + 64)
+  columns = samples.with_far_row(at, samples.ordinary_columns(at, 5, slab_rows + 64), at)
+  expect doubtful_pairs(columns) == 0
+  expect_plain_scores(columns, 10)
+}
+
+test "awkward columns with far-out rows match the plain version" (seed: u32, rows: u8, at: u8) {
+  size = Int(rows) % 80
+  once = samples.with_far_row(seed, samples.awkward_columns(seed, 5, size), Int(at) % (size + 1))
+  expect_plain_scores(once, 2)
+  expect_plain_scores(samples.with_far_row(Int(seed) + 1, once, 0), 2)
+}
+
 // Ways to hide a column's spread on the shared rows, each of which strains one term of the bound.
 type Strain =
   | outlier       // A row that isn't shared sets the scale, so the others are blurred.

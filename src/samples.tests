@@ -61,3 +61,39 @@ pub fn awkward_columns(seed: Int, count: Size, rows: Size) -> List<Column> {
     Column.new("c{at}", values)
   })
 }
+
+const ordinary_shapes: List<Shape> = [
+  :ordinary,
+  :constant,
+  :rare_ones,
+  :far_from_zero,
+  :cents,
+  :timestamps,
+]
+
+// Columns like those of a real table, none of whose pairs should need a second look.
+pub fn ordinary_columns(seed: Int, count: Size, rows: Size) -> List<Column> {
+  var rng = random.new(seed)
+  signals = List.filled_by(rows, _ => rng.normal())
+  List.filled_by(count, at => {
+    shape = ordinary_shapes[rng.below(ordinary_shapes.size)]
+    gaps = [0.0, 0.05, 0.3, 0.8][rng.below(4)]
+    Column.new("c{at}", signals.map(signal => {
+      if rng.chance(gaps) { return missing }
+      value_of(shape, signal + rng.normal(), false, edit rng)
+    }))
+  })
+}
+
+// Inserts a row in which each cell is missing, or is anything from far off to as far as floats go.
+pub fn with_far_row(seed: Int, columns: [Column], at: Size) -> List<Column> {
+  var rng = random.new(seed)
+  columns.map(column => {
+    size = if column.count == 0 { 1.0 } else { max(column.low.abs(), column.high.abs()) }
+    times = (20.0 + rng.float()) * 10.0.powi(rng.below([3, 12, 307][rng.below(3)]))
+    far = min(size * times, F64.max_value())
+    var values = copy column.values()[..column.rows]
+    values.insert(at, [missing, missing, far, -far, far.round(), -far.round()][rng.below(6)])
+    Column.new(column.name, values)
+  })
+}
