@@ -8,9 +8,9 @@
 
 ## Rules that must always hold
 1. The number of rows that two columns share is exact.
-2. A score uses only the rows where both columns have values, and is within 0.000000001 of the plain calculation on the cells' nearest 64-bit floats, however large, small or far from zero those are.
+2. A score uses only the rows where both columns have values, and is within 0.000000001 of the plain calculation on the cells' nearest 64-bit floats, however large, small or far from zero those are. A far-out row, such as one of totals, is data like any other.
 3. A pair gets no score if it shares too few rows, or if either column is constant on those rows. Every other pair gets one.
-4. Every dropped column names a kept one that it closely follows.
+4. Every dropped column names a kept one that it closely follows: its strongest match among the kept columns that were considered before it and that meet the threshold and the coverage.
 5. No column goes missing: each one is kept, dropped, or named as not numeric.
 6. A damaged table is refused with its line number, and is never scored in part.
 7. A file that's seen to change while it's read gets no scores.
@@ -23,5 +23,5 @@
 - `inf`, a number too large for a 64-bit float, and a number with a comma or a unit in it count as text.
 - A column name that's empty or repeated gets its position added, as in `price#7`.
 - Pairs of equal strength are listed with the most shared rows first, and then in the table's order.
-- A dropped column names its strongest match among the kept columns that were considered before it.
+- One far-out row makes a table of 2,000 columns by 50,000 rows take at most about three times as long. Columns that have two or more far-out cells may be much slower.
 - The heat map leaves out columns that have no score at all. Each line is labelled with its first column's whole name, and `+N` if it holds N more.

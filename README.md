@@ -66,18 +66,21 @@ A file has changed if its size or modification time at the end of the reading is
 
 ## How it works
 1. **Reading.** src/dataset.stet reads pieces of the file on all cores, and src/groups.stet parses eight rows' cells at once. Counts and short decimals are kept as their digits, in 1, 2 or 4 bytes.
-2. **Centering.** src/centering.stet maps each column to whole numbers around zero. Most fit in 16 bits, which the processor multiplies exactly, and four times as fast as floats.
-3. **Sums.** src/bands.stet accumulates masked sums with SIMD, for tiles of 64 such columns or 32 wider ones, 2,048 rows at a time, on all cores.
-4. **Scores.** src/correlate.stet bounds each pair's error. If that could be too large, as when an outlier sits in a row that the pair doesn't share, src/careful.stet redoes the pair in three passes.
+2. **Centering.** src/centering.stet maps each column to whole numbers around zero. Most fit in 16 bits, which the processor multiplies exactly, and four times as fast as floats. If one cell is far from all the others in its column, as a total is, src/outliers.stet takes it out first.
+3. **Sums.** src/bands.stet accumulates masked sums with SIMD, for tiles of 64 such columns or 32 wider ones, 2,048 rows at a time, on all cores. src/sums.stet then adds each outlier to the pairs that share its row.
+4. **Scores.** src/correlate.stet bounds each pair's error. If that could be too large, as when a column has several outliers in rows that the pair doesn't share, src/careful.stet redoes the pair in three passes.
 
-These are times for the whole report, on four cores of a shared Xeon with AVX-512. The tables are a mix of decimals, floats, counts, flags and gaps from `slow/make_load.py COLUMNS ROWS`, unless they say otherwise. The numbers are held in memory, and so is the text if it comes through a pipe. Time and memory also grow with the square of the number of numeric columns, even constant ones.
+These are times for the whole report, on four cores of a shared Xeon with AVX-512. The tables are a mix of decimals, floats, counts, flags and gaps from `slow/make_load.py COLUMNS ROWS`, unless they say otherwise. The numbers are held in memory, and so is the text if it comes through a pipe. A column with an outlier is held twice. Time and memory also grow with the square of the number of numeric columns, even constant ones.
 
 | Table | Time | Memory |
 |-|-|-|
 | 2,000 columns by 50,000 rows (600 MB) | 1.5 s, or 3.5 s with only AVX2 | 455 MB |
+| The same, with a row of totals under every second column | 1.8 s, or 4.2 s with only AVX2 | 715 MB |
+| The same, with a row of 1e15 or more in every column | 2.4 s | 1.4 GB |
+| The same, with two rows of totals, so that many pairs are redone | 16 s | 620 MB |
 | 2,000 columns by 10,000 rows | 0.45 s | 170 MB |
 | The same size, all floats of 17 digits, 5% missing | 0.8 s | 335 MB |
-| The same size, with outliers that have half the pairs redone | 5 s | 250 MB |
+| The same size, with so many outliers that half the pairs are redone | 5 s | 250 MB |
 | 10,000 columns by 500 rows | 2.4 s | 635 MB |
 | 7 columns by a million rows | 0.07 s | 30 MB |
 
@@ -85,7 +88,7 @@ These are times for the whole report, on four cores of a shared Xeon with AVX-51
 **Proved,** for runs that finish. Passing the options in, and printing the answers, are only tested.
 - **Shared row counts are exact.** Each is the number of rows in which both columns have a value, and storing a column never loses a value or fills a gap. Telling a number from a missing cell in the text is only tested.
 - **A pair gets no score if it shares too few rows,** or if a column's least and greatest values are equal. Finding those two values is only tested, and so is noticing a column that's constant on just the shared rows.
-- **A pair's score is the one that was worked out for those two columns,** and is the same either way around. That the sums behind it are the right ones is only tested.
+- **A pair's score is the one that was worked out for those two columns,** and is the same either way around. That the sums behind it are the right ones is only tested, and so is taking an outlier out and adding it back.
 - **Every dropped column names a kept one,** with which it meets the threshold and the coverage. That's its strongest such match among the kept columns that were considered before it, and no kept column has such a match. These take the scores as given.
 - **Each of the header's columns is kept, dropped or named as not numeric,** and only once. Reading the header is only tested.
 - **Every row is read once, wherever the pieces are cut,** as long as the file doesn't change meanwhile. Refusing one that does is only tested. Each piece that's used has just the rows that a plain scan finds there, and each numeric column ends up with as many cells as the table has rows. That each cell has the right number is only tested.
@@ -95,7 +98,8 @@ These are times for the whole report, on four cores of a shared Xeon with AVX-51
 **Checked on every run:** the 16-bit limbs that are made from floats are no larger than the proof about overflow needs. If one were, the program would stop.
 
 **Only tested:**
-- **Scores are within 0.000000001** of a plain version that uses exact arithmetic. That's for the cells as they're read, which is to the nearest 64-bit float, or about 16 digits. Numbers that differ only after that, as 19-digit ids may, can count as equal. The tests include huge, tiny, nearly constant and far-from-zero columns.
+- **Scores are within 0.000000001** of a plain version that uses exact arithmetic. That's for the cells as they're read, which is to the nearest 64-bit float, or about 16 digits. Numbers that differ only after that, as 19-digit ids may, can count as equal. The tests include huge, tiny, nearly constant and far-from-zero columns, with and without far-out rows.
+- One far-out row doesn't have an ordinary table's pairs redone. `PROGRAM=tmp/comove slow/far_row.py` checks that the largest table above then takes at most three times as long.
 - The error bound that decides which pairs are redone. It's argued in src/correlate.stet, and tested on columns that are strained until the sums are no longer trusted.
 - Every pair that shares enough rows, on which both columns vary, gets a score.
 - A damaged table is refused at its first damage. That's compared with a plain reader on every mix of up to five digits, commas, quotes and line endings, at every piece size, and on long random tables. Turning the damage's offset into a line number is proved.

@@ -58,7 +58,7 @@ spec fn centered(column: Column, mean: i32) -> [Int] {
 }
 
 pub fn Centering.of(column: Column) -> Centering {
-  require column.low < column.high
+  require column.low < column.high or (column.low == 0.0 and column.high == 0.0)
   claim result.suits(column)
 
   by_digits(column) else by_floats(column)
@@ -261,6 +261,22 @@ pub inline fn Centering.shorts_at(self, column: Column, at: Size) -> [i16; word_
   for k in 0..word_rows { shorts[k] = i16.wrap(digits[k]) }
   proof word_is_covered(@loudness, centered(column, mean), at)
   shorts
+}
+
+// Maps a value that's outside the column's range, without rounding it to a whole number. Its square
+// might overflow, so this returns the number times a power of two, and that power.
+pub fn Centering.map_far(self, column: Column, value: F64) -> (F64, F64) {
+  match @mapping {
+    :digits(mean) => {
+      shrink = min(1.0, scale_for(value, value))
+      ((value * shrink).mul_add(powers_of_ten[column.numbers.places], -F64(mean) * shrink), shrink)
+    }
+    :floats(zoom) => {
+      scale = scale_for(min(column.low, value), max(column.high, value))
+      shrink = scale / zoom.scale
+      ((value * scale - zoom.mean * shrink) * zoom.factor, shrink)
+    }
+  }
 }
 
 // Splits whole numbers into `count` limbs, and passes each limb to `found`, lowest first.

@@ -100,6 +100,10 @@ simd fn survey_decimals(all: Numbers, edit mask: [u64]) -> (F64, F64) {
 
 pub fn Column.values(self) -> List<F64> { @numbers.to_floats() }
 
+pub inline fn Column.has_value(self, row: Size) -> Bool {
+  (@mask[row / word_rows] >> (row % word_rows)) & 1 == 1
+}
+
 pub fn Column.is_constant(self) -> Bool { @low == @high }
 
 // Counts the rows in which both columns have a value.

@@ -249,14 +249,31 @@ inline fn score_pair(
   claim is_outcome(sums, x, y, min_shared, Score.of(result))
   claim is_score_of(sums.members[x].column, sums.members[y].column, min_shared, Score.of(result))
 
-  (first, second, pair) = (sums.members[x], sums.members[y], sums.pair(x, y))
-  correlation = match judge(first, second, pair, min_shared, error) {
+  (first, second) = (sums.members[x], sums.members[y])
+  judgment = if first.outlier is none and second.outlier is none {
+    judge(first, second, sums.pair(x, y), min_shared, error)
+  } else {
+    judge_with_outliers(sums, x, y, min_shared, error)
+  }
+
+  correlation = match judgment {
     :unscored => none
     :sure(found) => some(found)
-    :doubtful => redo(first, second, pair.shared, edit x_floats, edit y_floats)
+    :doubtful => redo(first, second, sums.pair(x, y).shared, edit x_floats, edit y_floats)
   }
 
   if correlation is some(found) { i32(score.from_correlation(found)) } else { unscored }
+}
+
+// This is kept out of line, so that other pairs aren't slowed by the code for outliers.
+simd fn judge_with_outliers(
+  sums: Sums,
+  x: Size,
+  y: Size,
+  min_shared: MinShared,
+  error: F64,
+) -> Judgment {
+  judge(sums.members[x], sums.members[y], sums.pair(x, y), min_shared, error)
 }
 
 // A column's values are kept in its list of floats for the next time.
@@ -293,17 +310,12 @@ inline fn judge(
 
   share = 1.0 / F64(sums.shared)
   (x_spread, y_spread) = (spread_of(sums.x, share), spread_of(sums.y, share))
-  if is_trusted(x, sums.x, x_spread, share, error)
-      and is_trusted(y, sums.y, y_spread, share, error) {
+  if is_trusted(sums.x, x_spread, share, error) and is_trusted(sums.y, y_spread, share, error) {
     joint_spread = sums.products - sums.x.moments.sum * sums.y.moments.sum * share
     return :sure(joint_spread / (x_spread * y_spread).sqrt())
   }
 
-  if is_flat(x, sums.x, sums.shared) or is_flat(y, sums.y, sums.shared) {
-    :unscored
-  } else {
-    :doubtful
-  }
+  if is_flat(sums.x, sums.shared) or is_flat(sums.y, sums.shared) { :unscored } else { :doubtful }
 }
 
 // A spread is the sum of squared distances from the mean of the shared rows. It's a difference, so
@@ -316,22 +328,21 @@ inline fn spread_of(side: Side, share: F64) -> F64 {
 //
 // In units of `rounding`, the spread is off by at most 6, and the joint spread by at most 5 (of the
 // two sides' geometric mean). So each side adds at most 5.5 times `rounding / spread`, and 6 leaves
-// room for the few roundings outside the sums.
+// room for the few roundings outside the tiles, such as an outlier's.
 //
 // A correlation is the cosine of the angle between two columns, and moving each number by `blur`
 // turns a column by at most the ratio of `blur` to its standard deviation.
-inline fn is_trusted(member: Member, side: Side, spread: F64, share: F64, error: F64) -> Bool {
+inline fn is_trusted(side: Side, spread: F64, share: F64, error: F64) -> Bool {
   rounding = error * side.source_squares * F64(side.source_count) * share
 
   // What's left for the blur once the rounding has had its part, times the spread.
   left = score.max_error / 2.0 * spread - 6.0 * rounding
-  blur = member.centering.blur
-  left > 0.0 and blur * blur * spread <= left * left * share
+  left > 0.0 and side.blur * side.blur * spread <= left * left * share
 }
 
 // Whether exact sums show that the column is constant on the shared rows.
-fn is_flat(member: Member, side: Side, shared: Size) -> Bool {
-  member.centering.is_short()
+fn is_flat(side: Side, shared: Size) -> Bool {
+  side.is_exact
     and side.moments.sum.to_int() is some(sum)
     and side.moments.squares.to_int() is some(squares)
     and i128(sum) * sum == i128(squares) * shared

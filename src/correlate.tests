@@ -145,7 +145,8 @@ test "awkward columns with far-out rows match the plain version" (seed: u32, row
 
 // Ways to hide a column's spread on the shared rows, each of which strains one term of the bound.
 type Strain =
-  | outlier       // A row that isn't shared sets the scale, so the others are blurred.
+  | outlier       // A far-out row isn't shared. It's kept out of the tiles, so it does no harm.
+  | two_outliers  // Two such rows set the scale, so the others are blurred.
   | far_gaps      // The rows that aren't shared are far off, and their sums are subtracted.
   | far_counts    // The same in whole numbers, which have no blur.
   | far_decimals  // Decimals that are so long that their floats are blurred.
@@ -154,6 +155,7 @@ type Strain =
 fn strained(strain: Strain, far: F64, signal: F64, row: Int, is_shared: Bool) -> F64 {
   match strain {
     :outlier => if row == 0 { far * far } else { signal }
+    :two_outliers => if row is 0 | 10 { far * far } else { signal }
     :far_gaps => if is_shared { signal } else { far + signal }
     :far_counts => (signal * 30.0 + if is_shared { 0.0 } else { 100.0 * far }).round()
     :far_decimals => (2e9 + signal * if is_shared { 2e6 / far } else { 3e4 }).round() / 1000.0
@@ -185,7 +187,8 @@ test "a sure correlation is within the bound, right up to where the sums stop be
     far *= 1.7
   }
 
-  expect kinds.size == 2  // The edge was crossed.
+  // The edge was crossed, except by one outlier, which never reaches it.
+  expect kinds.has(true) and kinds.has(false) == (strain is not :outlier)
 }
 
 test "a column that's constant on the shared rows gets no score, however near the others are" {

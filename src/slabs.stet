@@ -8,6 +8,7 @@ import ./loudness {
   word_is_covered,
 }
 import ./numbers { word_rows }
+import ./outliers
 
 pub const slab_rows = 2048
 
@@ -26,15 +27,38 @@ pub data Moments { sum: F64 = 0.0, squares: F64 = 0.0 }
 // - `rare`: those where its number isn't 0, as with a flag that's seldom set.
 pub type Density = dense | sparse | rare
 
+// A cell that the tiles take for 0, since they read `rest` in place of its column. Its `number` is
+// in scale with the others once those are multiplied by `shrink`.
+pub data Outlier { rest: Column, row: Size, number: F64, shrink: F64 }
+
 // A column that varies, and how its sums are to be taken.
 pub type Member {
   pub readonly column: read Column,
+  pub readonly outlier: Frozen<Outlier>?,
   pub readonly centering: Centering,
   pub readonly density: Density,
 }
   where density is not :sparse or column.count < column.rows,
     density is not :rare or centering.is_short()
-  claim @centering.suits(@column)
+  claim @centering.suits(tiled_of(@column, @outlier))
+
+// The column that the tiles read, and that the centering is for.
+pub inline fn Member.tiled(self) -> read Column { tiled_of(@column, @outlier) }
+
+inline fn tiled_of(column: Column, outlier: Frozen<Outlier>?) -> read Column {
+  if outlier is some(far) { far.rest } else { column }
+}
+
+// Takes out the column's outlier, if it has one, and centers the rest.
+fn center(column: Column) -> (Centering, Frozen<Outlier>?) {
+  claim result.0.suits(tiled_of(column, result.1))
+
+  outliers.Split { rest, row, value } =
+    outliers.split(column) else return (Centering.of(column), none)
+  centering = Centering.of(rest)
+  (number, shrink) = centering.map_far(rest, value)
+  (centering, Frozen.of(Outlier { rest, row, number, shrink }))
+}
 
 // Chooses the density that's the least work, counted in visits to a row. Taking products over every
 // row costs about as much as visiting a fifth of them, and taking them on the way makes a visit a
@@ -42,7 +66,7 @@ pub type Member {
 pub fn Member.of(column: Column) -> Member {
   claim identical(result.column, column)
 
-  centering = Centering.of(column)
+  (centering, outlier) = center(column)
   var masking = 0
   for words in column.mask.chunks(slab_rows / word_rows) {
     count = words.sum(word => word.count_ones())
@@ -55,7 +79,7 @@ pub fn Member.of(column: Column) -> Member {
   }
 
   if column.count < column.rows and with_products(column.count) < least { density = :sparse }
-  Member { column, centering, density }
+  Member { column, outlier, centering, density }
 }
 
 fn with_products(visits: Size) -> Int { visits + visits / 8 }
@@ -64,6 +88,15 @@ pub fn Member.is_dense(self) -> Bool { @density is :dense }
 
 // Whether the sums that this column masks differ from the other columns' totals.
 pub fn Member.has_gaps(self) -> Bool { @column.count < @column.rows }
+
+pub inline fn Member.outlier_shared_with(self, other: Member) -> read Outlier? {
+  if @outlier is some(far) and other.column.has_value(far.row) { far.value } else { none }
+}
+
+// The whole number that the tiles have for a row.
+pub simd fn Member.number_at(self, row: Size) -> F64 {
+  @centering.floats_at(@tiled(), row - row % word_rows)[row % word_rows]
+}
 
 pub type Slab {
   // The column's whole numbers, row by row. Only one of these has an item.
@@ -160,7 +193,7 @@ simd fn load_shorts(edit strand: Strand, member: Member, start: Size, height: Si
     invariant at % word_rows == 0, member.centering.loudness.covers(strand)
     invariant is_within(sums, 2048 * at)  // A lane takes one row in 16, of up to 32,768.
 
-    shorts = member.centering.shorts_at(member.column, start + at)
+    shorts = member.centering.shorts_at(member.tiled(), start + at)
     prove sum_of_squares(shorts) <= i32.max_value() by {
       word_is_covered(member.centering.loudness, shorts, 0)
     }
@@ -193,7 +226,7 @@ simd fn load_shorts(edit strand: Strand, member: Member, start: Size, height: Si
 simd fn load_floats(edit floats: Floats, member: Member, start: Size, height: Size) -> Moments {
   var sums = [0.0; lanes], squares = [0.0; lanes]
   for at in 0..height by word_rows {
-    word = member.centering.floats_at(member.column, start + at)
+    word = member.centering.floats_at(member.tiled(), start + at)
     floats[at..at + word_rows].copy_from(word)
     for part in 0..word_rows / lanes {
       values = vector_at(word, part * lanes)

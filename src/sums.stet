@@ -2,7 +2,7 @@
 import parallel
 import ./bands { Band, Span, takes_products }
 import ./column { rows_in_both, shared_rows }
-import ./slabs { Member, Moments, Slab, slab_rows }
+import ./slabs { Member, Moments, Outlier, Slab, slab_rows }
 
 // Members have to be in this order. A tile's runs are as short as its loudest column needs, so
 // columns that are about as loud go together.
@@ -58,24 +58,42 @@ fn bands_of(members: [Member], columns: Span, others: Span) -> List<Band> {
 
 // One column's moments over the rows that it shares with another. They were worked out from
 // `source_count` numbers whose squares add up to `source_squares`, which sets their rounding error.
-pub data Side { moments: Moments, source_count: Size, source_squares: F64 }
+// Each number is within `blur` of the value that it stands for.
+pub data Side {
+  moments: Moments,
+  source_count: Size,
+  source_squares: F64,
+  blur: F64,
+  is_exact: Bool,
+}
 
 inline fn Sums.side(self, x: Size, y: Size, shared: Size) -> Side {
   moments = @bands[@band_of[x]].masked(x, y) else @totals[x]
+  (blur, is_exact) = (@members[x].centering.blur, @members[x].centering.is_short())
 
-  // A short column's sums are exact, and a sparse column subtracts nothing.
-  if @members[x].centering.is_short() or @members[y].density is :sparse {
-    Side { moments, source_count: shared, source_squares: moments.squares }
+  // A sparse column subtracts nothing.
+  (source_count, source_squares) = if is_exact or @members[y].density is :sparse {
+    (shared, moments.squares)
   } else {
-    Side { moments, source_count: @members[x].column.count, source_squares: @totals[x].squares }
+    (@members[x].column.count, @totals[x].squares)
   }
+
+  Side { moments, source_count, source_squares, blur, is_exact }
+}
+
+inline fn Side.add(edit self, outlier: Outlier) {
+  (number, shrink) = (outlier.number, outlier.shrink)
+  @moments.sum = @moments.sum * shrink + number
+  @moments.squares = @moments.squares * shrink * shrink + number * number
+  @source_squares = @source_squares * shrink * shrink + number * number
+  @blur *= shrink
+  @is_exact = false
 }
 
 pub data PairSums { shared: Size, x: Side, y: Side, products: F64 }
 
-pub inline fn Sums.pair(self, x: Size, y: Size) -> PairSums {
-  claim result.shared == rows_in_both(@members[x].column, @members[y].column)
-
+// The sums with 0 for each outlier.
+inline fn Sums.tiled_pair(self, x: Size, y: Size) -> PairSums {
   shared = shared_rows(@members[x].column, @members[y].column)
   (taker, other) = if takes_products(@members, x, y) { (x, y) } else { (y, x) }
   PairSums {
@@ -84,4 +102,30 @@ pub inline fn Sums.pair(self, x: Size, y: Size) -> PairSums {
     y: @side(y, x, shared),
     products: @bands[@band_of[taker]].products(taker, other),
   }
+}
+
+// Adds each column's outlier to the tiles' sums, if the pair shares its row.
+pub inline fn Sums.pair(self, x: Size, y: Size) -> PairSums {
+  claim result.shared == rows_in_both(@members[x].column, @members[y].column)
+
+  (first, second) = (@members[x], @members[y])
+  var pair = @tiled_pair(x, y)
+  x_outlier = first.outlier_shared_with(second)
+  if x_outlier is some(far) {
+    pair.x.add(far)
+    pair.products = pair.products * far.shrink + far.number * second.number_at(far.row)
+  }
+
+  if second.outlier_shared_with(first) is some(far) {
+    beside = match x_outlier {
+      some(own) if own.row == far.row => own.number
+      some(own) => own.shrink * first.number_at(far.row)
+      none => first.number_at(far.row)
+    }
+
+    pair.y.add(far)
+    pair.products = pair.products * far.shrink + far.number * beside
+  }
+
+  pair
 }

@@ -14,7 +14,7 @@ fn members_of(columns: [Column]) -> List<Member> {
 fn whole_numbers(member: Member) -> List<Int?> {
   var all = List<Int?>()
   for at in 0..member.column.numbers.size by word_rows {
-    for k, number in member.centering.floats_at(member.column, at) {
+    for k, number in member.centering.floats_at(member.tiled(), at) {
       all.push(
         if (member.column.mask[at / word_rows] >> k) & 1 == 1 { number.to_int() } else { none }
       )
@@ -41,7 +41,7 @@ fn expect_direct_sums(members: [Member], count: Size) {
         shared += 1
       }
 
-      pair = sums.pair(x, y)
+      pair = sums.tiled_pair(x, y)
       expect pair.shared == shared
       for at, (side, member) in [(pair.x, members[x]), (pair.y, members[y])] {
         slack = if member.centering.is_short() { 0.0 } else { 2.0 * error }
