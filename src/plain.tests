@@ -26,10 +26,14 @@ fn comoment(xs: [Integer], ys: [Integer]) -> Integer {
 }
 
 // A NaN is a missing cell.
-pub fn correlate(x_cells: [F64], y_cells: [F64]) -> Answer {
-  rows = List
+fn shared_rows(x_cells: [F64], y_cells: [F64]) -> List<Int> {
+  List
     .filled_by(x_cells.size, row => row)
     .filter(row => not x_cells[row].is_nan() and not y_cells[row].is_nan())
+}
+
+pub fn correlate(x_cells: [F64], y_cells: [F64]) -> Answer {
+  rows = shared_rows(x_cells, y_cells)
   xs = whole_numbers(rows.map(row => x_cells[row]))
   ys = whole_numbers(rows.map(row => y_cells[row]))
   top = comoment(xs, ys)
@@ -42,3 +46,23 @@ pub fn correlate(x_cells: [F64], y_cells: [F64]) -> Answer {
 expect correlate([1.0, 2.0, 3.0], [1.0, 3.0, 2.0]) == Answer { shared: 3, correlation: 0.5 }
 expect correlate([1.0, F64.nan(), 3.0], [0.5, 9.0, 0.25]) == Answer { shared: 2, correlation: -1.0 }
 expect correlate([1.0, 2.0], [0.1, 0.1]) == Answer { shared: 2, correlation: none }
+
+// Each value's rank from 1, or the mean of their ranks for equal values.
+fn ranks(values: [F64]) -> List<F64> {
+  sorted = values.sorted()
+  values.map(value => {
+    first = sorted.partition_point(other => other < value) + 1
+    last = sorted.partition_point(other => other <= value)
+    F64(first + last) / 2.0
+  })
+}
+
+pub fn correlate_ranks(x_cells: [F64], y_cells: [F64]) -> Answer {
+  rows = shared_rows(x_cells, y_cells)
+  correlate(ranks(rows.map(row => x_cells[row])), ranks(rows.map(row => y_cells[row])))
+}
+
+expect ranks([9.0, 0.0, 5.0, -0.0]) == [4.0, 1.5, 3.0, 1.5]
+
+expect correlate_ranks([1.0, 2.0, 5.0, 90.0], [1.0, F64.nan(), 3.0, 2.0])
+  == Answer { shared: 3, correlation: 0.5 }

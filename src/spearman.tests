@@ -1,0 +1,58 @@
+import ./numbers { missing }
+import ./plain
+import ./samples
+
+fn expect_plain_scores(columns: [Column], min_shared: MinShared) {
+  scores = all_pairs(columns, min_shared)
+  values = columns.map(column => column.values())
+  for a in 0..columns.size {
+    expect scores.score(a, a) is none
+    for b in 0..a {
+      expected = plain.correlate_ranks(values[a], values[b])
+      actual = scores.score(a, b)
+      expect scores.score(b, a) == actual
+      expect (actual is none) == (expected.shared < min_shared or expected.correlation is none)
+      if actual is some(found) and expected.correlation is some(exact) {
+        expect (F64(found) / 1e9 - exact).abs() <= 1e-9
+      }
+    }
+  }
+}
+
+type Margin = Int where 0 <= it <= 10
+
+test "rank scores match the plain version" (seed: u32, rows: u8, margin: Margin) {
+  expect_plain_scores(samples.awkward_columns(seed, 6, rows), 2 + margin)
+}
+
+type Cell = F64 where it.is_finite()
+
+test "the ranks of any floats match the plain version" (rows: List<(Cell?, Cell?)>) {
+  x = Column.new("x", rows.map(row => row.0 else missing))
+  y = Column.new("y", rows.map(row => row.1 else missing))
+  expect_plain_scores([x, y], 2)
+}
+
+test "a wide table's rank scores match the plain version, and so do a tall one's" {
+  (width, rows) = each((70, 12), (8, 3000))
+  expect_plain_scores(samples.awkward_columns(1, width, rows), 3)
+}
+
+test "a rank score depends only on the order in the shared rows" (rows: List<(i8?, i8?)>) {
+  x = rows.map(row => row.0.map(cell => F64(cell)) else missing)
+  y = rows.map(row => row.1.map(cell => F64(cell)) else missing)
+  stretched = List.filled_by(rows.size, row => {
+    if y[row].is_nan() { F64(row) } else { x[row] * 100.0.pow(x[row].abs()) }
+  })
+
+  scores = all_pairs([Column.new("y", y), Column.new("x", x), Column.new("z", stretched)], 2)
+  expect scores.score(0, 1) == scores.score(0, 2)
+}
+
+test "columns in the same or the opposite order score exactly 1 or -1" (cells: List<i8>) {
+  x = [0.0, 1.0] + cells.map(cell => F64(cell))
+  same = Column.new("same", x.map(value => value.exp()) + [missing])
+  opposite = Column.new("opposite", x.map(value => -value.powi(3)) + [4.0])
+  scores = all_pairs([Column.new("x", x + [0.5]), same, opposite], 2)
+  expect scores.score(0, 1) == score.perfect and scores.score(1, 2) == -score.perfect
+}
