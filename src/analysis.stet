@@ -2,10 +2,12 @@
 import ./correlate { MinShared, may_score }
 import ./dataset { Dataset }
 import ./matrix { Matrix }
+import ./method { Method }
 import ./selection { Closeness, Verdict, follows, is_strongest }
 
 pub type Analysis {
   pub readonly dataset: Dataset,
+  pub readonly method: Method,
   pub readonly min_shared: MinShared,
   pub readonly closeness: Closeness,
   pub readonly scores: Matrix,
@@ -44,13 +46,14 @@ pub type Analysis {
 
 pub fn Analysis.new(
   take dataset: Dataset,
+  method: Method,
   min_shared: MinShared,
   closeness: Closeness,
 ) -> Analysis {
   claim identical(result.dataset, old dataset)
-  claim result.min_shared == min_shared, result.closeness == closeness
+  claim result.method == method, result.min_shared == min_shared, result.closeness == closeness
 
-  scores = correlate.all_pairs(dataset.columns, min_shared)
+  scores = method.all_pairs(dataset.columns, min_shared)
   verdicts = selection.select(dataset.columns, scores, closeness)
-  Analysis { dataset, min_shared, closeness, scores, verdicts }
+  Analysis { dataset, method, min_shared, closeness, scores, verdicts }
 }

@@ -10,6 +10,7 @@ import ./analysis { Analysis }
 import ./correlate { MinShared }
 import ./dataset { NoHeader }
 import ./export
+import ./method { Method }
 import ./report
 import ./score
 import ./selection { Closeness, Percent }
@@ -30,6 +31,7 @@ table SeparatorName | byte: csv.Separator {
 data Options {
   file: cli.FileOrDash?,       // a table with a header row (default: standard input)
   separator: SeparatorName?,   // what's between cells, if the guess is wrong
+  method: Method = :pearson,   // score by value, or by rank
   min_shared: MinShared = 10,  // score a pair only if it shares N rows
   threshold: Strength = 0.9,   // drop a column whose score with a kept one is this strong
   coverage: Percent = 50,      // and only if they share N% of the dropped one's values
@@ -39,7 +41,7 @@ data Options {
 }
 
 Options is cli.Cli {
-  file as "FILE", separator as "--separator", print as "--print"
+  file as "FILE", separator as "--separator", method as "--method", print as "--print"
 }
 
 fn run(options: Options) {
@@ -47,7 +49,7 @@ fn run(options: Options) {
     source.with_input(options.file?.path(), input => dataset.parse(input, options.separator?.byte))
   threshold = score.from_correlation(options.threshold)
   closeness = Closeness { threshold, coverage: options.coverage }
-  analysis = Analysis.new(parsed, options.min_shared, closeness)
+  analysis = Analysis.new(parsed, options.method, options.min_shared, closeness)
   layout = report.Layout { top: options.top, map_size: options.map_size }
   io.with_stdout(add => match options.print {
     :report => add(report.text(analysis, layout))

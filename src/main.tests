@@ -479,3 +479,157 @@ test "a row of totals counts in every pair that shares it" with scenarios {
     expect run_command("--print pairs shop.csv") == CommandResult { stdout: expected }
   })
 }
+
+test "values tie in rank only if they're the same number" with scenarios {
+  input = """
+    step,tied,close
+    1,0,1
+    2,-0,1.0000000000000002
+    3,1,1.0000000000000004
+    4,1.0,1e300
+    5,1e0,1e-300
+    6,2,-1.7e308
+    """
+
+  expected = """
+    column,with,shared,score
+    step,tied,6,0.925820100
+    step,close,6,-0.428571429
+    tied,close,6,-0.308606700
+
+    """
+
+  with_tool(() => {
+    expect run_command("--method spearman --min-shared 3 --print pairs", input)
+      == CommandResult { stdout: expected }
+  })
+}
+
+test "each pair is ranked on just the rows that it shares" with scenarios {
+  input = """
+    a,b,c,flat
+    10,1,5,4
+    20,,6,2
+    30,,7,1
+    40,,8,3
+    50,3,100,4
+    60,2,,4
+    70,9,,4
+    80,,9,5
+    """
+
+  expected = """
+    column,with,shared,score
+    a,b,4,0.800000000
+    a,c,6,0.942857143
+    a,flat,8,0.646866519
+    b,c,2,
+    b,flat,4,
+    c,flat,6,0.405839725
+
+    """
+
+  with_tool(() => {
+    expect run_command("--method spearman --min-shared 3 --print pairs", input)
+      == CommandResult { stdout: expected }
+  })
+}
+
+test "the report by rank finds a skewed copy" with scenarios {
+  input = """
+    income,age,log_income,place
+    12,44,2.48,9
+    15,23,2.71,10
+    19,61,2.94,8
+    24,35,3.18,7
+    30,52,3.40,6
+    41,29,3.71,4
+    58,58,4.06,5
+    95,31,4.55,3
+    400,47,5.99,2
+    9000,40,9.10,1
+    """
+
+  expected = """
+    10 rows, 4 numeric columns, 6 of 6 pairs scored
+    Scores are Spearman's rank correlations.
+
+    Strongest pairs
+        score  shared  column      with
+       1.0000      10  income      log_income
+      -0.9758      10  income      place
+      -0.9758      10  log_income  place
+
+    Heat map
+         1
+      1  \\-█-█ ·  place
+      2 -█ \\██ ·  log_income
+      3 -███ \\ ·  income
+      4  · · · \\  age
+      · weak  ░░ 0.3+  ▒▒ 0.5+  ▓▓ 0.7+  ██ 0.9+  blank: no score
+      A minus marks a negative score, and \\ is a column with itself.
+
+    Drop 2 columns, at a strength of 0.9 or more
+        score  shared  column      follows
+       1.0000      10  log_income  income
+      -0.9758      10  place       income
+
+    Keep 2 columns
+      values  column  note
+          10  income  stands for 2 others
+          10  age
+
+    """
+
+  with_tool(() => {
+    expect run_command("--method spearman --top 3", input) == CommandResult { stdout: expected }
+  })
+}
+
+test "a threshold of 1 by rank finds the same and the opposite order" with scenarios {
+  input = """
+    a,same,opposite,nearly,late,later
+    1,1e-300,9,1,,
+    2,1e-9,7,2,,
+    3,2,,3,,
+    4,,0,3,,
+    5,3,-1,5,1,1
+    6,1e9,-50,6,2,2
+    7,1e300,-51,,3,30
+    ,,,,0,9
+    ,,,,9,0
+    ,,,,,5
+    """
+
+  expected = """
+    column,verdict,follows,shared,score
+    a,keep,,,
+    same,drop,a,6,1.000000000
+    opposite,drop,a,6,-1.000000000
+    nearly,keep,,,
+    late,drop,a,3,1.000000000
+    later,keep,,,
+
+    """
+
+  with_tool(() => {
+    expect run_command(
+      "--method spearman --threshold 1 --coverage 60 --min-shared 3 --print columns",
+      input,
+    ) == CommandResult { stdout: expected }
+  })
+}
+
+test "an unknown method is a wrong option" with scenarios {
+  with_tool(() => {
+    printed = run_command("--method kendall", input: "a,b\n1,2\n2,1\n")
+    expect printed.exit_code == 2 and printed.stdout == "" and printed.stderr.contains("spearman")
+  })
+}
+
+test "Pearson's is the default method" with scenarios {
+  with_tool(() => {
+    expect run_command("weather.csv --method pearson --min-shared 4 --top 2")
+      == CommandResult { stdout: weather_report }
+  })
+}

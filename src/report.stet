@@ -6,6 +6,7 @@ import ./column { Column }
 import ./correlate { MinShared }
 import ./dataset { Dataset, Skipped }
 import ./heat_map
+import ./method { Method }
 import ./pairs { Pair }
 import ./score
 
@@ -20,7 +21,7 @@ pub fn text(analysis: Analysis, layout: Layout) -> Text {
   dataset = analysis.dataset
   ranking = pairs.rank(dataset.columns, analysis.scores, layout.top)
   sections = [
-    summary(dataset, ranking.scored, analysis.min_shared),
+    summary(dataset, ranking.scored, analysis.method, analysis.min_shared),
     strongest_pairs(dataset.columns, ranking.strongest),
     heat_map.draw(dataset.columns, analysis.scores, layout.map_size),
     dropped_columns(analysis),
@@ -35,11 +36,17 @@ fn counted(count: Int, noun: Str) -> Text {
   "{count.with_commas()} {noun}{if count == 1 { "" } else { "s" }}"
 }
 
-fn summary(dataset: Dataset, scored: Size, min_shared: MinShared) -> Text {
+table method_line(method: Method) -> Str {
+  :pearson  => ""
+  :spearman => "Scores are Spearman's rank correlations.\n"
+}
+
+fn summary(dataset: Dataset, scored: Size, method: Method, min_shared: MinShared) -> Text {
   width = dataset.columns.size
   all_pairs = width * (width - 1) / 2
   var lines = "{counted(dataset.rows, "row")}, {counted(width, "numeric column")}, "
   lines.add("{scored.with_commas()} of {counted(all_pairs, "pair")} scored\n")
+  lines.add(method_line(method))
   if scored < all_pairs {
     lines.add("A score needs {min_shared} shared rows, on which neither column is constant.\n")
   }
