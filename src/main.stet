@@ -31,7 +31,7 @@ table SeparatorName | byte: csv.Separator {
 data Options {
   file: cli.FileOrDash?,       // a table with a header row (default: standard input)
   separator: SeparatorName?,   // what's between cells, if the guess is wrong
-  method: Method = :pearson,   // score by value, or by rank
+  method: Method = :pearson,   // score by value, by rank, or by the weaker of the two
   min_shared: MinShared = 10,  // score a pair only if it shares N rows
   threshold: Strength = 0.9,   // drop a column whose score with a kept one is this strong
   coverage: Percent = 50,      // and only if they share N% of the dropped one's values

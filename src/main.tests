@@ -633,3 +633,113 @@ test "Pearson's is the default method" with scenarios {
       == CommandResult { stdout: weather_report }
   })
 }
+
+test "a row of totals doesn't get a column dropped by both measures" with scenarios {
+  input = """
+    month,units,visits,sales
+    jan,8,54,81
+    feb,19,41,188
+    mar,18,66,183
+    apr,5,47,49
+    may,12,70,121
+    jun,30,52,297
+    jul,20,38,204
+    aug,16,61,158
+    sep,21,58,212
+    oct,17,44,169
+    nov,3,63,33
+    dec,22,49,219
+    total,191,643,1914
+    """
+
+  expected = """
+    column,verdict,follows,shared,score
+    units,keep,,,
+    visits,keep,,,
+    sales,drop,units,13,0.999989439
+    month,not numeric,,,
+
+    """
+
+  with_tool(() => {
+    expect run_command("--method both --print columns", input) == CommandResult { stdout: expected }
+  })
+}
+
+test "both measures give the weaker score, or 0 if they disagree" with scenarios {
+  input = """
+    up,down,fees,tips,loss
+    1,9,0,0,-1
+    2,8,0,0,-2
+    3,7,0,0,-4
+    4,6,0,0,-8
+    5,5,0,0,-16
+    6,4,0,0,-32
+    7,3,0,0,-64
+    8,2,90,1,-128
+    9,1,2,3,-256
+    1000,1000,1,80,-500
+    """
+
+  expected = """
+    column,with,shared,score
+    up,down,10,0.000000000
+    up,fees,10,0.000000000
+    up,tips,10,0.812776759
+    up,loss,10,-0.870406659
+    down,fees,10,-0.106279280
+    down,tips,10,0.000000000
+    down,loss,10,0.000000000
+    fees,tips,10,0.000000000
+    fees,loss,10,-0.075847363
+    tips,loss,10,-0.812776759
+
+    """
+
+  with_tool(() => {
+    expect run_command("--method both --print pairs", input) == CommandResult { stdout: expected }
+  })
+}
+
+test "the report says that it has the weaker of both measures" with scenarios {
+  input = """
+    x,square,power,year
+    1,1,1,2026
+    2,4,10,2026
+    3,9,100,2026
+    4,16,1e3,2026
+    5,25,1e4,2026
+    6,36,1e5,2026
+    7,49,1e6,2026
+    8,64,1e7,2026
+    9,81,1e8,2026
+    10,100,1e9,2026
+    """
+
+  expected = """
+    10 rows, 4 numeric columns, 3 of 6 pairs scored
+    Each score is the weaker of Pearson's and Spearman's.
+    A score needs 10 shared rows, on which neither column is constant.
+
+    Strongest pairs
+       score  shared  column  with
+      0.9746      10  x       square
+      0.6838      10  square  power
+
+    Drop 1 column, at a strength of 0.9 or more
+       score  shared  column  follows
+      0.9746      10  square  x
+
+    Keep 3 columns
+      values  column  note
+          10  x       stands for 1 other
+          10  power
+          10  year    no score: constant
+
+    """
+
+  with_tool(() => {
+    expect run_command("--method both --top 2 --map-size 0", input)
+      == CommandResult { stdout: expected }
+  })
+}

@@ -2,13 +2,28 @@
 import ./column { Column }
 import ./correlate { MinShared }
 import ./matrix { Matrix }
+import ./score { Score }
 import ./spearman
 
-pub type Method = pearson | spearman
+pub type Method = pearson | spearman | both
 
 pub fn Method.all_pairs(self, columns: [Column], min_shared: MinShared) -> Matrix {
   match self {
     :pearson => correlate.all_pairs(columns, min_shared)
     :spearman => spearman.all_pairs(columns, min_shared)
+    :both => {
+      by_value = correlate.all_pairs(columns, min_shared)
+      by_rank = spearman.all_pairs(columns, min_shared)
+      Matrix.new(columns.size, (a, b) => weaker(try by_value.score(a, b), try by_rank.score(a, b)))
+    }
   }
+}
+
+fn weaker(a: Score, b: Score) -> Score {
+  claim result == if a * b <= 0 { 0 } else if a.abs() <= b.abs() { a } else { b }
+
+  // A pair never looks closer than it does by either measure, or seems to move the other way.
+  claim result.abs() <= a.abs(), result.abs() <= b.abs(), result * a >= 0, result * b >= 0
+
+  if a > 0 and b > 0 { min(a, b) } else if a < 0 and b < 0 { max(a, b) } else { 0 }
 }

@@ -66,3 +66,10 @@ expect ranks([9.0, 0.0, 5.0, -0.0]) == [4.0, 1.5, 3.0, 1.5]
 
 expect correlate_ranks([1.0, 2.0, 5.0, 90.0], [1.0, F64.nan(), 3.0, 2.0])
   == Answer { shared: 3, correlation: 0.5 }
+
+pub fn correlate_both(x_cells: [F64], y_cells: [F64]) -> Answer {
+  (by_value, by_rank) = (correlate(x_cells, y_cells), correlate_ranks(x_cells, y_cells))
+  (some(r), some(rho)) = (by_value.correlation, by_rank.correlation) else return by_value
+  if r * rho <= 0.0 { return Answer { ..by_value, correlation: 0.0 } }
+  if r.abs() < rho.abs() { by_value } else { by_rank }
+}

@@ -39,6 +39,7 @@ fn counted(count: Int, noun: Str) -> Text {
 table method_line(method: Method) -> Str {
   :pearson  => ""
   :spearman => "Scores are Spearman's rank correlations.\n"
+  :both     => "Each score is the weaker of Pearson's and Spearman's.\n"
 }
 
 fn summary(dataset: Dataset, scored: Size, method: Method, min_shared: MinShared) -> Text {

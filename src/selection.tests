@@ -1,15 +1,28 @@
 import ./numbers { missing }
-import ./correlate
+import ./method { Method }
 import ./plain
 import ./samples
 
-fn verdicts_for(columns: [Column], threshold: F64, coverage: Percent) -> List<Verdict> {
+fn verdicts_for(
+  columns: [Column],
+  threshold: F64,
+  coverage: Percent,
+  method: Method = :pearson,
+) -> List<Verdict> {
   closeness = Closeness { threshold: score.from_correlation(threshold), coverage }
-  select(columns, correlate.all_pairs(columns, 3), closeness)
+  select(columns, method.all_pairs(columns, 3), closeness)
 }
 
 fn leaders(verdicts: [Verdict]) -> List<Int?> {
   verdicts.map(verdict => if verdict is :drop(leader) { some(Int(leader.column)) } else { none })
+}
+
+fn plain_answer(method: Method, x: Column, y: Column) -> plain.Answer {
+  match method {
+    :pearson => plain.correlate(x.values(), y.values())
+    :spearman => plain.correlate_ranks(x.values(), y.values())
+    :both => plain.correlate_both(x.values(), y.values())
+  }
 }
 
 test "the plain version agrees with each verdict" (
@@ -17,15 +30,16 @@ test "the plain version agrees with each verdict" (
   strength: Percent,
   coverage: Percent,
 ) {
+  method = each(Method.all)
   columns = samples.awkward_columns(seed, 10, 24)
   threshold = F64(strength) / 100.0
-  verdicts = verdicts_for(columns, threshold, coverage)
+  verdicts = verdicts_for(columns, threshold, coverage, method)
   for at, column in columns {
     // The strongest match among the kept columns that could stand in for this one.
     var best = -1.0
     for other, rival in columns {
       if verdicts[other] is not :keep or (-rival.count, other) >= (-column.count, at) { continue }
-      answer = plain.correlate(column.values(), rival.values())
+      answer = plain_answer(method, column, rival)
       if answer.correlation is some(r)
           and answer.shared >= 3
           and 100 * answer.shared >= coverage * column.count {
@@ -36,7 +50,7 @@ test "the plain version agrees with each verdict" (
     match verdicts[at] {
       :keep => expect best < threshold + 1e-9
       :drop(leader) => {
-        answer = plain.correlate(column.values(), columns[leader.column].values())
+        answer = plain_answer(method, column, columns[leader.column])
         expect verdicts[leader.column] is :keep
         expect answer.shared == leader.shared
         expect answer.correlation is some(r) and r.abs() >= max(threshold, best - 1e-9) - 1e-9
