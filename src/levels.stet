@@ -3,7 +3,7 @@ import ./column { Column }
 
 // A row's level is 1 if it has the column's least value, 2 if it has the next, and so on. Equal
 // values share a level, and a missing cell's is 0.
-pub type Levels { pub readonly of_row: List<u32>, pub readonly highest: u32 }
+pub data Levels { of_row: List<u32>, highest: u32 }
 
 data Cell { value: F64, row: Size }
 

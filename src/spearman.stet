@@ -1,67 +1,96 @@
-// Scores every pair of columns by rank.
-//
-// Each column is sorted just once, into levels. A pair then counts its shared rows at each level,
-// which gives their ranks among those rows alone.
-import masks
+// Scores every pair of columns by rank. Every sum is exact, so only the last division is rounded.
 import parallel
 import ./column { Column, shared_rows }
 import ./correlate { MinShared }
-import ./levels { Levels }
-import ./matrix { Matrix }
-import ./numbers { word_rows }
+import ./matrix { Matrix, unscored }
+import ./ranks { Ranked }
 import ./score { Score }
 
+// This many columns stay in the cache while each of the others is read once for them all.
+const batch_size = 4
+
 pub fn all_pairs(columns: [Column], min_shared: MinShared) -> Matrix {
-  levels = parallel.map(columns, column => Levels.of(column))
-  scores = parallel.filled_by(columns.size, x => List.filled_by(x, y => {
-    score_pair(columns[x], columns[y], levels[x], levels[y], min_shared)
-  }))
-
-  Matrix.new(columns.size, (x, y) => scores[x][y])
-}
-
-inline fn each_shared_row(x: Column, y: Column, visit: fn(Size)) {
-  for at, word in x.mask {
-    var rest = word & y.mask[at]
-    while rest != 0 {
-      visit(word_rows * at + masks.first_set_bit(rest))
-      rest = masks.clear_first_set_bit(rest)
+  all = parallel.map(columns, column => Ranked.of(column))
+  var scores = List.filled(all.size, List<i32>())
+  scores.parallel_chunks(batch_size, (first, edit rows) => {
+    for y in 0..first + rows.size {
+      for k, edit row in rows {
+        if y < first + k {
+          row.push(i32(score_pair(all[first + k], all[y], min_shared) else unscored))
+        }
+      }
     }
+  })
+
+  Matrix.new(columns.size, (x, y) => Score.of(scores[x][y]))
+}
+
+fn score_pair(x: Ranked, y: Ranked, min_shared: MinShared) -> Score? {
+  shared = shared_rows(x.column, y.column)
+  if shared < min_shared or x.column.is_constant() or y.column.is_constant() { return none }
+  sums = if x.column.count <= y.column.count {
+    sums_of(x, y, shared)
+  } else {
+    sums_of(y, x, shared)
   }
+
+  sums.score()
 }
 
-// Returns each level's rank among the rows that x shares with y, as the number of those rows that
-// are below it less the number above it. That's twice the distance of the usual rank from the mean,
-// so it has the same correlations, and it's a whole number even for ties.
-fn ranks_among(x: Column, y: Column, levels: Levels, shared: Size) -> List<Int> {
-  var counts = List.filled(Int(levels.highest) + 1, 0), below = 0
-  each_shared_row(x, y, row => { counts[levels.of_row[row]] += 1 })
-  counts.map(count => {
-    below += count
-    (below - count) - (shared - below)
-  })
+// Sums over the rows that a pair shares. They pass 64 bits at about three million rows.
+data Sums { products: i128, x_squares: i128, y_squares: i128 }
+
+fn Sums.score(self) -> Score? {
+  if @x_squares == 0 or @y_squares == 0 { return none }
+  score.from_correlation(F64(@products) / (F64(@x_squares) * F64(@y_squares)).sqrt())
 }
 
-fn score_pair(
-  x: Column,
-  y: Column,
-  x_levels: Levels,
-  y_levels: Levels,
-  min_shared: MinShared,
-) -> Score? {
-  shared = shared_rows(x, y)
-  if shared < min_shared { return none }
-  (x_ranks, y_ranks) = (ranks_among(x, y, x_levels, shared), ranks_among(y, x, y_levels, shared))
+// A column that shares all of its values keeps its own ranks. Any row that isn't shared adds
+// nothing, since one of its ranks is 0.
+simd fn sums_of(x: Ranked, y: Ranked, shared: Size) -> Sums {
+  require x.column.count <= y.column.count
+  require x.levels.size == y.levels.size,
+    x.by_row.size == y.levels.size,
+    y.by_row.size == y.levels.size
 
-  // These pass 64 bits at about three million rows.
-  var x_squares: i128 = 0, y_squares: i128 = 0, products: i128 = 0
-  each_shared_row(x, y, row => {
-    (x_rank, y_rank) = (x_ranks[x_levels.of_row[row]], y_ranks[y_levels.of_row[row]])
-    x_squares += x_rank * x_rank
-    y_squares += y_rank * y_rank
-    products += x_rank * y_rank
-  })
+  rows = y.levels.size
+  if shared == y.column.count {
+    products = sum_products(rows, shared, row => (x.by_row[row], y.by_row[row]))
+    return Sums { products, x_squares: x.own.squares, y_squares: y.own.squares }
+  }
 
-  if x_squares == 0 or y_squares == 0 { return none }
-  score.from_correlation(F64(products) / (F64(x_squares) * F64(y_squares)).sqrt())
+  ys = y.among(x, shared)
+  if shared == x.column.count and not x.is_sparse() {
+    products = sum_products(rows, shared, row => (x.by_row[row], ys.by_level[y.levels[row]]))
+    return Sums { products, x_squares: x.own.squares, y_squares: ys.squares }
+  }
+
+  xs = x.among(y, shared)
+  products = if x.is_sparse() {
+    sum_products(x.visits.size, shared, at => {
+      (xs.by_level[x.levels[x.visits[at]]], ys.by_level[y.levels[x.visits[at]]])
+    })
+  } else {
+    sum_products(rows, shared, row => (xs.by_level[x.levels[row]], ys.by_level[y.levels[row]]))
+  }
+
+  Sums { products, x_squares: xs.squares, y_squares: ys.squares }
+}
+
+// Adds up the products of `count` pairs of ranks, none of which is larger than `largest`. That's
+// done in runs that are too short to overflow.
+inline fn sum_products(count: Size, largest: Size, ranks_at: fn(Size) -> (i32, i32)) -> i128 {
+  run = Int.max_value() / (largest * largest)
+  var total: i128 = 0
+  for start in 0..count by run {
+    var sum = 0
+    for at in start..start + min(run, count - start) {
+      (x, y) = ranks_at(at)
+      sum = sum +% Int(x) * y
+    }
+
+    total += sum
+  }
+
+  total
 }

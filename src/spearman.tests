@@ -56,3 +56,8 @@ test "columns in the same or the opposite order score exactly 1 or -1" (cells: L
   scores = all_pairs([Column.new("x", x + [0.5]), same, opposite], 2)
   expect scores.score(0, 1) == score.perfect and scores.score(1, 2) == -score.perfect
 }
+
+test "a sum of products may pass 64 bits" {
+  largest = i32.max_value()
+  expect sum_products(7, largest, _ => (largest, -largest)) == -7 * i128(largest) * largest
+}
