@@ -8,8 +8,8 @@ import ./levels { Levels }
 
 const lanes = 16
 
-// The squares of this many rows' ranks are sure to fit in 64 bits.
-const max_vector_rows = (1 << 21) - 1
+// Any sum of products of this many rows' ranks fits in 64 bits.
+pub const max_vector_rows = (1 << 21) - 1
 
 // A missing cell's rank is 0. `squares` is summed over the rows, and is 0 if they all tie.
 pub data Ranks { by_level: List<i32>, squares: i128 }
@@ -22,6 +22,8 @@ pub type Ranked {
   pub readonly visits: List<u32>,  // The rows that have values if it's sparse, or else its gaps.
   counts: List<i32>,               // How many rows are at each level.
 }
+
+pub fn Ranked.is_full(self) -> Bool { @column.count == @column.rows }
 
 pub fn Ranked.is_sparse(self) -> Bool { is_sparse(@column) }
 

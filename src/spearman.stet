@@ -1,9 +1,9 @@
 // Scores every pair of columns by rank. Every sum is exact, so only the last division is rounded.
 import parallel
-import ./column { Column, shared_rows }
+import ./column { Column, lanes, shared_rows }
 import ./correlate { MinShared }
 import ./matrix { Matrix, unscored }
-import ./ranks { Ranked }
+import ./ranks { Ranked, max_vector_rows }
 import ./score { Score }
 
 // This many columns stay in the cache while each of the others is read once for them all.
@@ -12,23 +12,65 @@ const batch_size = 4
 pub fn all_pairs(columns: [Column], min_shared: MinShared) -> Matrix {
   all = parallel.map(columns, column => Ranked.of(column))
   var scores = List.filled(all.size, List<i32>())
-  scores.parallel_chunks(batch_size, (first, edit rows) => {
-    for y in 0..first + rows.size {
-      for k, edit row in rows {
-        if y < first + k {
-          row.push(i32(score_pair(all[first + k], all[y], min_shared) else unscored))
-        }
-      }
-    }
-  })
-
+  scores.parallel_chunks(
+    batch_size,
+    (first, edit rows) => score_batch(all, first, min_shared, edit rows),
+  )
   Matrix.new(columns.size, (x, y) => Score.of(scores[x][y]))
 }
 
-fn score_pair(x: Ranked, y: Ranked, min_shared: MinShared) -> Score? {
+// Fills in the scores of the columns from `first` on with those before them.
+fn score_batch(all: [Ranked], first: Size, min_shared: MinShared, edit rows: [List<i32>]) {
+  xs = all[first..first + rows.size]
+  for at, y in all[..first + rows.size] {
+    known = if are_batched(xs, y) { some(own_products(xs, y)) } else { none }
+    for k, edit row in rows {
+      if at < first + k {
+        row.push(
+          i32(score_pair(xs[k], y, known.map(products => products[k]), min_shared) else unscored)
+        )
+      }
+    }
+  }
+}
+
+// Pairs with no gaps only need their columns' own ranks, which are quickest to take together.
+fn are_batched(xs: [Ranked], y: Ranked) -> Bool {
+  xs.size == batch_size
+    and y.by_row.size <= max_vector_rows
+    and y.is_full()
+    and xs.any(x => x.is_full())
+}
+
+// Returns the sum of products of y's own ranks with each x's.
+simd fn own_products(xs: [Ranked], y: Ranked) -> [Int; batch_size] {
+  (ys, size) = (y.by_row[..], y.by_row.size)
+  (a, b, c, d) =
+    (xs[0].by_row[..size], xs[1].by_row[..size], xs[2].by_row[..size], xs[3].by_row[..size])
+  var sums = [[0; lanes]; batch_size], at: Size = 0
+  while at + lanes <= size {
+    ys.prefetch(at + 512)
+    add_products(edit sums[0], a, ys, at)
+    add_products(edit sums[1], b, ys, at)
+    add_products(edit sums[2], c, ys, at)
+    add_products(edit sums[3], d, ys, at)
+    at += lanes
+  }
+
+  [sums[0].sum(), sums[1].sum(), sums[2].sum(), sums[3].sum()]
+}
+
+inline fn add_products(edit sums: [Int; lanes], xs: [i32], ys: [i32], at: Size) {
+  for k in 0..lanes { sums[k] = sums[k] +% Int(xs[at + k]) * ys[at + k] }
+}
+
+// `known` is the sum of products of the two columns' own ranks, if it was taken.
+fn score_pair(x: Ranked, y: Ranked, known: Int?, min_shared: MinShared) -> Score? {
   shared = shared_rows(x.column, y.column)
   if shared < min_shared or x.column.is_constant() or y.column.is_constant() { return none }
-  sums = if x.column.count <= y.column.count {
+  sums = if known is some(products) and shared == x.column.count and shared == y.column.count {
+    Sums { products, x_squares: x.own.squares, y_squares: y.own.squares }
+  } else if x.column.count <= y.column.count {
     sums_of(x, y, shared)
   } else {
     sums_of(y, x, shared)

@@ -1,3 +1,4 @@
+import random
 import ./numbers { missing }
 import ./plain
 import ./samples
@@ -60,4 +61,16 @@ test "columns in the same or the opposite order score exactly 1 or -1" (cells: L
 test "a sum of products may pass 64 bits" {
   largest = i32.max_value()
   expect sum_products(7, largest, _ => (largest, -largest)) == -7 * i128(largest) * largest
+}
+
+test "columns with no gaps, or the same ones, match the plain version" {
+  var rng = random.new(3)
+  gap_in = each(1000, 7)
+  columns = List.filled_by(2 * batch_size + 1, _ => {
+    Column.new("c", List.filled_by(150, row => {
+      if (row + 1) % gap_in == 0 { missing } else { F64(row / 2 + rng.below(100)) }
+    }))
+  })
+
+  expect_plain_scores(columns, 10)
 }
