@@ -1,5 +1,5 @@
 #!/usr/bin/env python3
-"""Prints a table like one that an analyst inherits, for timing: make_load.py [COLUMNS [ROWS]]"""
+"""Prints a table like one that an analyst inherits, for timing: make_load.py [COLUMNS [ROWS [full]]]"""
 import math
 import multiprocessing
 import random
@@ -7,6 +7,7 @@ import sys
 
 WIDTH = int(sys.argv[1]) if len(sys.argv) > 1 else 2000
 ROWS = int(sys.argv[2]) if len(sys.argv) > 2 else 50_000
+HAS_GAPS = sys.argv[3:] != ["full"]
 FAMILIES = max(1, WIDTH // 10)
 BATCH = 500
 KINDS = {"decimal": 50, "float": 17, "count": 15, "flag": 12, "time": 4, "constant": 1, "text": 1}
@@ -45,6 +46,8 @@ def make_column(rng):
     if rng.random() < 0.15:
         start = int(rng.uniform(0, 1 - gaps) * ROWS)
         run, gaps = range(start, start + int(gaps * ROWS)), 0
+    if not HAS_GAPS:
+        run, gaps = range(0), 0
     return rng.randrange(FAMILIES), weight, noise, gaps, run, make_writer(rng)
 
 

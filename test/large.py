@@ -37,56 +37,78 @@ def make_table(width, rows, families):
     return table
 
 
-def exact(x_cells, y_cells):
+def pearson(xs, ys):
+    def comoment(a, b):
+        return len(a) * sum(map(mul, a, b)) - sum(a) * sum(b)
+
+    top, bottom = comoment(xs, ys), comoment(xs, xs) * comoment(ys, ys)
+    return math.copysign(math.sqrt(Fraction(top * top, bottom)), top) if bottom else None
+
+
+def doubled_ranks(values):
+    order = sorted(values)
+    last = dict(zip(order, range(1, len(order) + 1)))
+    first = dict(zip(reversed(order), range(len(order), 0, -1)))
+    return [first[value] + last[value] for value in values]
+
+
+def spearman(xs, ys):
+    return pearson(doubled_ranks(xs), doubled_ranks(ys))
+
+
+def both(xs, ys):
+    by_value, by_rank = pearson(xs, ys), spearman(xs, ys)
+    if by_value is None:
+        return None
+    return min(by_value, by_rank, key=abs) if by_value * by_rank > 0 else 0
+
+
+def exact(method, x_cells, y_cells):
     """Returns the number of shared rows, and the correlation or None."""
     shared = [(x, y) for x, y in zip(x_cells, y_cells) if x is not None and y is not None]
     n = len(shared)
     if n < 10:
         return n, None
-    xs, ys = zip(*shared)
-
-    def comoment(a, b):
-        return n * sum(map(mul, a, b)) - sum(a) * sum(b)
-
-    top, bottom = comoment(xs, ys), comoment(xs, xs) * comoment(ys, ys)
-    return n, math.copysign(math.sqrt(Fraction(top * top, bottom)), top) if bottom else None
+    return n, method(*zip(*shared))
 
 
-def check_pair(table, first, second, shared, score):
-    n, correlation = exact(table[first], table[second])
-    case = (first, second, shared, score, n, correlation)
+def check_pair(method, table, first, second, shared, score):
+    n, correlation = exact(method, table[first], table[second])
+    case = (method.__name__, first, second, shared, score, n, correlation)
     assert int(shared) == n, case
     assert (score == "") == (correlation is None), case
     assert score == "" or abs(float(score) - correlation) <= TOLERANCE, case
 
 
-def run(output):
-    command = [os.environ["PROGRAM"], "table.csv", "--print", output]
+def run(method, output):
+    command = [os.environ["PROGRAM"], "table.csv", "--method", method.__name__, "--print", output]
     return subprocess.check_output(command, encoding="utf-8").splitlines()
 
 
-def check(width, rows, families, sampled_pairs):
+def check(method, width, rows, families, sampled_pairs):
     table = make_table(width, rows, families)
 
-    pairs = run("pairs")[1:]
+    pairs = run(method, "pairs")[1:]
     assert len(pairs) == width * (width - 1) // 2
     for pair in csv.reader(rng.sample(pairs, sampled_pairs)):
-        check_pair(table, *pair)
+        check_pair(method, table, *pair)
 
-    verdicts = list(csv.reader(run("columns")[1:]))
+    verdicts = list(csv.reader(run(method, "columns")[1:]))
     assert [row[0] for row in verdicts] == list(table)
     kept = {row[0] for row in verdicts if row[1] == "keep"}
     assert "constant" in kept and len(kept) < width
     for name, verdict, leader, shared, score in verdicts:
         if verdict != "keep":
             assert leader in kept and abs(float(score)) >= 0.9, name
-            check_pair(table, name, leader, shared, score)
+            check_pair(method, table, name, leader, shared, score)
 
-    report = run("report")
+    report = run(method, "report")
     assert report[0].startswith(f"{rows:,} rows, {width:,} numeric columns")
     assert "Heat map" in report and f"Keep {len(kept):,} columns" in report
 
 
 wide_rows = int(sys.argv[1]) if len(sys.argv) > 1 else 1000
-check(width=2000, rows=wide_rows, families=150, sampled_pairs=3000)
-check(width=7, rows=100 * wide_rows, families=1, sampled_pairs=21)
+check(pearson, width=2000, rows=wide_rows, families=150, sampled_pairs=3000)
+check(pearson, width=7, rows=100 * wide_rows, families=1, sampled_pairs=21)
+check(spearman, width=2000, rows=wide_rows, families=150, sampled_pairs=1000)
+check(both, width=300, rows=wide_rows, families=20, sampled_pairs=1000)
