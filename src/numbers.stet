@@ -58,6 +58,13 @@ pub spec fn Numbers.digits(self) -> [i32] {
   }
 }
 
+// Each number as a float, or `missing`.
+pub spec fn Numbers.floats(self) -> [F64] {
+  claim result.size == @size, present_floats(result) == @present()
+
+  if @store is :floats(all) { all } else { @digits().map(cell => to_float(cell, @places)) }
+}
+
 spec fn Store.present(self) -> [Bool] {
   match self {
     :bytes(all) => all.map(cell => cell != i8.min_value())
@@ -160,7 +167,7 @@ pub inline fn Numbers.with_floats<R: Owned>(self, edit kept: List<F64>, use: fn(
 }
 
 pub simd fn Numbers.to_floats(self) -> List<F64> {
-  claim present_floats(result) == @present()
+  claim present_floats(result) == @present(), identical(result, @floats())
 
   if @store is :floats(all) { return all }
   digits = @all_digits()
@@ -169,7 +176,7 @@ pub simd fn Numbers.to_floats(self) -> List<F64> {
 }
 
 simd fn Numbers.all_digits(self) -> List<i32> {
-  claim present_digits(result) == @present(), are_within(result, @largest)
+  claim present_digits(result) == @present(), are_within(result, @largest), result == @digits()
 
   match @store {
     :bytes(all) => all.map(cell => widened(i32(cell), i32(i8.min_value())))
