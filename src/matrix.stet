@@ -133,6 +133,13 @@ spec fn is_row(
 
 // Calls `score_of(x, y)` for each pair, with x after y.
 pub inline fn Matrix.new(size: Size, score_of: pure fn(Size, Size) -> Score?) -> Matrix {
+  claim result.size == size
+  claim every x in 0..size {
+    result.score(x, x) is none and every y in 0..x {
+      result.score(x, y) == score_of(x, y) and result.score(y, x) == score_of(x, y)
+    }
+  }
+
   Matrix.among(size, List.filled_by(size, at => Size(at)), score_of)
 }
 

@@ -1,6 +1,6 @@
 // The ways to score a pair.
 import ./column { Column }
-import ./correlate { MinShared }
+import ./correlate { MinShared, may_score }
 import ./matrix { Matrix }
 import ./score { Score }
 import ./spearman
@@ -8,6 +8,20 @@ import ./spearman
 pub type Method = pearson | spearman | both
 
 pub fn Method.all_pairs(self, columns: [Column], min_shared: MinShared) -> Matrix {
+  claim result.size == columns.size
+
+  // A pair has the same score either way around.
+  claim every a in 0..columns.size {
+    every b in 0..columns.size { result.score(a, b) == result.score(b, a) }
+  }
+
+  // A pair that shares too few rows, or has a constant column, has no score.
+  claim every a in 0..columns.size {
+    every b in 0..columns.size {
+      if not may_score(columns[a], columns[b], min_shared) { result.score(a, b) is none }
+    }
+  }
+
   match self {
     :pearson => correlate.all_pairs(columns, min_shared)
     :spearman => spearman.all_pairs(columns, min_shared)

@@ -30,6 +30,8 @@ pub fn Ranked.is_sparse(self) -> Bool { is_sparse(@column) }
 fn is_sparse(column: Column) -> Bool { 2 * column.count < column.rows }
 
 pub fn Ranked.of(column: Column) -> Ranked {
+  claim identical(result.column, column)
+
   Levels { of_row, highest } = Levels.of(column)
   var visits = List<u32>(), counts = List.filled(Int(highest) + 1, i32(0))
   for row, level in of_row {

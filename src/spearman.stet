@@ -1,7 +1,7 @@
 // Scores every pair of columns by rank. Every sum is exact, so only the last division is rounded.
 import parallel
-import ./column { Column, lanes, shared_rows }
-import ./correlate { MinShared }
+import ./column { Column, lanes, shared_rows, sharing_is_mutual }
+import ./correlate { MinShared, may_score }
 import ./matrix { Matrix, unscored }
 import ./ranks { Ranked, max_vector_rows }
 import ./score { Score }
@@ -10,21 +10,57 @@ import ./score { Score }
 const batch_size = 4
 
 pub fn all_pairs(columns: [Column], min_shared: MinShared) -> Matrix {
+  claim result.size == columns.size
+
+  // A pair has the same score either way around.
+  claim every a in 0..columns.size {
+    every b in 0..columns.size { result.score(a, b) == result.score(b, a) }
+  }
+
+  // A pair that shares too few rows, or has a constant column, has no score.
+  claim every a in 0..columns.size {
+    every b in 0..columns.size {
+      if not may_score(columns[a], columns[b], min_shared) { result.score(a, b) is none }
+    }
+  }
+
   all = parallel.map(columns, column => Ranked.of(column))
   var scores = List.filled(all.size, List<i32>())
-  scores.parallel_chunks(
-    batch_size,
-    (first, edit rows) => score_batch(all, first, min_shared, edit rows),
-  )
+  scores.parallel_chunks(batch_size, (first, edit rows) => {
+    invariant every x in 0..min(first, all.size) { has_scores(scores[x], all, x, x, min_shared) }
+
+    score_batch(all, first, min_shared, edit rows)
+  })
+
+  prove every x in columns {
+    every y in columns { may_score(x, y, min_shared) == may_score(y, x, min_shared) }
+  } by {
+    sharing_is_mutual(x, y)
+  }
+
   Matrix.new(columns.size, (x, y) => Score.of(scores[x][y]))
 }
 
 // Fills in the scores of the columns from `first` on with those before them.
 fn score_batch(all: [Ranked], first: Size, min_shared: MinShared, edit rows: [List<i32>]) {
+  proved require first + rows.size <= all.size
+  claim every k, row in rows { has_scores(row, all, first + k, first + k, min_shared) }
+
+  for edit row in rows { row.clear() }
   xs = all[first..first + rows.size]
   for at, y in all[..first + rows.size] {
+    invariant every k, row in rows { has_scores(row, all, first + k, at, min_shared) }
+
     known = if are_batched(xs, y) { some(own_products(xs, y)) } else { none }
     for k, edit row in rows {
+      invariant every done in 0..k {
+        has_scores(rows[done], all, first + done, at + 1, min_shared)
+      }
+
+      invariant every left in k..rows.size {
+        has_scores(rows[left], all, first + left, at, min_shared)
+      }
+
       if at < first + k {
         row.push(
           i32(score_pair(xs[k], y, known.map(products => products[k]), min_shared) else unscored)
@@ -32,6 +68,17 @@ fn score_batch(all: [Ranked], first: Size, min_shared: MinShared, edit rows: [Li
       }
     }
   }
+}
+
+// Whether `row` has the scores of the column at `x` with those before it, up to `end`.
+spec fn has_scores(row: [i32], all: [Ranked], x: Int, end: Int, min_shared: MinShared) -> Bool {
+  0 <= x < all.size and row.size == min(x, end) and every y, cell in row {
+    is_rank_score(all[x].column, all[y].column, min_shared, Score.of(cell))
+  }
+}
+
+pub spec fn is_rank_score(x: Column, y: Column, min_shared: MinShared, found: Score?) -> Bool {
+  may_score(x, y, min_shared) or found is none
 }
 
 // Pairs with no gaps only need their columns' own ranks, which are quickest to take together.
@@ -66,6 +113,8 @@ inline fn add_products(edit sums: [Int; lanes], xs: [i32], ys: [i32], at: Size) 
 
 // `known` is the sum of products of the two columns' own ranks, if it was taken.
 fn score_pair(x: Ranked, y: Ranked, known: Int?, min_shared: MinShared) -> Score? {
+  claim is_rank_score(x.column, y.column, min_shared, result)
+
   shared = shared_rows(x.column, y.column)
   if shared < min_shared or x.column.is_constant() or y.column.is_constant() { return none }
   sums = if known is some(products) and shared == x.column.count and shared == y.column.count {
