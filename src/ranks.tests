@@ -15,13 +15,3 @@ test "ranks are among just the shared rows, whether the other column is sparse o
   expect [0, 2, 4, 5, 6].map(row => among_dense.by_level[ranked.levels[row]]) == [-1, -1, 4, -4, 2]
   expect among_dense.squares == 38
 }
-
-test "the squares are exact on both sides of the vectors' limit, and past 64 bits" {
-  shared = each(max_vector_rows, max_vector_rows + 1, 4_000_000, Int(i32.max_value()))
-  (low, high) = (shared / 2, shared - shared / 2)
-  var counts = List.filled(40, i32(0))
-  (counts[3], counts[20]) = (i32(low), i32(high))
-  ranks = Ranks.of(counts, shared)
-  expect ranks.by_level[3] == -high and ranks.by_level[20] == low
-  expect ranks.squares == i128(low) * high * shared
-}

@@ -1,9 +1,11 @@
 // Scores every pair of columns by rank. Every sum is exact, so only the last division is rounded.
 import parallel
-import ./column { Column, lanes, shared_rows, sharing_is_mutual }
+import ./column { Column, lanes, rows_in_both, shared_rows, sharing_is_mutual }
 import ./correlate { MinShared, may_score }
+import ./counting { max_vector_rows }
 import ./matrix { Matrix, unscored }
-import ./ranks { Ranked, max_vector_rows }
+import ./plain_ranks { rows_in_both_are_shared }
+import ./ranks { Ranked }
 import ./score { Score }
 
 // This many columns stay in the cache while each of the others is read once for them all.
@@ -115,6 +117,7 @@ inline fn add_products(edit sums: [Int; lanes], xs: [i32], ys: [i32], at: Size) 
 fn score_pair(x: Ranked, y: Ranked, known: Int?, min_shared: MinShared) -> Score? {
   claim is_rank_score(x.column, y.column, min_shared, result)
 
+  proof sharing_is_mutual(x.column, y.column)
   shared = shared_rows(x.column, y.column)
   if shared < min_shared or x.column.is_constant() or y.column.is_constant() { return none }
   sums = if known is some(products) and shared == x.column.count and shared == y.column.count {
@@ -140,10 +143,14 @@ fn Sums.score(self) -> Score? {
 // nothing, since one of its ranks is 0.
 simd fn sums_of(x: Ranked, y: Ranked, shared: Size) -> Sums {
   require x.column.count <= y.column.count
+  proved require shared == rows_in_both(x.column, y.column)
   require x.levels.size == y.levels.size,
     x.by_row.size == y.levels.size,
     y.by_row.size == y.levels.size
 
+  proof rows_in_both_are_shared(x.column, y.column)
+  proof rows_in_both_are_shared(y.column, x.column)
+  proof sharing_is_mutual(x.column, y.column)
   rows = y.levels.size
   if shared == y.column.count {
     products = sum_products(rows, shared, row => (x.by_row[row], y.by_row[row]))
