@@ -51,6 +51,8 @@ pub spec fn rows_where(values: [F64], has_value: Bool, end: Int) -> [Int] {
   if values[end - 1].is_nan() == has_value { before } else { before + [end - 1] }
 }
 
+pub spec fn Ranked.values(self) -> [F64] { @column.numbers.floats() }
+
 pub fn Ranked.is_full(self) -> Bool { @column.count == @column.rows }
 
 pub fn Ranked.is_sparse(self) -> Bool { is_sparse(@column) }
@@ -80,8 +82,8 @@ pub fn Ranked.of(column: Column) -> Ranked {
 
 // Returns the ranks among the rows where `other` has values too, of which there are `shared`.
 pub fn Ranked.among(self, other: Ranked, shared: Size) -> Ranks {
-  spec xs = @column.numbers.floats()
-  spec ys = other.column.numbers.floats()
+  spec xs = @values()
+  spec ys = other.values()
   proved require xs.size == ys.size, shared == shared_count(xs, ys)
   claim result.are_of(@levels, xs, ys)
 

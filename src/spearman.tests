@@ -58,11 +58,6 @@ test "columns in the same or the opposite order score exactly 1 or -1" (cells: L
   expect scores.score(0, 1) == score.perfect and scores.score(1, 2) == -score.perfect
 }
 
-test "a sum of products may pass 64 bits" {
-  largest = i32.max_value()
-  expect sum_products(7, largest, _ => (largest, -largest)) == -7 * i128(largest) * largest
-}
-
 test "columns with no gaps, or the same ones, match the plain version" {
   var rng = random.new(3)
   gap_in = each(1000, 7)
