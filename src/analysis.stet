@@ -52,6 +52,7 @@ pub fn Analysis.new(
 ) -> Analysis {
   claim identical(result.dataset, old dataset)
   claim result.method == method, result.min_shared == min_shared, result.closeness == closeness
+  claim identical(result.scores, method.all_pairs(result.dataset.columns, min_shared))
 
   scores = method.all_pairs(dataset.columns, min_shared)
   verdicts = selection.select(dataset.columns, scores, closeness)

@@ -22,6 +22,16 @@ pub fn Method.all_pairs(self, columns: [Column], min_shared: MinShared) -> Matri
     }
   }
 
+  claim if self is :pearson { identical(result, correlate.all_pairs(columns, min_shared)) }
+  claim if self is :spearman { identical(result, spearman.all_pairs(columns, min_shared)) }
+  claim if self is :both {
+    are_weaker(
+      result,
+      correlate.all_pairs(columns, min_shared),
+      spearman.all_pairs(columns, min_shared),
+    )
+  }
+
   match self {
     :pearson => correlate.all_pairs(columns, min_shared)
     :spearman => spearman.all_pairs(columns, min_shared)
@@ -33,8 +43,24 @@ pub fn Method.all_pairs(self, columns: [Column], min_shared: MinShared) -> Matri
   }
 }
 
+spec fn are_weaker(scores: Matrix, by_value: Matrix, by_rank: Matrix) -> Bool {
+  by_value.size == scores.size and by_rank.size == scores.size and every a in 0..scores.size {
+    every b in 0..a {
+      if by_value.score(a, b) is some(x) and by_rank.score(a, b) is some(y) {
+        scores.score(a, b) == plain_weaker(x, y)
+      } else {
+        scores.score(a, b) is none
+      }
+    }
+  }
+}
+
+spec fn plain_weaker(a: Int, b: Int) -> Int {
+  if a * b <= 0 { 0 } else if a.abs() <= b.abs() { a } else { b }
+}
+
 fn weaker(a: Score, b: Score) -> Score {
-  claim result == if a * b <= 0 { 0 } else if a.abs() <= b.abs() { a } else { b }
+  claim result == plain_weaker(a, b)
 
   // A pair never looks closer than it does by either measure, or seems to move the other way.
   claim result.abs() <= a.abs(), result.abs() <= b.abs(), result * a >= 0, result * b >= 0

@@ -51,3 +51,50 @@ pub proof fn rows_in_both_are_shared(x: Column, y: Column) {
       == range_list(0, rows).count(row => is_shared(xs, ys, row))
   }
 }
+
+pub spec fn varies(xs: [F64], ys: [F64]) -> Bool {
+  any low in 0..xs.size {
+    any high in 0..xs.size {
+      is_shared(xs, ys, low) and is_shared(xs, ys, high) and xs[low] < xs[high]
+    }
+  }
+}
+
+// Values that differ never tie, however close they are.
+proof fn greater_ranks_higher(xs: [F64], ys: [F64], low: Int, high: Int) {
+  require is_shared(xs, ys, low), is_shared(xs, ys, high), xs[low] < xs[high]
+  claim plain_rank(xs, ys, low) < plain_rank(xs, ys, high)
+
+  prove every end in 0..xs.size + 1 {
+    range_list(0, end).count(other => is_shared(xs, ys, other) and xs[other] < xs[low])
+        + Int(low < end)
+      <= range_list(0, end).count(other => is_shared(xs, ys, other) and xs[other] < xs[high])
+  }
+
+  prove every end in 0..xs.size + 1 {
+    range_list(0, end).count(other => is_shared(xs, ys, other) and xs[high] < xs[other])
+      <= range_list(0, end).count(other => is_shared(xs, ys, other) and xs[low] < xs[other])
+  }
+}
+
+pub proof fn only_a_constant_has_no_squares(xs: [F64], ys: [F64]) {
+  claim (plain_squares(xs, ys) != 0) == varies(xs, ys)
+
+  prove every end in 0..xs.size + 1 {
+    range_list(0, end).sum(row => plain_rank(xs, ys, row) * plain_rank(xs, ys, row)) >= 0
+      and (range_list(0, end).sum(row => plain_rank(xs, ys, row) * plain_rank(xs, ys, row)) == 0)
+        == every row in 0..end { plain_rank(xs, ys, row) == 0 }
+  }
+
+  prove every low in 0..xs.size {
+    every high in 0..xs.size {
+      if is_shared(xs, ys, low) and is_shared(xs, ys, high) and xs[low] < xs[high] {
+        plain_rank(xs, ys, low) < plain_rank(xs, ys, high)
+      }
+    }
+  } by {
+    greater_ranks_higher(xs, ys, low, high)
+  }
+
+  prove every row in 0..xs.size { varies(xs, ys) or plain_rank(xs, ys, row) == 0 }
+}

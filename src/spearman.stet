@@ -3,6 +3,7 @@ import parallel
 import ./column { Column, shared_rows, sharing_is_mutual }
 import ./correlate { MinShared, may_score }
 import ./matrix { Matrix, unscored }
+import ./plain_ranks { only_a_constant_has_no_squares, varies }
 import ./rank_sums { Sums, batch_size, own_products, products_to }
 import ./ranks { Ranked }
 import ./score { Score }
@@ -82,14 +83,14 @@ spec fn has_scores(row: [i32], all: [Ranked], x: Int, end: Int, min_shared: MinS
   }
 }
 
-// Whether `found` is the score of the plain sums of these two columns' ranks.
+// Whether `found` is the score of the plain sums of these two columns' ranks. There is one just if
+// both columns vary on the rows that they share.
 pub spec fn is_rank_score(x: Column, y: Column, min_shared: MinShared, found: Score?) -> Bool {
   opaque
   if not may_score(x, y, min_shared) { return found is none }
-  any sums: Sums {
-    sums.are_of(x.numbers.floats(), y.numbers.floats())
-      and sums.score() returns _
-      and sums.score() == found
+  (xs, ys) = (x.numbers.floats(), y.numbers.floats())
+  (found is not none) == (varies(xs, ys) and varies(ys, xs)) and any sums: Sums {
+    sums.are_of(xs, ys) and sums.score() returns _ and sums.score() == found
   }
 }
 
@@ -102,5 +103,7 @@ fn score_pair(x: Ranked, y: Ranked, known: Int?, min_shared: MinShared) -> Score
 
   shared = shared_rows(x.column, y.column)
   if shared < min_shared or x.column.is_constant() or y.column.is_constant() { return none }
+  proof only_a_constant_has_no_squares(x.values(), y.values())
+  proof only_a_constant_has_no_squares(y.values(), x.values())
   Sums.of(x, y, shared, known).score()
 }
