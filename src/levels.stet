@@ -26,7 +26,6 @@ pub fn Levels.of(column: Column) -> Levels {
   cells = sorted_cells(values)
   var of_row = List.filled(values.size, u32(0)), highest: u32 = 0
   for at, cell in cells {
-    invariant of_row.size == values.size
     invariant every row, level in of_row {
       level <= highest and (level == 0 or not values[row].is_nan())
     }

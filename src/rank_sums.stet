@@ -40,7 +40,6 @@ pub fn Sums.of(x: Ranked, y: Ranked, shared: Size, known: Int?) -> Sums {
 
   claim result.are_of(x.values(), y.values())
 
-  proof sharing_is_mutual(x.column, y.column)
   if shared == x.column.count and shared == y.column.count {
     proof own_ranks_will_do(x, y)
     proof own_ranks_will_do(y, x)
@@ -75,7 +74,6 @@ fn reranked_sums(x: Ranked, y: Ranked, shared: Size) -> Sums {
   proved require shared == rows_in_both(x.column, y.column)
   claim result.are_of(x.values(), y.values())
 
-  proof sharing_is_mutual(x.column, y.column)
   proof rows_in_both_are_shared(x.column, y.column)
   proof rows_in_both_are_shared(y.column, x.column)
   rows = y.levels.size
@@ -138,8 +136,6 @@ inline fn sum_products(
   run = Int.max_value() / most
   var total: i128 = 0, start: Size = 0
   while start < count {
-    invariant start <= count, total == products_to(xs, ys, start)
-
     end = start + min(run, count - start)
     var sum = 0
     for at in start..end {
@@ -175,6 +171,7 @@ pub fn own_products(xs: [Ranked], y: Ranked) -> [Int; batch_size]? {
     return none
   }
 
+  // No rank is larger than the number of rows.
   proof ranks_are_within_rows(a)
   proof ranks_are_within_rows(b)
   proof ranks_are_within_rows(c)
@@ -197,6 +194,8 @@ simd fn products_of_four(a: [i32], b: [i32], c: [i32], d: [i32], ys: [i32]) -> [
   var sums = [[0; lanes]; 4], at: Size = 0
   while at + lanes <= ys.size {
     invariant at % lanes == 0, at <= ys.size
+
+    // Each column's lanes add up to its products so far.
     invariant are_sums_to(sums[0], a, ys, at), are_sums_to(sums[1], b, ys, at)
     invariant are_sums_to(sums[2], c, ys, at), are_sums_to(sums[3], d, ys, at)
 

@@ -66,7 +66,6 @@ pub fn Ranked.of(column: Column) -> Ranked {
   Levels { of_row, highest } = Levels.of(column)
   var visits = List<u32>(), counts = List.filled(Int(highest) + 1, i32(0))
   for row, level in of_row {
-    invariant visits == rows_where(values, is_sparse(column), row)
     invariant counts.size == highest + 1,
       every at in 1..counts.size { counts[at] == rows_at(of_row, values, at, row) }
 
@@ -74,7 +73,6 @@ pub fn Ranked.of(column: Column) -> Ranked {
     if (level != 0) == is_sparse(column) { visits.push(u32(row)) }
   }
 
-  proof count_is_shared_with_itself(column)
   own = Ranks.of(counts, column.count, proof_only(Among { levels: of_row, xs: values, ys: values }))
   by_row = of_row.map(level => own.by_level[level])
   Ranked { column, levels: of_row, own, by_row, visits, counts }
@@ -102,13 +100,7 @@ fn tally(edit counts: [i32], levels: [u32], rows: [u32], step: i32) {
     count == (old counts)[level] + step * visits_at(levels, rows, level)
   }
 
-  for at, row in rows {
-    invariant every level, count in counts {
-      count == (old counts)[level] + step * visits_at(levels, rows[..at], level)
-    }
-
-    counts[levels[row]] += step
-  }
+  for row in rows { counts[levels[row]] += step }
 }
 
 fn Ranks.of(take counts: List<i32>, shared: Size, among: ProofOnly<Among>) -> Ranks {

@@ -103,6 +103,8 @@ fn score_pair(x: Ranked, y: Ranked, known: Int?, min_shared: MinShared) -> Score
 
   shared = shared_rows(x.column, y.column)
   if shared < min_shared or x.column.is_constant() or y.column.is_constant() { return none }
+
+  // So the sums give no score just if one of the two is constant on the shared rows.
   proof only_a_constant_has_no_squares(x.values(), y.values())
   proof only_a_constant_has_no_squares(y.values(), x.values())
   Sums.of(x, y, shared, known).score()

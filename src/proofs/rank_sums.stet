@@ -36,11 +36,6 @@ proof fn rows_give_products(x_ranks: [i32], y_ranks: [i32], xs: [F64], ys: [F64]
   prove every row in 0..xs.size {
     x_ranks[row] * y_ranks[row] == plain_rank(xs, ys, row) * plain_rank(ys, xs, row)
   }
-
-  prove every end in 0..xs.size + 1 {
-    products_to(x_ranks, y_ranks, end)
-      == range_list(0, end).sum(row => plain_rank(xs, ys, row) * plain_rank(ys, xs, row))
-  }
 }
 
 proof fn products_are_mutual(xs: [F64], ys: [F64]) {
@@ -77,8 +72,6 @@ proof fn same_rows_give_same_ranks(xs: [F64], ys: [F64]) {
   require every row in 0..xs.size { is_shared(xs, ys, row) == is_shared(xs, xs, row) }
   claim every row in 0..xs.size { plain_rank(xs, ys, row) == plain_rank(xs, xs, row) }
   claim plain_squares(xs, ys) == plain_squares(xs, xs)
-
-  prove every row in 0..xs.size { plain_rank(xs, ys, row) == plain_rank(xs, xs, row) }
 }
 
 proof fn ranks_are_within_rows(x: Ranked) { claim is_within(x.by_row, x.by_row.size) }
@@ -109,8 +102,5 @@ proof fn run_fits(xs: [i32], ys: [i32], largest: Int, start: Int, end: Int) {
   claim (products_to(xs, ys, end) - products_to(xs, ys, start)).abs()
     <= (end - start) * (largest * largest)
 
-  if end > start {
-    run_fits(xs, ys, largest, start, end - 1)
-    prove -largest * largest <= xs[end - 1] * ys[end - 1] <= largest * largest
-  }
+  if end > start { run_fits(xs, ys, largest, start, end - 1) }
 }

@@ -72,11 +72,7 @@ proof fn levels_add_up(counts: [i32], levels: [u32], ys: [F64], top: Int) {
   claim counts[..top].sum() == rows_below(levels, ys, top, ys.size)
   claim squares_below(counts, top) == squares_of_rows(counts, levels, ys, top, ys.size)
 
-  if top == 1 {
-    prove every end in 0..ys.size + 1 {
-      rows_below(levels, ys, 1, end) == 0 and squares_of_rows(counts, levels, ys, 1, end) == 0
-    }
-  } else {
+  if top > 1 {
     levels_add_up(counts, levels, ys, top - 1)
     level_adds_its_rows(counts, levels, ys, top - 1, ys.size)
   }
@@ -115,11 +111,6 @@ proof fn counts_give_ranks(counts: [i32], levels: [u32], xs: [F64], ys: [F64]) {
     if is_shared(xs, ys, row) { rank_of(counts, level) == plain_rank(xs, ys, row) }
   } by {
     level_has_plain_rank(counts, levels, xs, ys, row)
-  }
-
-  prove every end in 0..xs.size + 1 {
-    rows_below(levels, ys, counts.size, end)
-      == range_list(0, end).count(row => is_shared(xs, ys, row))
   }
 
   prove every end in 0..xs.size + 1 {
