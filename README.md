@@ -42,12 +42,13 @@ Not numeric: 1 column
 ## Using it
 The input is a CSV file with a header row, or standard input. A cell is missing if it's empty or is `NA`, `NaN`, `null`, `N/A`, `#N/A`, `None`, `?`, `-` or `.`, in any case. A column that has any other text is listed as not numeric.
 
-A *score* is Pearson's correlation, and its *strength* is its size without the sign. A pair gets no score if it shares too few rows, or if either column is constant on those rows.
+A *score* is Pearson's correlation, unless you choose another method, and its *strength* is its size without the sign. A pair gets no score if it shares too few rows, or if either column is constant on those rows.
 
 Columns are considered fullest first, and then from left to right. Each is kept unless it closely follows one that's already kept.
 
 | Option | Default | Meaning |
 |-|-|-|
+| `--method NAME` | `pearson` | Score by value, by rank (`spearman`), or by the weaker of the two (`both`). |
 | `--min-shared N` | 10 | Score a pair only if it shares N rows. |
 | `--threshold X` | 0.9 | Drop a column whose score with a kept one is this strong, |
 | `--coverage N` | 50 | if the kept one has values in N% of the rows where it does. |
@@ -64,13 +65,31 @@ A file has changed if its size or modification time at the end of the reading is
 - A half-written file whose writer is idle for the whole reading.
 - Any change to a file that comes through a pipe, as in `cat FILE | comove`.
 
+## Choosing a method
+- **`pearson`** measures how near the values are to a straight line. It's much the quickest, and suits a table with no far-out rows or skewed columns. One row of totals can make unrelated columns look alike, and incomes may score only 0.55 with their own logarithms.
+- **`spearman`** measures how well the two columns' orders agree. Choose it to find skewed copies, or if there are far-out rows. But two unrelated amounts that are zero in the same 80% of rows can score 0.98. Each pair is ranked on just the rows that it shares, and equal values get the mean of their ranks. Columns in just the same or the opposite order score exactly 1 or -1, so `--threshold 1` finds them.
+- **`both`** takes whichever of those two scores has less strength, or 0 if their signs differ or either is 0. Choose it if dropping a column wrongly is worse than keeping a redundant one, since a column is dropped only if both measures agree. It keeps skewed copies.
+
+The chosen score is used everywhere, and every method scores the same pairs. In shop.csv, a row of totals gives `visits` a score of 0.98 with `units` by Pearson's, so it would be dropped. By rank it's -0.05.
+
+    tmp/comove shop.csv --method both --print columns
+
+```text
+column,verdict,follows,shared,score
+units,keep,,,
+visits,keep,,,
+sales,drop,units,13,0.999989439
+month,not numeric,,,
+```
+
 ## How it works
 1. **Reading.** src/dataset.stet reads pieces of the file on all cores, and src/groups.stet parses eight rows' cells at once. Counts and short decimals are kept as their digits, in 1, 2 or 4 bytes.
 2. **Centering.** src/centering.stet maps each column to whole numbers around zero. Most fit in 16 bits, which the processor multiplies exactly, and four times as fast as floats. If one cell is far from all the others in its column, as a total is, src/outliers.stet takes it out first.
 3. **Sums.** src/bands.stet accumulates masked sums with SIMD, for tiles of 64 such columns or 32 wider ones, 2,048 rows at a time, on all cores. src/sums.stet then adds each outlier to the pairs that share its row.
 4. **Scores.** src/correlate.stet bounds each pair's error. If that could be too large, as when a column has several outliers in rows that the pair doesn't share, src/careful.stet redoes the pair in three passes.
+5. **Ranks** take the place of steps 2 to 4 for `spearman`. src/levels.stet sorts each column once. For each pair, src/ranks.stet counts the shared rows at each distinct value, which gives their ranks, and src/rank_sums.stet adds up the products in whole numbers.
 
-These are times for the whole report, on four cores of a shared Xeon with AVX-512. The tables are a mix of decimals, floats, counts, flags and gaps from `slow/make_load.py COLUMNS ROWS`, unless they say otherwise. The numbers are held in memory, and so is the text if it comes through a pipe. A column with an outlier is held twice. Time and memory also grow with the square of the number of numeric columns, even constant ones.
+These are times for the whole report by `pearson`, on four cores of a shared Xeon with AVX-512. The tables are a mix of decimals, floats, counts, flags and gaps from `slow/make_load.py COLUMNS ROWS`, unless they say otherwise. The numbers are held in memory, and so is the text if it comes through a pipe. A column with an outlier is held twice. Time and memory also grow with the square of the number of numeric columns, even constant ones.
 
 | Table | Time | Memory |
 |-|-|-|
@@ -84,12 +103,26 @@ These are times for the whole report, on four cores of a shared Xeon with AVX-51
 | 10,000 columns by 500 rows | 2.4 s | 635 MB |
 | 7 columns by a million rows | 0.07 s | 30 MB |
 
+Ranks take longer, most of all for columns that have both gaps and many distinct values, since those are ranked again for each pair. They hold another 8 to 18 bytes for each cell, and use 32 bits, so a table of more than two billion rows may stop the program.
+
+| Table | `spearman` | `both` | Memory |
+|-|-|-|-|
+| 2,000 columns by 10,000 rows | 8.5 s, or 11 s with only AVX2 | 9 s | 360 MB |
+| 2,000 columns by 50,000 rows | 43 s | 45 s | 1.7 GB |
+| The same, with no gaps | 6.5 s, or 8.5 s with only AVX2 | 7 s | 1.7 GB |
+| 2,000 columns by 10,000 rows, all floats, 5% missing | 17 s | 20 s | 600 MB |
+| The same, with 50,000 rows | 108 s | 115 s | 2.9 GB |
+| 10,000 columns by 500 rows | 16 s | 20 s | 770 MB, or 1.3 GB for `both` |
+| 7 columns by five million rows | 1.2 s | 1.3 s | 880 MB |
+
 ## What's proved and what's tested
 **Proved,** for runs that finish. Passing the options in, and printing the answers, are only tested.
 - **Shared row counts are exact.** Each is the number of rows in which both columns have a value, and storing a column never loses a value or fills a gap. Telling a number from a missing cell in the text is only tested.
-- **A pair gets no score if it shares too few rows,** or if a column's least and greatest values are equal. Finding those two values is only tested, and so is noticing a column that's constant on just the shared rows.
-- **A pair's score is the one that was worked out for those two columns,** and is the same either way around. That the sums behind it are the right ones is only tested, and so is taking an outlier out and adding it back.
-- **Every dropped column names a kept one,** with which it meets the threshold and the coverage. That's its strongest such match among the kept columns that were considered before it, and no kept column has such a match. These take the scores as given.
+- **A pair gets no score if it shares too few rows,** or if a column's least and greatest values are equal. Finding those two values is only tested, and so is noticing, for Pearson's, a column that's constant on just the shared rows.
+- **A pair's score is the one that was worked out for those two columns,** and is the same either way around. For Pearson's, that the sums behind it are the right ones is only tested, and so is taking an outlier out and adding it back.
+- **A rank score comes from exactly the plain sums** of the ranks' squares and products, with no overflow. Those ranks depend only on the order of the two columns' values in the rows that they share, and only equal values tie. A pair with enough shared rows, and no column whose least and greatest values are equal, gets a rank score just if both columns vary on those rows. The last step, which divides the sums in floats and rounds, is only tested.
+- **The score for `both` is the weaker of the other two,** or 0 if their signs differ or either is 0. So it's never stronger than either, and never has the opposite sign.
+- **Every dropped column names a kept one,** with which it meets the threshold and the coverage. That's its strongest such match among the kept columns that were considered before it, and no kept column has such a match. These hold under every method, by that method's scores.
 - **Each of the header's columns is kept, dropped or named as not numeric,** and only once. Reading the header is only tested.
 - **Every row is read once, wherever the pieces are cut,** as long as the file doesn't change meanwhile. Refusing one that does is only tested. Each piece that's used has just the rows that a plain scan finds there, and each numeric column ends up with as many cells as the table has rows. That each cell has the right number is only tested.
 - **The 16-bit sums don't overflow,** and nor does the count of shared rows. A number's digits don't wrap as they're gathered, unless the cell is then marked to be read another way. Offsets and counts within a cell also use wrapping arithmetic, and are only tested.
@@ -98,13 +131,15 @@ These are times for the whole report, on four cores of a shared Xeon with AVX-51
 **Checked on every run:** the 16-bit limbs that are made from floats are no larger than the proof about overflow needs. If one were, the program would stop.
 
 **Only tested:**
-- **Scores are within 0.000000001** of a plain version that uses exact arithmetic. That's for the cells as they're read, which is to the nearest 64-bit float, or about 16 digits. Numbers that differ only after that, as 19-digit ids may, can count as equal. The tests include huge, tiny, nearly constant and far-from-zero columns, with and without far-out rows.
+- **Scores are within 0.000000001** of a plain version that uses exact arithmetic, by every method. That's for the cells as they're read, which is to the nearest 64-bit float, or about 16 digits. Numbers that differ only after that, as 19-digit ids may, can count as equal. The tests include huge, tiny, nearly constant and far-from-zero columns, with and without far-out rows.
 - One far-out row doesn't have an ordinary table's pairs redone. `PROGRAM=tmp/comove slow/far_row.py` checks that the largest table above then takes at most three times as long.
 - The error bound that decides which pairs are redone. It's argued in src/correlate.stet, and tested on columns that are strained until the sums are no longer trusted.
-- Every pair that shares enough rows, on which both columns vary, gets a score.
+- Every pair that shares enough rows, on which both columns vary, gets a score, so that every method scores the same pairs.
+- Columns in the same or the opposite order score exactly 1 or -1 by rank.
+- The rank methods' time and memory, which `PROGRAM=tmp/comove slow/by_rank.py` checks at full size.
 - A damaged table is refused at its first damage. That's compared with a plain reader on every mix of up to five digits, commas, quotes and line endings, at every piece size, and on long random tables. Turning the damage's offset into a line number is proved.
 - The guess at the separator. It's compared with naming the separator, on sound and damaged tables whose names and cells hold the other separators. A table that can be read in two ways may still need `--separator`.
 - The vectors read each cell as a plain reader does.
 - Ordering and drawing the map.
 
-`stet prove --list-claims` lists the claims, and the longer proofs are in src/proofs/. test/large.py checks the built program on 2,000 columns, and `PROGRAM=tmp/comove slow/full_size.sh` does so with 10,000 rows. test/damage.py damages a large file around its cuts, and test/changing.py changes one while it's read. They all need Python.
+`stet prove --list-claims` lists the claims, and the longer proofs are in src/proofs/. test/large.py checks the built program on 2,000 columns, and `PROGRAM=tmp/comove slow/full_size.sh` does so with 10,000 rows. test/tall.py checks ranks on 3.3 million rows, test/damage.py damages a large file around its cuts, and test/changing.py changes one while it's read. They all need Python.
