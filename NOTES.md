@@ -1,6 +1,7 @@
 # Notes
 
 ## Open questions about the spec
+- **What if `--drop` names a column that closely follows no kept one?** The ticket says that a named column is dropped, but the spec says that every dropped column names a kept one that it closely follows (rule 4). The rule wins: that `--drop` can't be carried out, so it's a wrong option, even with `--print pairs`. A column with no score, such as a constant one, can therefore never be named.
 - **Which correlation?** Pearson's, unless `--method` asks for Spearman's or the weaker of the two. A column that falls as another rises follows it just as closely, so strength ignores the sign.
 - **How few shared rows are too few, and how close is close?** Fewer than 10 rows, and a strength of 0.9 or more. Both are options.
 - **Should a constant column be dropped?** It's useless, but every dropped column has to name one that it follows, and a constant one has no score. So it's kept, and pointed out.
@@ -10,11 +11,13 @@
 1. The number of rows that two columns share is exact.
 2. A score uses only the rows where both columns have values, and is within 0.000000001 of the plain calculation on the cells' nearest 64-bit floats, however large, small or far from zero those are. A far-out row, such as one of totals, is data like any other.
 3. A pair gets no score if it shares too few rows, or if either column is constant on those rows. Every other pair gets one. So every method scores just the same pairs, with the same shared row counts.
-4. Every dropped column names a kept one that it closely follows by the chosen method's score: its strongest match among the kept columns that were considered before it and that meet the threshold and the coverage.
+4. Every dropped column names a kept one that it closely follows by the chosen method's score: its strongest match among the kept columns that were considered before it and that meet the threshold and the coverage. A column that `--drop` names is considered after all of the others.
 5. No column goes missing: each one is kept, dropped, or named as not numeric.
 6. A damaged table is refused with its line number, and is never scored in part.
 7. A file that's seen to change while it's read gets no scores.
 8. A rank score depends only on the order of the two columns' values in the rows that they share. Values tie only if they're read as the same number, and rows are never sampled. Rule 2's tolerance holds for it, and for the score of `both`.
+9. A column that `--drop` names is dropped and stands for no other, or else the run is refused and prints nothing on standard output. The other columns get just the verdicts that they'd get if the named ones weren't in the table.
+10. Naming a column changes no score and no shared row count.
 
 ## Other rules
 - Empty lines, a byte-order mark and spaces around a cell's contents are ignored. A line of spaces is a row, and a space outside a cell's quotes is damage. Bytes that aren't UTF-8 are shown as U+FFFD.
@@ -23,6 +26,9 @@
 - Each cell is read to the nearest 64-bit float, so a column of consecutive 19-digit ids may be called constant.
 - `inf`, a number too large for a 64-bit float, and a number with a comma or a unit in it count as text.
 - A column name that's empty or repeated gets its position added, as in `price#7`.
+- `--drop` takes the next argument as its name, even one that starts with a dash. A name with control characters or direction marks can be given as the report shows it, or as `--print columns` does. If several columns are shown alike, it means the one that has exactly that name, and is refused if none has.
+- A refusal has a line for each name at fault, whatever order they were given in. Names that aren't those of numeric columns are refused before any scoring, and so ahead of columns that follow no kept one.
+- Of kept columns that a dropped one follows equally strongly, it names the one that was considered first.
 - Pairs of equal strength are listed with the most shared rows first, and then in the table's order.
 - One far-out row makes a table of 2,000 columns by 50,000 rows take at most about three times as long. Columns that have two or more far-out cells may be much slower.
 - On four cores, `spearman` and `both` take at most about 30 s for the mixed table of 2,000 columns by 10,000 rows, and not much more than five times as long for five times the rows. With no gaps and 50,000 rows they take at most about 15 s. All of those fit in 4 GB.
