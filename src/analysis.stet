@@ -32,7 +32,7 @@ pub type Analysis {
   // It names its strongest such match among the kept columns that were considered before it.
   claim every at, verdict in @verdicts {
     if verdict is :drop(leader) {
-      is_strongest(@dataset.columns, @scores, @closeness, @verdicts, at, leader)
+      is_strongest(@dataset.columns, @scores, @closeness, Set(), @verdicts, at, leader)
     }
   }
 
@@ -55,6 +55,6 @@ pub fn Analysis.new(
   claim identical(result.scores, method.all_pairs(result.dataset.columns, min_shared))
 
   scores = method.all_pairs(dataset.columns, min_shared)
-  verdicts = selection.select(dataset.columns, scores, closeness)
+  verdicts = selection.select(dataset.columns, scores, closeness, Set())
   Analysis { dataset, method, min_shared, closeness, scores, verdicts }
 }

@@ -16,7 +16,15 @@ pub type Verdict = keep | drop(Leader)
 
 // Takes the fullest columns first, and keeps each one unless it follows one that's already kept. So
 // a chain of likenesses never carries a column's leader away.
-pub fn select(columns: [Column], scores: Matrix, closeness: Closeness) -> List<Verdict> {
+//
+// The columns at the positions in `named` come after all of the others, and stand for none. One
+// that follows no kept column is left as `keep`, for the caller to refuse.
+pub fn select(
+  columns: [Column],
+  scores: Matrix,
+  closeness: Closeness,
+  named: Set<Size>,
+) -> List<Verdict> {
   claim result.size == columns.size
 
   // Every dropped column names a kept one that it closely follows.
@@ -29,7 +37,9 @@ pub fn select(columns: [Column], scores: Matrix, closeness: Closeness) -> List<V
   // No kept column closely follows a kept one that's preferred to it.
   claim every at in 0..result.size {
     every other in 0..result.size {
-      if result[at] is :keep and result[other] is :keep and is_preferred(columns, other, at) {
+      if result[at] is :keep
+          and result[other] is :keep
+          and is_preferred(columns, named, other, at) {
         not is_close(columns, scores, closeness, at, other)
       }
     }
@@ -38,10 +48,12 @@ pub fn select(columns: [Column], scores: Matrix, closeness: Closeness) -> List<V
   // A dropped column's leader is preferred to it, and is its strongest match among such kept
   // columns.
   claim every at, verdict in result {
-    if verdict is :drop(leader) { is_strongest(columns, scores, closeness, result, at, leader) }
+    if verdict is :drop(leader) {
+      is_strongest(columns, scores, closeness, named, result, at, leader)
+    }
   }
 
-  order = fullest_first(columns)
+  order = in_preferred_order(columns, named)
   var verdicts = List.filled(columns.size, Verdict.keep), kept = List<Size>()
   for turn, at in order {
     invariant every other in kept { other < columns.size and verdicts[other] is :keep }
@@ -56,25 +68,25 @@ pub fn select(columns: [Column], scores: Matrix, closeness: Closeness) -> List<V
     }
 
     invariant every done in 0..turn {
-      if verdicts[order[done]] is :keep { kept.has(order[done]) }
+      if verdicts[order[done]] is :keep and not named.has(order[done]) { kept.has(order[done]) }
     }
 
     invariant every j in 0..turn {
       every i in 0..j {
-        if verdicts[order[i]] is :keep and verdicts[order[j]] is :keep {
+        if verdicts[order[i]] is :keep and not named.has(order[i]) and verdicts[order[j]] is :keep {
           not is_close(columns, scores, closeness, order[j], order[i])
         }
       }
     }
 
     invariant every other in kept {
-      every later in turn..order.size { is_preferred(columns, other, order[later]) }
+      every later in turn..order.size { is_preferred(columns, named, other, order[later]) }
     }
 
     invariant every j in 0..turn {
       if verdicts[order[j]] is :drop(leader) {
-        is_preferred(columns, leader.column, order[j]) and every i in 0..j {
-          if verdicts[order[i]] is :keep {
+        is_preferred(columns, named, leader.column, order[j]) and every i in 0..j {
+          if verdicts[order[i]] is :keep and not named.has(order[i]) {
             not is_stronger(columns, scores, closeness, order[j], order[i], leader)
           }
         }
@@ -83,7 +95,7 @@ pub fn select(columns: [Column], scores: Matrix, closeness: Closeness) -> List<V
 
     if best_leader(columns, scores, closeness, at, kept) is some(leader) {
       verdicts[at] = :drop(leader)
-    } else {
+    } else if not named.has(at) {
       kept.push(at)
     }
   }
@@ -91,21 +103,30 @@ pub fn select(columns: [Column], scores: Matrix, closeness: Closeness) -> List<V
   verdicts
 }
 
-spec fn is_preferred(columns: [Column], a: Size, b: Size) -> Bool {
-  a < columns.size
-    and b < columns.size
-    and (columns[a].count > columns[b].count or (columns[a].count == columns[b].count and a < b))
+// Whether the column at `a` is considered before the one at `b`, and so may stand for it.
+spec fn is_preferred(columns: [Column], named: Set<Size>, a: Size, b: Size) -> Bool {
+  not named.has(a) and is_earlier(columns, named, a, b)
 }
 
-fn fullest_first(columns: [Column]) -> List<Size> {
+spec fn is_earlier(columns: [Column], named: Set<Size>, a: Size, b: Size) -> Bool {
+  a < columns.size
+    and b < columns.size
+    and if named.has(a) != named.has(b) {
+      named.has(b)
+    } else {
+      columns[a].count > columns[b].count or (columns[a].count == columns[b].count and a < b)
+    }
+}
+
+fn in_preferred_order(columns: [Column], named: Set<Size>) -> List<Size> {
   claim every at in result { at < columns.size }
   claim every at in 0..columns.size { result.has(at) }
   claim every j in 0..result.size {
-    every i in 0..j { is_preferred(columns, result[i], result[j]) }
+    every i in 0..j { is_earlier(columns, named, result[i], result[j]) }
   }
 
   var order = List.filled_by(columns.size, at => Size(at))
-  order.sort_by(at => (-columns[at].count, at))
+  order.sort_by(at => (named.has(at), -columns[at].count, at))
   order
 }
 
@@ -155,12 +176,13 @@ pub spec fn is_strongest(
   columns: [Column],
   scores: Matrix,
   closeness: Closeness,
+  named: Set<Size>,
   verdicts: [Verdict],
   at: Size,
   leader: Leader,
 ) -> Bool {
-  is_preferred(columns, leader.column, at) and every other in 0..verdicts.size {
-    if verdicts[other] is :keep and is_preferred(columns, other, at) {
+  is_preferred(columns, named, leader.column, at) and every other in 0..verdicts.size {
+    if verdicts[other] is :keep and is_preferred(columns, named, other, at) {
       not is_stronger(columns, scores, closeness, at, other, leader)
     }
   }

@@ -8,9 +8,10 @@ fn verdicts_for(
   threshold: F64,
   coverage: Percent,
   method: Method = :pearson,
+  named: Set<Size> = Set(),
 ) -> List<Verdict> {
   closeness = Closeness { threshold: score.from_correlation(threshold), coverage }
-  select(columns, method.all_pairs(columns, 3), closeness)
+  select(columns, method.all_pairs(columns, 3), closeness, named)
 }
 
 fn leaders(verdicts: [Verdict]) -> List<Int?> {
@@ -25,20 +26,27 @@ fn plain_answer(method: Method, x: Column, y: Column) -> plain.Answer {
   }
 }
 
+fn chosen(choices: [Bool]) -> Set<Size> {
+  Set.of(List.filled_by(choices.size, at => Size(at)).filter(at => choices[at]))
+}
+
 test "the plain version agrees with each verdict" (
   seed: u32,
   strength: Percent,
   coverage: Percent,
+  choices: [Bool; 10],
 ) {
   method = each(Method.all)
+  named = if each(false, true) { chosen(choices) } else { Set() }
   columns = samples.awkward_columns(seed, 10, 24)
   threshold = F64(strength) / 100.0
-  verdicts = verdicts_for(columns, threshold, coverage, method)
+  verdicts = verdicts_for(columns, threshold, coverage, method, named)
   for at, column in columns {
     // The strongest match among the kept columns that could stand in for this one.
     var best = -1.0
     for other, rival in columns {
-      if verdicts[other] is not :keep or (-rival.count, other) >= (-column.count, at) { continue }
+      if verdicts[other] is not :keep or named.has(other) { continue }
+      if not named.has(at) and (-rival.count, other) >= (-column.count, at) { continue }
       answer = plain_answer(method, column, rival)
       if answer.correlation is some(r)
           and answer.shared >= 3
@@ -51,7 +59,7 @@ test "the plain version agrees with each verdict" (
       :keep => expect best < threshold + 1e-9
       :drop(leader) => {
         answer = plain_answer(method, column, columns[leader.column])
-        expect verdicts[leader.column] is :keep
+        expect verdicts[leader.column] is :keep and not named.has(leader.column)
         expect answer.shared == leader.shared
         expect answer.correlation is some(r) and r.abs() >= max(threshold, best - 1e-9) - 1e-9
       }
@@ -59,11 +67,46 @@ test "the plain version agrees with each verdict" (
   }
 }
 
+test "the others are judged as if the named columns weren't there" (
+  seed: u32,
+  strength: Percent,
+  coverage: Percent,
+  choices: [Bool; 10],
+) {
+  method = each(Method.all)
+  columns = samples.awkward_columns(seed, 10, 24)
+  threshold = F64(strength) / 100.0
+  verdicts = verdicts_for(columns, threshold, coverage, method, chosen(choices))
+  others = chosen(choices.map(is_named => not is_named)).keys()
+  for at, verdict in verdicts_for(others.map(at => columns[at]), threshold, coverage, method) {
+    expect verdicts[others[at]] == match verdict {
+      :keep => Verdict.keep
+      :drop(leader) => Verdict.drop(Leader { ..leader, column: others[leader.column] })
+    }
+  }
+}
+
+test "a named column follows one that's less full, if that covers enough of it" {
+  full = Column.new("full", [0.1, 0.7, 0.3, 0.9])
+  gappy = Column.new("gappy", [0.1, 0.7, 0.3, missing])
+  expect leaders(verdicts_for([full, gappy], 0.9, 75, named: Set.of([0]))) == [1, none]
+  expect leaders(verdicts_for([full, gappy], 0.9, 76, named: Set.of([0]))) == [none, none]
+}
+
+test "named columns don't stand for each other" {
+  twin = Column.new("twin", [0.1, 0.7, 0.3])
+  expect leaders(verdicts_for([twin, twin], 0.9, 50, named: Set.of([0, 1]))) == [none, none]
+  expect leaders(verdicts_for([twin, twin, twin], 0.9, 50, named: Set.of([0, 1]))) == [2, 2, none]
+}
+
 test "the end of a chain is kept if it doesn't follow the start" {
   start = Column.new("start", [1.0, 1.0, -1.0, -1.0])
   middle = Column.new("middle", [2.0, 0.0, 0.0, -2.0])
   end = Column.new("end", [1.0, -1.0, 1.0, -1.0])
   expect leaders(verdicts_for([start, middle, end], 0.7, 50)) == [none, 0, none]
+
+  // Both ends match the middle equally, so it follows the first.
+  expect leaders(verdicts_for([middle, start, end], 0.7, 50, named: Set.of([0]))) == [1, none, none]
 }
 
 test "a threshold of 1 drops copies, and keeps the first of the fullest" {
