@@ -3,6 +3,7 @@ import ./correlate { MinShared, may_score }
 import ./dataset { Dataset }
 import ./matrix { Matrix }
 import ./method { Method }
+import ./naming { CannotDrop, Refusal }
 import ./selection { Closeness, Verdict, follows, is_strongest }
 
 pub type Analysis {
@@ -10,6 +11,7 @@ pub type Analysis {
   pub readonly method: Method,
   pub readonly min_shared: MinShared,
   pub readonly closeness: Closeness,
+  pub readonly named: Set<Size>,  // The positions of the columns that have to be dropped.
   pub readonly scores: Matrix,
   pub readonly verdicts: List<Verdict>,
 }
@@ -32,7 +34,7 @@ pub type Analysis {
   // It names its strongest such match among the kept columns that were considered before it.
   claim every at, verdict in @verdicts {
     if verdict is :drop(leader) {
-      is_strongest(@dataset.columns, @scores, @closeness, Set(), @verdicts, at, leader)
+      is_strongest(@dataset.columns, @scores, @closeness, @named, @verdicts, at, leader)
     }
   }
 
@@ -44,17 +46,32 @@ pub type Analysis {
     }
   }
 
+// Fails if a named column has no kept one to take its place.
 pub fn Analysis.new(
   take dataset: Dataset,
   method: Method,
   min_shared: MinShared,
   closeness: Closeness,
+  take named: Set<Size>,
 ) -> Analysis {
-  claim identical(result.dataset, old dataset)
-  claim result.method == method, result.min_shared == min_shared, result.closeness == closeness
-  claim identical(result.scores, method.all_pairs(result.dataset.columns, min_shared))
+  claim if succeeds {
+    identical(result.dataset, old dataset)
+      and result.method == method
+      and result.min_shared == min_shared
+      and result.closeness == closeness
+      and identical(result.named, old named)
+      and identical(result.scores, method.all_pairs(result.dataset.columns, min_shared))
+  }
 
   scores = method.all_pairs(dataset.columns, min_shared)
-  verdicts = selection.select(dataset.columns, scores, closeness, Set())
-  Analysis { dataset, method, min_shared, closeness, scores, verdicts }
+  verdicts = selection.select(dataset.columns, scores, closeness, named)
+  var refusals = List<Refusal>()
+  for at, column in dataset.columns {
+    if named.has(at) and verdicts[at] is :keep {
+      refusals.push(Refusal { name: column.name, problem: :no_leader })
+    }
+  }
+
+  if not refusals.is_empty() { fail CannotDrop { refusals } }
+  Analysis { dataset, method, min_shared, closeness, named, scores, verdicts }
 }

@@ -11,6 +11,7 @@ import ./correlate { MinShared }
 import ./dataset { NoHeader }
 import ./export
 import ./method { Method }
+import ./naming { CannotDrop }
 import ./report
 import ./score
 import ./selection { Closeness, Percent }
@@ -35,13 +36,18 @@ data Options {
   min_shared: MinShared = 10,  // score a pair only if it shares N rows
   threshold: Strength = 0.9,   // drop a column whose score with a kept one is this strong
   coverage: Percent = 50,      // and only if they share N% of the dropped one's values
+  drop: List<cli.AnyText>,     // drop this column, in favor of a kept one that it closely follows
   print: Output = :report,     // the report, or every pair or column as CSV
   top: Size = 20,              // list the N strongest pairs
   map_size: Size = 32,         // draw the heat map in at most N lines
 }
 
 Options is cli.Cli {
-  file as "FILE", separator as "--separator", method as "--method", print as "--print"
+  file as "FILE",
+  separator as "--separator",
+  method as "--method",
+  drop as "--drop NAME",
+  print as "--print"
 }
 
 fn run(options: Options) {
@@ -49,7 +55,8 @@ fn run(options: Options) {
     source.with_input(options.file?.path(), input => dataset.parse(input, options.separator?.byte))
   threshold = score.from_correlation(options.threshold)
   closeness = Closeness { threshold, coverage: options.coverage }
-  analysis = Analysis.new(parsed, options.method, options.min_shared, closeness)
+  named = naming.positions(parsed, options.drop.map(name => name.text()))
+  analysis = Analysis.new(parsed, options.method, options.min_shared, closeness, named)
   layout = report.Layout { top: options.top, map_size: options.map_size }
   io.with_stdout(add => match options.print {
     :report => add(report.text(analysis, layout))
@@ -62,6 +69,14 @@ fn stop(exit_code: u8, message: Str) -> u8 {
   io.report(exit_code, "comove: {system.unquoted_line(message)}")
 }
 
+fn refuse(failure: CannotDrop) -> u8 {
+  for refusal in failure.refusals {
+    _ = stop(2, "can't drop \"{refusal.name}\": {refusal.problem.message}")
+  }
+
+  2
+}
+
 fn main() -> u8 {
   cores.use_huge_pages()
   options = cli.read<Options>("comove") catch e { return cli.report(e) }
@@ -70,6 +85,7 @@ fn main() -> u8 {
       NoHeader(_) => stop(1, "the table is empty")
       csv.ParseError(e) => stop(1, "{e}")
       Changed(file) => stop(2, "\"{file.name}\": changed while it was read")
+      CannotDrop(e) => refuse(e)
       io.Error(e) => stop(2, "{e}")
     }
   }

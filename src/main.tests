@@ -145,11 +145,11 @@ const refused_as_changed = CommandResult {
 
 // Runs the tool on t.csv, and calls `change` just before one of its file operations. Returns none
 // if the tool didn't make that many.
-fn run_while(operation: Int, change: concurrent fn()) -> CommandResult? {
+fn run_while(operation: Int, change: concurrent fn(), options: Str = "") -> CommandResult? {
   (printed, changed) = sim.pause_at_file_operation(
     operation,
     1m,
-    () => run_command("t.csv --min-shared 2 --print pairs"),
+    () => run_command("t.csv --min-shared 2 --print pairs {options}"),
     _ => {
       _ = tasks.sleep(1s)
       change()
@@ -742,4 +742,270 @@ test "the report says that it has the weaker of both measures" with scenarios {
     expect run_command("--method both --top 2 --map-size 0", input)
       == CommandResult { stdout: expected }
   })
+}
+
+test "the report lists a named column like any other that's dropped" with scenarios {
+  expected = """
+    5 rows, 5 numeric columns, 5 of 10 pairs scored
+    A score needs 4 shared rows, on which neither column is constant.
+
+    Strongest pairs
+        score  shared  column   with
+       1.0000       4  celsius  fahrenheit
+      -0.9893       4  celsius  heating
+
+    Heat map
+         1
+      1  \\██   ·  fahrenheit
+      2 ██ \\-█ ·  celsius
+      3   -█ \\ ·  heating
+      4  · · · \\  wind
+      · weak  ░░ 0.3+  ▒▒ 0.5+  ▓▓ 0.7+  ██ 0.9+  blank: no score
+      A minus marks a negative score, and \\ is a column with itself.
+
+    Drop 1 column, at a strength of 0.9 or more
+       score  shared  column   follows
+      1.0000       4  celsius  fahrenheit
+
+    Keep 4 columns
+      values  column      note
+           4  fahrenheit  stands for 1 other
+           4  heating
+           5  wind
+           5  year        no score: constant
+
+    Not numeric: 1 column
+      column  because
+      town    row 1 has "Ayr, UK"
+
+    """
+
+  with_tool(() => {
+    expect run_command("weather.csv --min-shared 4 --top 2 --drop celsius")
+      == CommandResult { stdout: expected }
+  })
+}
+
+const between = """
+  middle,north,south
+  4,3,1
+  4,1,3
+  6,2,4
+  10,7,3
+  10,4,6
+  12,5,7
+  16,10,6
+  17,8,9
+  17,6,10
+  21,12,9
+  22,9,12
+  24,11,13
+  """
+
+test "a named column's followers are judged without it" with scenarios {
+  expected = """
+    column,verdict,follows,shared,score
+    middle,drop,south,12,0.935700484
+    north,keep,,,
+    south,keep,,,
+
+    """
+
+  with_tool(() => {
+    expect run_command("--drop middle --print columns", between)
+      == CommandResult { stdout: expected }
+  })
+}
+
+test "a named column follows its strongest match, even one that's to its right" with scenarios {
+  input = """
+    north,middle,south
+    3,4,1
+    1,4,3
+    2,6,4
+    7,10,3
+    4,10,6
+    5,12,7
+    10,16,6
+    8,17,9
+    6,17,10
+    12,21,9
+    9,22,12
+    11,24,13
+    """
+
+  expected = """
+    column,verdict,follows,shared,score
+    north,keep,,,
+    middle,drop,south,12,0.935700484
+    south,keep,,,
+
+    """
+
+  with_tool(() => {
+    expect run_command("--drop middle --print columns", input) == CommandResult { stdout: expected }
+  })
+}
+
+test "a name may have a comma or a position, and be given twice" with scenarios {
+  input = """
+    "cost, net",price,price,stock
+    12,24,36,5
+    15,31,44,9
+    11,22,31,2
+    19,39,57,7
+    23,46,,1
+    17,35,49,8
+    29,58,87,3
+    25,51,74,9
+    21,42,61,4
+    31,63,93,2
+    27,54,80,8
+    35,71,103,6
+    """
+
+  expected = """
+    column,verdict,follows,shared,score
+    "cost, net",drop,price#3,11,0.999315788
+    price#2,drop,price#3,11,0.998792365
+    price#3,keep,,,
+    stock,keep,,,
+
+    """
+
+  with_tool(() => {
+    expect run_command(
+      "--drop 'price#2' --drop 'cost, net' --drop 'price#2' --print columns",
+      input,
+    ) == CommandResult { stdout: expected }
+  })
+}
+
+test "a named column is dropped by the chosen method's score" with scenarios {
+  input = """
+    income,band,age
+    1,12,40
+    2,11,25
+    4,10,61
+    8,9,33
+    16,8,52
+    32,7,29
+    64,6,47
+    128,5,58
+    256,4,22
+    512,3,36
+    1024,2,64
+    2048,1,31
+    """
+
+  expected = """
+    column,verdict,follows,shared,score
+    income,drop,band,12,-1.000000000
+    band,keep,,,
+    age,keep,,,
+
+    """
+
+  with_tool(() => {
+    expect run_command("--method spearman --drop income --print columns", input)
+      == CommandResult { stdout: expected }
+  })
+}
+
+test "a named column is still scored" with scenarios {
+  expected = """
+    column,with,shared,score
+    middle,north,12,0.907423579
+    middle,south,12,0.935700484
+    north,south,12,0.704287376
+
+    """
+
+  with_tool(() => {
+    expect run_command("--drop middle --print pairs", between) == CommandResult { stdout: expected }
+  })
+}
+
+fn refused(reasons: [Str]) -> CommandResult {
+  CommandResult {
+    exit_code: 2,
+    stderr: reasons.map(reason => "comove: can't drop {reason}\n").join(""),
+  }
+}
+
+const unknown = "no column has that name"
+const no_leader = "it doesn't closely follow any column that's kept"
+
+test "a name has to be a numeric column's, whatever is printed" with scenarios {
+  command = "weather.csv --min-shared 4 {each("", "--print columns", "--print pairs")}"
+  with_tool(() => {
+    for name in ["Celsius", "cel", "celsius,wind", "celsius#2", " celsius", ""] {
+      expect run_command("{command} --drop '{name}'") == refused(["\"{name}\": {unknown}"])
+    }
+
+    expect run_command("{command} --drop celsius --drop town")
+      == refused(["\"town\": it isn't numeric"])
+  })
+}
+
+test "a column that nothing can stand for isn't dropped, whatever is printed" with scenarios {
+  command = "weather.csv --method {each(Method.all).name} --print {each(Output.all).name}"
+  with_tool(() => {
+    for (name, options) in [
+      ("wind", "--min-shared 4"),                    // It's too weak.
+      ("year", "--min-shared 4 --threshold 0"),      // It's constant.
+      ("celsius", "--min-shared 6"),                 // It shares too few rows.
+      ("celsius", "--min-shared 4 --coverage 81"),   // Too little of it is covered.
+      ("heating", "--min-shared 4 --drop celsius"),  // Its only match is named too.
+    ] {
+      expect run_command("{command} {options} --drop {name}")
+        == refused(["\"{name}\": {no_leader}"])
+    }
+  })
+}
+
+test "a named column can't follow one that's dropped itself" with scenarios {
+  with_tool(() => {
+    // Only middle is close to south, and it's dropped in favor of north.
+    input = "north,middle,south\n1,2,1\n1,0,-1\n-1,0,1\n-1,-2,-1\n"
+    expect run_command("--min-shared 4 --threshold 0.7 --drop south", input)
+      == refused(["\"south\": {no_leader}"])
+  })
+}
+
+test "each name at fault is given once, whatever their order" with scenarios {
+  with_tool(() => {
+    expect run_command(
+      "weather.csv {each("--drop x --drop town", "--drop town --drop x --drop town")}"
+    ) == refused(["\"town\": it isn't numeric", "\"x\": {unknown}"])
+    expect run_command(
+      "weather.csv {each("--drop wind --drop year", "--drop year --drop wind --drop year")}"
+    ) == refused(["\"wind\": {no_leader}", "\"year\": {no_leader}"])
+  })
+}
+
+test "an empty, damaged or changing table is refused ahead of a wrong name" with scenarios {
+  with_tool(() => {
+    for input in ["", "a,b\n1,2\n\"3,4\n"] {
+      expect run_command("--drop z", input) == run_command("", input)
+    }
+
+    write_file("t.csv", "x,y\n1,1\n2,2\n")
+    expect run_while(6, () => write_file("t.csv", "x,y\n1,2\n2,1\n"), "--drop z")
+      == refused_as_changed
+  })
+}
+
+test "a name may start with a dash, or be only a position" with scenarios {
+  with_tool(() => {
+    expect run_command(
+      "--min-shared 2 --print columns --drop -log_p --drop '#2'",
+      input: "-log_p,,p\n1,1,2\n2,2,1\n",
+    ).stdout.lines()[1..]
+      == ["-log_p,drop,p,2,-1.000000000", "#2,drop,p,2,-1.000000000", "p,keep,,,"]
+  })
+}
+
+test "the help lists --drop" with scenarios {
+  with_tool(() => { expect run_command("--help").stdout.contains("--drop NAME") })
 }
