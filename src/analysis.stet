@@ -68,7 +68,7 @@ pub fn Analysis.new(
   var refusals = List<Refusal>()
   for at, column in dataset.columns {
     if named.has(at) and verdicts[at] is :keep {
-      refusals.push(Refusal { name: column.name, problem: :no_leader })
+      refusals.push(Refusal { name: naming.as_shown(column.name), problem: :no_leader })
     }
   }
 

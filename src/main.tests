@@ -1006,6 +1006,40 @@ test "a name may start with a dash, or be only a position" with scenarios {
   })
 }
 
+test "a name can be given as the report shows it, or as the table has it" with scenarios {
+  (heading, name) = each(
+    ("net\ncost", "net\u{fffd}cost"),
+    ("net\ncost", "net\ncost"),
+    ("a\u{1b}[1m", "a\u{fffd}[1m"),
+    ("cost\u{200f}", "cost"),          // The tables leave a direction mark out,
+    ("cost\u{200f}", "cost\u{fffd}"),  // and the map replaces it.
+  )
+
+  input = "\"{heading}\",b\n1,1\n2,2\n"
+  with_tool(() => {
+    expect name == heading or run_command("--min-shared 2", input).stdout.words().has(name)
+    printed = run_command("--min-shared 2 --print columns --drop '{name}'", input).stdout
+    expect csv.rows(printed, ',')[1] == [heading, "drop", "b", "2", "1.000000000"]
+  })
+}
+
+test "a name that's shown for several columns means only one that has exactly it" with scenarios {
+  with_tool(() => {
+    command = "--min-shared 2 --print columns --drop a\u{fffd}b"
+    expect run_command(command, input: "a\u{1}b,a\u{2}b\n1,1\n2,2\n")
+      == refused(["\"a\u{fffd}b\": several columns are shown with that name"])
+    printed = run_command(command, input: "a\u{fffd}b,a\u{2}b\n1,1\n2,2\n").stdout
+    expect csv.rows(printed, ',').map(row => row[1]) == ["verdict", "drop", "keep"]
+  })
+}
+
+test "a refusal can't send a table's escapes to the terminal" with scenarios {
+  with_tool(() => {
+    printed = run_command("--drop a\u{fffd}", input: "a\u{1b},b\n1,1\n")
+    expect printed == refused(["\"a\u{fffd}\": {no_leader}"])
+  })
+}
+
 test "the help lists --drop" with scenarios {
   with_tool(() => { expect run_command("--help").stdout.contains("--drop NAME") })
 }
