@@ -30,11 +30,15 @@ def make_table(width, rows, families):
     signals = [[int(rng.gauss(0, 1000)) for _ in range(rows)] for _ in range(families)]
     table = {f"c{at}": make_column(rng.choice(signals)) for at in range(width - 1)}
     table["constant"] = [7] * rows
-    with open("table.csv", "w", newline="") as file:
+    save("table.csv", table)
+    return table
+
+
+def save(path, table):
+    with open(path, "w", newline="") as file:
         writer = csv.writer(file)
         writer.writerow(table)
         writer.writerows(zip(*table.values()))
-    return table
 
 
 def pearson(xs, ys):
@@ -80,9 +84,47 @@ def check_pair(method, table, first, second, shared, score):
     assert score == "" or abs(float(score) - correlation) <= TOLERANCE, case
 
 
-def run(method, output):
-    command = [os.environ["PROGRAM"], "table.csv", "--method", method.__name__, "--print", output]
-    return subprocess.check_output(command, encoding="utf-8").splitlines()
+def command(method, output, named=(), path="table.csv"):
+    drops = [word for name in named for word in ("--drop", name)]
+    return [os.environ["PROGRAM"], path, "--method", method.__name__, "--print", output, *drops]
+
+
+def run(*args, **options):
+    return subprocess.check_output(command(*args, **options), encoding="utf-8").splitlines()
+
+
+def check_naming(method, table, pairs, named):
+    """Checks --drop against the table without those columns, with fewer each time it's refused."""
+    counts = {name: len(cells) - cells.count(None) for name, cells in table.items()}
+    matches = {name: {} for name in table}
+    for first, second, shared, score in csv.reader(pairs):
+        if score and abs(float(score)) >= 0.9:
+            matches[first][second] = matches[second][first] = [shared, score]
+
+    while True:
+        save("others.csv", {name: cells for name, cells in table.items() if name not in named})
+        rows = csv.reader(run(method, "columns", path="others.csv")[1:])
+        expected = {row[0]: row for row in rows}
+        kept = [name for name, row in expected.items() if row[1] == "keep"]
+        kept.sort(key=counts.get, reverse=True)
+        for name in named:
+            match = matches[name]
+            close = [k for k in kept if k in match and 2 * int(match[k][0]) >= counts[name]]
+            if close:
+                leader = max(close, key=lambda k: abs(float(match[k][1])))
+                expected[name] = [name, "drop", leader, *match[leader]]
+
+        at_fault = named - expected.keys()
+        if not at_fault:
+            break
+        refused = subprocess.run(command(method, "columns", named), capture_output=True, text=True)
+        assert (refused.returncode, refused.stdout) == (2, "")
+        assert {line.split('"')[1] for line in refused.stderr.splitlines()} == at_fault
+        named = named - at_fault
+
+    assert named
+    assert list(csv.reader(run(method, "columns", named)[1:])) == [expected[name] for name in table]
+    assert run(method, "pairs", named)[1:] == pairs
 
 
 def check(method, width, rows, families, sampled_pairs):
@@ -105,6 +147,9 @@ def check(method, width, rows, families, sampled_pairs):
     report = run(method, "report")
     assert report[0].startswith(f"{rows:,} rows, {width:,} numeric columns")
     assert "Heat map" in report and f"Keep {len(kept):,} columns" in report
+
+    leaders = {row[2] for row in verdicts if row[1] == "drop"}
+    check_naming(method, table, pairs, leaders | {"constant"})
 
 
 wide_rows = int(sys.argv[1]) if len(sys.argv) > 1 else 1000
