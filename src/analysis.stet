@@ -38,6 +38,11 @@ pub type Analysis {
     }
   }
 
+  // A named column is always dropped, and no column is dropped in its favor.
+  claim every at, verdict in @verdicts {
+    if verdict is :drop(leader) { not @named.has(leader.column) } else { not @named.has(at) }
+  }
+
   // A pair that shares too few rows, or has a constant column, has no score.
   claim @scores.size == @dataset.columns.size
   claim every a, x in @dataset.columns {
@@ -61,7 +66,20 @@ pub fn Analysis.new(
       and result.closeness == closeness
       and identical(result.named, old named)
       and identical(result.scores, method.all_pairs(result.dataset.columns, min_shared))
+      and result.verdicts
+        == selection.select(result.dataset.columns, result.scores, closeness, result.named)
   }
+
+  // It fails just if a named column follows none of those that are kept.
+  claim fails
+    == any at, verdict in selection.select(
+      (old dataset).columns,
+      method.all_pairs((old dataset).columns, min_shared),
+      closeness,
+      old named,
+    ) {
+      (old named).has(at) and verdict is :keep
+    }
 
   scores = method.all_pairs(dataset.columns, min_shared)
   verdicts = selection.select(dataset.columns, scores, closeness, named)
