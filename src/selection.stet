@@ -1,4 +1,6 @@
 // Chooses which columns to keep.
+part proofs/selection
+
 import ./column { Column, rows_in_both, shared_rows }
 import ./matrix { Matrix }
 import ./score { Score }
@@ -53,6 +55,17 @@ pub fn select(
     }
   }
 
+  // Of equally strong matches, it's the one that was considered first.
+  claim every at, verdict in result {
+    if verdict is :drop(leader) {
+      every other in 0..result.size {
+        if result[other] is :keep and is_preferred(columns, named, other, leader.column) {
+          not is_tied(columns, scores, closeness, at, other, leader)
+        }
+      }
+    }
+  }
+
   order = in_preferred_order(columns, named)
   var verdicts = List.filled(columns.size, Verdict.keep), kept = List<Size>()
   for turn, at in order {
@@ -88,6 +101,20 @@ pub fn select(
         is_preferred(columns, named, leader.column, order[j]) and every i in 0..j {
           if verdicts[order[i]] is :keep and not named.has(order[i]) {
             not is_stronger(columns, scores, closeness, order[j], order[i], leader)
+          }
+        }
+      }
+    }
+
+    invariant every j in 0..kept.size {
+      every i in 0..j { is_preferred(columns, named, kept[i], kept[j]) }
+    }
+
+    invariant every j in 0..turn {
+      if verdicts[order[j]] is :drop(leader) {
+        every i in 0..j {
+          if verdicts[order[i]] is :keep and is_preferred(columns, named, order[i], leader.column) {
+            not is_tied(columns, scores, closeness, order[j], order[i], leader)
           }
         }
       }
@@ -170,6 +197,20 @@ spec fn is_stronger(
     and score.abs() > leader.score.abs()
 }
 
+// Whether `other` is just as good a match for the column at `at` as its leader is.
+spec fn is_tied(
+  columns: [Column],
+  scores: Matrix,
+  closeness: Closeness,
+  at: Size,
+  other: Size,
+  leader: Leader,
+) -> Bool {
+  is_close(columns, scores, closeness, at, other)
+    and scores.score(at, other) is some(score)
+    and score.abs() == leader.score.abs()
+}
+
 // Whether the leader was considered before the column at `at`, and no kept column that also was is
 // a better match.
 pub spec fn is_strongest(
@@ -203,6 +244,13 @@ fn best_leader(
   claim if result is some(leader) {
     every other in kept {
       not is_stronger(columns, scores, closeness, at, other, leader)
+    }
+  }
+
+  claim if result is some(leader) {
+    any j, chosen in kept {
+      chosen == leader.column
+        and every i in 0..j { not is_tied(columns, scores, closeness, at, kept[i], leader) }
     }
   }
 
