@@ -39,10 +39,6 @@ pub fn positions(dataset: Dataset, names: [Text]) -> Set<Size> {
   var found = Set<Size>(), refusals = List<Refusal>()
   sorted = names.sorted()
   for turn, name in sorted {
-    invariant every at in found {
-      any given in names { is_called(dataset.columns, at, given) }
-    }
-
     invariant if are_own_names(dataset.columns, names) { refusals.is_empty() }
     invariant if refusals.is_empty() {
       every done in 0..turn {

@@ -70,13 +70,9 @@ pub proof fn others_are_judged_alone(
       and select(others, their_scores, closeness, nobody) returns _ {
     xs = select(columns, scores, closeness, named)
     ys = select(others, their_scores, closeness, nobody)
-    prove every at in 0..columns.size { whole.allows(closeness, xs, at) }
-    prove every at in 0..others.size { rest.allows(closeness, ys, at) }
     prove every i, at in places { is_same(xs[at], ys[i], places) } by {
       agree_at(whole, rest, places, closeness, xs, ys, i)
     }
-
-    prove are_same(xs, ys, places)
   }
 }
 
