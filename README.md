@@ -52,6 +52,7 @@ Columns are considered fullest first, and then from left to right. Each is kept 
 | `--min-shared N` | 10 | Score a pair only if it shares N rows. |
 | `--threshold X` | 0.9 | Drop a column whose score with a kept one is this strong, |
 | `--coverage N` | 50 | if the kept one has values in N% of the rows where it does. |
+| `--drop NAME` | | Drop this column, in favor of a kept one that it closely follows. It may be given several times. |
 | `--top N` | 20 | List the N strongest pairs. |
 | `--map-size N` | 32 | Draw the map in at most N lines. With more columns than that, neighbors share a line. 0 leaves it out. |
 | `--print WHAT` | `report` | `pairs` prints every pair as CSV, to nine places, and `columns` prints every column's verdict. |
@@ -64,6 +65,25 @@ A file has changed if its size or modification time at the end of the reading is
 - A change that a network disk hasn't reported yet.
 - A half-written file whose writer is idle for the whole reading.
 - Any change to a file that comes through a pipe, as in `cat FILE | comove`.
+
+## Naming columns to drop
+If you can't use a column that's kept, name it with `--drop`. It's considered after all of the others, so they're judged as if it weren't in the table. It's still scored, and is listed with the kept column that takes its place.
+
+    tmp/comove weather.csv --min-shared 4 --drop celsius --print columns
+
+```text
+column,verdict,follows,shared,score
+celsius,drop,fahrenheit,4,1.000000000
+fahrenheit,keep,,,
+heating,keep,,,
+wind,keep,,,
+year,keep,,,
+town,not numeric,,,
+```
+
+Give one whole name each time, exactly as the report shows it, as in `--drop 'cost, net' --drop 'price#7'`.
+
+It's a wrong option, whatever is being printed, if the name isn't a numeric column's, or if no kept column meets the threshold and the coverage with it. So `--drop wind` is refused here, since nothing could take its place.
 
 ## Choosing a method
 - **`pearson`** measures how near the values are to a straight line. It's much the quickest, and suits a table with no far-out rows or skewed columns. One row of totals can make unrelated columns look alike, and incomes may score only 0.55 with their own logarithms.
@@ -123,6 +143,8 @@ Ranks take longer, most of all for columns that have both gaps and many distinct
 - **A rank score comes from exactly the plain sums** of the ranks' squares and products, with no overflow. Those ranks depend only on the order of the two columns' values in the rows that they share, and only equal values tie. A pair with enough shared rows, and no column whose least and greatest values are equal, gets a rank score just if both columns vary on those rows. The last step, which divides the sums in floats and rounds, is only tested.
 - **The score for `both` is the weaker of the other two,** or 0 if their signs differ or either is 0. So it's never stronger than either, and never has the opposite sign.
 - **Every dropped column names a kept one,** with which it meets the threshold and the coverage. That's its strongest such match among the kept columns that were considered before it, and no kept column has such a match. These hold under every method, by that method's scores.
+- **A named column is dropped, and stands for no other.** Once its name is found, the run is refused just if it closely follows none of the kept columns that aren't named. Each name that's accepted finds a column that's called that, no other column is taken, and a numeric column's own name is always accepted. Choosing among columns that are shown alike is only tested.
+- **Naming a column changes no score and no shared row count.** The other columns get just the verdicts that they'd get without it in the table, given the same scores with each other. That taking it out leaves those scores alone is only tested.
 - **Each of the header's columns is kept, dropped or named as not numeric,** and only once. Reading the header is only tested.
 - **Every row is read once, wherever the pieces are cut,** as long as the file doesn't change meanwhile. Refusing one that does is only tested. Each piece that's used has just the rows that a plain scan finds there, and each numeric column ends up with as many cells as the table has rows. That each cell has the right number is only tested.
 - **The 16-bit sums don't overflow,** and nor does the count of shared rows. A number's digits don't wrap as they're gathered, unless the cell is then marked to be read another way. Offsets and counts within a cell also use wrapping arithmetic, and are only tested.
@@ -142,4 +164,4 @@ Ranks take longer, most of all for columns that have both gaps and many distinct
 - The vectors read each cell as a plain reader does.
 - Ordering and drawing the map.
 
-`stet prove --list-claims` lists the claims, and the longer proofs are in src/proofs/. test/large.py checks the built program on 2,000 columns, and `PROGRAM=tmp/comove slow/full_size.sh` does so with 10,000 rows. test/tall.py checks ranks on 3.3 million rows, test/damage.py damages a large file around its cuts, and test/changing.py changes one while it's read. They all need Python.
+`stet prove --list-claims` lists the claims, and the longer proofs are in src/proofs/. test/large.py checks the built program on 2,000 columns, with and without `--drop`, and `PROGRAM=tmp/comove slow/full_size.sh` does so with 10,000 rows. test/tall.py checks ranks on 3.3 million rows, test/damage.py damages a large file around its cuts, and test/changing.py changes one while it's read. They all need Python.
