@@ -28,3 +28,35 @@ Each of these was tried, and is left as it was. NOTES.md asks the first two.
 - 12,000 short inputs of odd bytes, the ends of each option's range, and five minutes of generated tests.
 - Pipes, links, a folder, a full disk, closed streams, the program's own output, and a file that's cut short, added to or renamed over while it's read.
 - Cells of 200 MB, 200 million empty lines, and 20,000 columns.
+
+## 2027-01-07: independent review, after `--method` and `--drop`
+### Bugs
+**1. The guess at the separator still cuts numbers in half, if they have a thousands mark or an exponent and the names hold commas.** It scores the halves, and proposes dropping a column that the table doesn't have, with exit code 0 and no warning.
+
+Run `comove --min-shared 3 --print columns` on each of these. `/` ends a line, and `→` is a tab.
+
+| Input | What it did |
+|-|-|
+| `Sales, EUR;Cost, EUR / 1.000,90;1.100,10 / 2.000,50;2.200,50 / 3.000,10;3.300,90` | `EUR,drop,Sales,3,1.000000000` |
+| `Sales, EUR→Cost, EUR / 1,000.90→1,100.10 / 2,000.50→2,200.50 / 3,000.10→3,300.90` | the same |
+| `Mass, g;Error, g / 1,5E-03;2,1E-04 / 2,5E-03;3,4E-04 / 3,5E-03;4,9E-04` | `g,drop,Mass,3,0.989743319` |
+
+The right answer for each is two columns that aren't numeric, since NOTES.md says that a number with a comma in it counts as text. That's what the first gets with `--separator semicolon`, or with `1000,90` in place of `1.000,90` and so on. README.md does warn that a table may need `--separator`, but these are ordinary spreadsheet exports, and nobody would read `90;1.100` as a cell. With the default options, 12 such rows in which the cost is 1.1 times the sales gave "Umsatz" a score of -0.19 with "EUR".
+
+**2. One far-out row can make a mostly empty table take nearly five times as long** (minor: it's 2 s). NOTES.md allows about three times, at 2,000 columns by 50,000 rows. The input is that size, and each cell is empty 98% of the time, or else a random digit from 1 to 5. The best of seven runs took 0.38 s. With a last row of `1e15` in every column it took 1.87 s, and with a row of the true totals, 1.18 s.
+
+### For the owner to decide
+The first two are gaps that README.md or NOTES.md names.
+1. **A file that changes unnoticed still gets a score that was never true,** with exit code 0. A pair that scored 1 before an overwrite and -1 after got 0.06 through `cat FILE | comove`. A file that was cut inside its last cell (`4,40` for `4,4000`) scored -0.19, not 1.
+2. **Columns with several far-out cells are slow.** 2,000 columns by 50,000 rows took 22 s, not 1 s, with ten rows in which half the columns have -9999 and the rest are empty.
+3. **Tables with no far-out cell can be just as slow,** which neither page says. At that size it took 21 s when half the columns were rising meter readings and the rest had only the last 1,000 rows. It took 8 s when half were 0 in just the rows where the others had values.
+4. **`-nan`, which C's printf writes, counts as text,** so one such cell has its whole column left out. The report does say so.
+
+### Tried, with nothing found
+- Ten million pairs from 7,769 generated tables, by all three methods, against exact arithmetic. They had up to two far-out cells in a column, from 1e-300 to the largest float, and tied, subnormal, nearly constant and sparse columns. Every count was exact, and no score was off by more than 0.0000000006.
+- On those tables, the verdicts and refusals of `--drop` against a model, and against the table without the named columns.
+- Samples of pairs from tables of up to 4,500 columns or 300,000 rows, with CSV inside quoted cells. Taking other columns out changed no score in its ninth place.
+- 47 odd names, each given to `--drop` as the report shows it: dashes, quotes, control characters, direction marks, bytes that aren't UTF-8, and 5,000 letters. Only `a`, a space and a direction mark was refused as `a`, its space being unseen.
+- Decimals of 1 to 23 digits, against the same floats written with an exponent.
+- A file that's added to, cut short, overwritten, renamed over or removed while it's read, by name, by a link and as standard input. Also partly read input, a repeated header, a full disk, and the program's own output.
+- The mixed table of 2,000 columns by 50,000 rows: 1 s by `pearson`, 39 s by `both`, and 3 s with every pair listed and a map of 2,000 lines.
