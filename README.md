@@ -136,19 +136,20 @@ Ranks take longer, most of all for columns that have both gaps and many distinct
 | 7 columns by five million rows | 1.2 s | 1.3 s | 880 MB |
 
 ## What's proved and what's tested
-**Proved,** for runs that finish. Passing the options in, and printing the answers, are only tested.
-- **Shared row counts are exact.** Each is the number of rows in which both columns have a value, and storing a column never loses a value or fills a gap. Telling a number from a missing cell in the text is only tested.
-- **A pair gets no score if it shares too few rows,** or if a column's least and greatest values are equal. Finding those two values is only tested, and so is noticing, for Pearson's, a column that's constant on just the shared rows.
-- **A pair's score is the one that was worked out for those two columns,** and is the same either way around. For Pearson's, that the sums behind it are the right ones is only tested, and so is taking an outlier out and adding it back.
-- **A rank score comes from exactly the plain sums** of the ranks' squares and products, with no overflow. Those ranks depend only on the order of the two columns' values in the rows that they share, and only equal values tie. A pair with enough shared rows, and no column whose least and greatest values are equal, gets a rank score just if both columns vary on those rows. The last step, which divides the sums in floats and rounds, is only tested.
+**Proved,** for runs that finish. The rules about scores and verdicts are proved of the columns as they were read. These steps before and after them are only tested: reading the options and the header, telling which columns are numeric, giving each cell its right number or gap, and printing the answers.
+- **Shared row counts are exact.** Each is the number of rows in which both columns have a value.
+- **A pair gets no score if it shares too few rows,** or if either column is constant, which means that its least and greatest values are equal. Finding those two values is only tested. For Pearson's, so is noticing a column that's constant on just the shared rows.
+- **Scores aren't mixed up between pairs,** and a pair's score is the same either way around. That a Pearson's score is the right number is only tested, with or without outliers.
+- **A rank score comes from exact sums of the right ranks,** with no overflow. The ranks depend only on the order of the values in the rows that the pair shares, and only equal values tie. Unless the rule above denies it a score, a pair gets one if, and only if, both columns vary on those rows. The last step, which divides the sums and rounds, is only tested.
 - **The score for `both` is the weaker of the other two,** or 0 if their signs differ or either is 0. So it's never stronger than either, and never has the opposite sign.
-- **Every dropped column names a kept one,** with which it meets the threshold and the coverage. That's its strongest such match among the kept columns that were considered before it, and no kept column has such a match. These hold under every method, by that method's scores.
-- **A named column is dropped, and stands for no other.** Once its name is found, the run is refused just if it closely follows none of the kept columns that aren't named. Each name that's accepted finds a column that's called that, no other column is taken, and a numeric column's own name is always accepted. Choosing among columns that are shown alike is only tested.
-- **Naming a column changes no score and no shared row count.** The other columns get just the verdicts that they'd get without it in the table, given the same scores with each other. That taking it out leaves those scores alone is only tested.
-- **Each of the header's columns is kept, dropped or named as not numeric,** and only once. Reading the header is only tested.
-- **Every row is read once, wherever the pieces are cut,** as long as the file doesn't change meanwhile. Refusing one that does is only tested. Each piece that's used has just the rows that a plain scan finds there, and each numeric column ends up with as many cells as the table has rows. That each cell has the right number is only tested.
-- **The 16-bit sums don't overflow,** and nor does the count of shared rows. A number's digits don't wrap as they're gathered, unless the cell is then marked to be read another way. Offsets and counts within a cell also use wrapping arithmetic, and are only tested.
-- Each of the strongest pairs comes with its own score and shared row count. That they're the strongest is only tested.
+- **Every dropped column names a kept one,** with which it meets the threshold and the coverage. That's its strongest such match among the kept columns that were considered before it. A column is kept only if it has no such match. These hold under every method, by that method's scores.
+- **A column that `--drop` names is dropped, and stands for no other.** Once the names are found, the run is refused if, and only if, a named column closely follows none of the kept ones.
+- **`--drop` accepts any numeric column's exact name, and takes no column that wasn't named.** Matching a name whose odd characters the report replaces or leaves out is only tested, and so is choosing among columns that are shown alike.
+- **Naming a column changes no score and no shared row count.** The other columns get the verdicts that they'd get if it weren't in the table, provided that their scores with each other would be the same. That they would is only tested.
+- **Each of the header's columns is kept, dropped or named as not numeric,** and only once.
+- **The number of rows is exact,** however the file is cut up among the cores, and each numeric column has that many cells. That each cell comes from the right row is only tested. The proof assumes that the file doesn't change meanwhile, and refusing one that does is only tested.
+- **The 16-bit sums don't overflow,** and nor does the count of shared rows. A number with too many digits is read another way, and doesn't wrap around. That the offsets and counts within a cell don't wrap is only tested.
+- **Each of the strongest pairs comes with its own score and shared row count.** That they're the strongest is only tested.
 
 **Checked on every run:** the 16-bit limbs that are made from floats are no larger than the proof about overflow needs. If one were, the program would stop.
 
