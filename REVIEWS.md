@@ -60,3 +60,45 @@ The first two are gaps that README.md or NOTES.md names.
 - Decimals of 1 to 23 digits, against the same floats written with an exponent.
 - A file that's added to, cut short, overwritten, renamed over or removed while it's read, by name, by a link and as standard input. Also partly read input, a repeated header, a full disk, and the program's own output.
 - The mixed table of 2,000 columns by 50,000 rows: 1 s by `pearson`, 39 s by `both`, and 3 s with every pair listed and a map of 2,000 lines.
+
+## 2027-01-07: a further review of the same program
+The last review's two bugs haven't been worked on, and aren't repeated here.
+
+### Bug
+**Past a certain number of rows, a plain table takes minutes where it took seconds, and eight times the memory.** These tables have no gaps and no far-out cells, and were run with the default options on four cores.
+
+| Each cell | Columns | Rows | Time | Memory |
+|-|-|-|-|-|
+| 0 or 1, at random | 60 | 23 million | 5.7 s | 1.6 GB |
+| | | 24 million | **212 s** | **12.1 GB** |
+| 1 to 5, at random | 30 | 46 million | 5.4 s | 1.6 GB |
+| | | 48 million | **136 s** | **13.1 GB** |
+| 0 or 1, at random | 20 | 23 million | 1.8 s | 0.5 GB |
+| | | 24 million | **23 s** | **4.4 GB** |
+
+This makes the second one, which is 2.9 GB:
+
+    python3 -c '
+    import random
+    random.seed(1)
+    rows = "".join(",".join(random.choices("01", k=60)) + "\n" for _ in range(100_000))
+    print(",".join(f"c{at}" for at in range(60)))
+    for _ in range(240): print(rows, end="")' > tall.csv
+
+With 4% more rows, it should take about 4% more time and memory. A log of clicks or ratings can be this long. README.md gives Pearson's no limit on rows, and its only example of pairs that are redone is columns with outliers. The strongest pair and its score were the same at both sizes.
+
+### For the owner to decide
+The first is the gap that README.md names in the guess at the separator.
+1. **Padding can win the guess, since an empty cell counts as a number.** `a,b / 0,0 / 1,1 / 2,4` and so on, with `;;;` or a tab at the end of each line, gives one text column called `a,b`, and keeps empty ones such as `#2`. The exit code is 0, but the report makes the mistake plain.
+2. **Ditto marks in a tab-separated table lose rows without warning.** `site→a→b / Ayr→1→1 / "→2→9 / "→3→3 / Uig→4→4`, with `--min-shared 3`, scores 1.0 on 3 rows. With `Ayr` for each mark, it's 0.11 on 4. That's right by CSV's rules, which make one cell of all that's between the marks, but many programs write tab-separated files with no quoting.
+3. **A change of units is one more way to be slow with no far-out cell.** 2,000 columns by 50,000 rows took about 20 s when half the columns were 1,000 times larger in the first half of the rows, and the other columns were empty there.
+
+### Tried, with nothing found
+- The whole report against a model, on 4,000 tables with four million pairs: the opening line, the strongest pairs, the verdicts, the notes on kept columns, and each cell and label of the heat map, with lines shared or not. The scores were checked against exact arithmetic. The tables used every method and separator, quoted numbers and mixed line endings, and about half ran with only AVX2.
+- The mixed table of 2,000 columns by 10,000 rows gives the same pairs with only AVX2, by each method, and the same report with `STET_CORES` at 1, 3, 16 and 64.
+- 600 tables of up to 60,000 rows whose columns change their size and decimal places partway down, around the limits of 1, 2 and 4 bytes, with rows of CSV inside quoted cells. The scores, the row of the first text and the line of the first damage were all right.
+- A file of 4.8 GB, by name, through a pipe and with its last line damaged. Mixed tables of 100 columns, with up to ten million rows, or 2.2 million by rank. Heavy-tailed amounts with gaps, at 2,000 columns by 50,000 rows, which took under 4 s.
+- Input from a terminal, a socket and a pipe that stalls for 70 s, pipes that don't block, and odd file names.
+- 54 odd spellings of a number or a gap, UTF-16, gzip, lines that end in CR, and names that clash with `a#1`.
+
+Two billion rows still haven't been tried.
