@@ -1043,3 +1043,54 @@ test "a refusal can't send a table's escapes to the terminal" with scenarios {
 test "the help lists --drop" with scenarios {
   with_tool(() => { expect run_command("--help").stdout.contains("--drop NAME") })
 }
+
+const sales_in_euros = """
+  Sales, EUR;Cost, EUR
+  1.000,90;1.100,10
+  2.000,50;2.200,50
+  3.000,10;3.300,90
+  """
+
+fn asks_to_choose(separators: Str) -> CommandResult {
+  CommandResult {
+    exit_code: 2,
+    stderr: "comove: several separators fit ({separators}), so choose one with --separator\n",
+  }
+}
+
+test "a table that several separators fit is refused, and they're named" with scenarios {
+  command = "--min-shared 3 --print {each(Output.all).name}"
+  with_tool(() => {
+    for (input, separators) in [
+      (sales_in_euros, "comma, semicolon"),
+      ("a,b;;;\n0,0;;;\n1,1;;;\n2,4;;;\n3,9;;;\n", "comma, semicolon"),
+      ("Sales, EUR\tCost, EUR\n1,000.90\t1,100.10\n2,000.50\t2,200.50\n", "comma, tab"),
+      ("a|b;c\td,e\n1|2;3\t4,5\n", "comma, tab, semicolon, bar"),
+      ("a|b;c\n1|2\n3;4\n\"5\n", "semicolon, bar"),  // It's damaged either way.
+    ] {
+      expect run_command(command, input) == asks_to_choose(separators)
+      expect run_command("{command} --drop z", input) == asks_to_choose(separators)
+    }
+  })
+}
+
+test "a table that several separators fit is read with the one that's chosen" with scenarios {
+  expected = """
+    column,verdict,follows,shared,score
+    "Sales, EUR",not numeric,,,
+    "Cost, EUR",not numeric,,,
+
+    """
+  with_tool(() => {
+    expect run_command("--min-shared 3 --print columns --separator semicolon", sales_in_euros)
+      == CommandResult { stdout: expected }
+  })
+}
+
+test "a separator that splits only the header doesn't fit" with scenarios {
+  input = "Height, cm;Weight, kg\n170;65\n180;80\n165;62\n175;70\n"
+  expected = "column,with,shared,score\n\"Height, cm\",\"Weight, kg\",4,0.965398698\n"
+  with_tool(() => {
+    expect run_command("--min-shared 3 --print pairs", input) == CommandResult { stdout: expected }
+  })
+}
