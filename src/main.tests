@@ -1,7 +1,9 @@
 // These tests run the real main on a simulated machine.
+import random
 import sim
 import tasks
 import server/scenarios { CommandResult, run_command, start_command, write_file }
+import ./plain_csv
 
 const weather = """
   town,celsius,fahrenheit,heating,wind,year
@@ -1092,5 +1094,46 @@ test "a separator that splits only the header doesn't fit" with scenarios {
   expected = "column,with,shared,score\n\"Height, cm\",\"Weight, kg\",4,0.965398698\n"
   with_tool(() => {
     expect run_command("--min-shared 3 --print pairs", input) == CommandResult { stdout: expected }
+  })
+}
+
+// Returns none if the row is damaged.
+fn cell_count(row: Str, separator: SeparatorName) -> Size? {
+  some(plain_csv.rows(row, separator.byte)[0].size) catch _ { none }
+}
+
+// The rows are of a few shapes, so that a separator may fit just one of them, early or late.
+test "a table is read unasked only if no other separator fits it" (seed: u32) with scenarios {
+  var rng = random.new(seed)
+  cells = ["7", "0.5", "1.000", "NA", "Ayr", "7", "0.5", "\"p,q;\nr\""]
+  with_tool(() => {
+    for _ in 0..10 {
+      shapes = List.filled_by(4, _ => {
+        var row = copy cells[rng.below(cells.size)]
+        for _ in 0..rng.below(5) {
+          row.push(SeparatorName.all[rng.below(4)].byte)
+          if rng.chance(0.8) { row.add(cells[rng.below(cells.size - 1)]) }
+        }
+
+        row
+      })
+
+      var rows = [copy shapes[0]] + List.filled([0, 3, 17, 18, 19][rng.below(5)], shapes[1])
+      for _ in 0..rng.below(3) { rows.push(shapes[rng.below(shapes.size)]) }
+      fitting = SeparatorName.all.filter(separator => {
+        width = cell_count(rows[0], separator) else return false
+        width > 1 and rows.first_items(20)[1..].any(row => cell_count(row, separator) == width)
+      })
+
+      input = ["", "\u{feff}", "\n"][rng.below(3)] + rows.join(["\n", "\r\n", "\n\n"][rng.below(3)])
+      printed = run_command("--min-shared 2", input)
+      if fitting.size > 1 {
+        expect printed == asks_to_choose(fitting.map(separator => "{separator.name}").join(", "))
+      } else if fitting is [only] {
+        expect printed == run_command("--min-shared 2 --separator {only.name}", input)
+      } else {
+        expect printed.exit_code != 2
+      }
+    }
   })
 }

@@ -6,7 +6,7 @@ type State = cell_start | bare | quoted | after_quote
 
 // Returns each row's cells, with the header first, or fails with the first damage. A row with the
 // wrong number of cells is damaged where it starts, and an unclosed quote where it opens.
-pub fn rows(text: Str) -> List<List<Text>> {
+pub fn rows(text: Str, separator: u8 = ',') -> List<List<Text>> {
   var found = List<List<Text>>(), row = List<Text>(), cell = List<u8>(), state = State.cell_start
   var line = 1, row_line = 1, cell_line = 1
   for at in 0..=text.size {
@@ -20,12 +20,12 @@ pub fn rows(text: Str) -> List<List<Text>> {
       state = :quoted
     } else if byte == '\r' {
       if text.get(at + 1) != '\n' { damage(line, :bare_cr) }
-    } else if byte is some(other) and other is not ',' | '\n' {
+    } else if byte is some(other) and other != separator and other != '\n' {
       if state is :after_quote { damage(line, :text_after_quote) }
       cell.push(other)
       state = :bare
     } else {
-      is_last = byte != ','
+      is_last = byte != separator
       is_blank = is_last and row.is_empty() and state is :cell_start
       if not is_blank { row.push(cell.trim().utf8_lossy()) }
       if not is_blank and found.first() is some(header) and is_last != (row.size == header.size) {
