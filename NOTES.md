@@ -18,10 +18,12 @@
 8. A rank score depends only on the order of the two columns' values in the rows that they share. Values tie only if they're read as the same number, and rows are never sampled. Rule 2's tolerance holds for it, and for the score of `both`.
 9. A column that `--drop` names is dropped and stands for no other, or else the run is refused and prints nothing on standard output. The other columns get just the verdicts that they'd get if the named ones weren't in the table.
 10. Naming a column changes no score and no shared row count.
+11. A table that several separators fit is never scored unless `--separator` chooses one.
 
 ## Other rules
 - Empty lines, a byte-order mark and spaces around a cell's contents are ignored. A line of spaces is a row, and a space outside a cell's quotes is damage. Bytes that aren't UTF-8 are shown as U+FFFD.
-- The separator is guessed from the first 20 rows. Of those that split the header, it's the one that finds the most numbers in rows as wide as the header. A tie goes to the one with the most such rows, and then the most columns. A first line that nothing splits is taken for a title if a later one is split, and the table is refused.
+- The first 20 rows, which decide whether a separator fits, include the header and leave out empty lines. A row that's damaged under a separator doesn't count for it, and a stray quote hides the rows after it. The refusal of a table that several fit comes after that of a changed file, and ahead of damage and of `--drop`'s names.
+- If no separator fits, the one that splits the header into the most cells is used. A first line that nothing splits is taken for a title if a later one is split, and the table is refused as damaged, however many would fit the lines below it.
 - A file is refused if its size or modification time changes between its opening and the end of its reading, even if it only grows. That comes before any report of damage. Renaming isn't a change.
 - Each cell is read to the nearest 64-bit float, so a column of consecutive 19-digit ids may be called constant.
 - `inf`, a number too large for a 64-bit float, and a number with a comma or a unit in it count as text.

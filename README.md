@@ -58,7 +58,11 @@ Columns are considered fullest first, and then from left to right. Each is kept 
 | `--print WHAT` | `report` | `pairs` prints every pair as CSV, to nine places, and `columns` prints every column's verdict. |
 | `--separator NAME` | a guess | `comma`, `tab`, `semicolon` or `bar`. |
 
-It exits with 1 for an empty or damaged table, and with 2 for a wrong option, a file that changes while it's read, or if it can't read or write.
+It exits with 1 for an empty or damaged table, and with 2 for a wrong option, a table that several separators fit, a file that changes while it's read, or if it can't read or write.
+
+A separator *fits* if it splits the header, and splits at least one other of the first 20 rows into as many cells. These tables need `--separator`:
+- One that several fit, such as `Sales, EUR;Cost, EUR` over `1.000,90;1.100,10`, or a table of commas whose lines all end in `;;;`. It's refused, and those that fit are named.
+- One that only a wrong separator fits, since that one is used without a word. A single column of `1,5` under `Height, m` is read as two.
 
 A file has changed if its size or modification time at the end of the reading isn't what it was at the opening, whether it's named or redirected to standard input. One that's only renamed, or has another renamed over it, is scored as it was when opened. These can go unnoticed:
 - A change that keeps both the size and the time. That can be one within a tick of the disk's clock after the last (a few milliseconds, or 2 s on FAT), one that puts the time back, a write through a memory mapping, or the rest of a single write that began before the opening.
@@ -161,7 +165,7 @@ Ranks take longer, most of all for columns that have both gaps and many distinct
 - Columns in the same or the opposite order score exactly 1 or -1 by rank.
 - The rank methods' time and memory, which `PROGRAM=tmp/comove slow/by_rank.py` checks at full size.
 - A damaged table is refused at its first damage. That's compared with a plain reader on every mix of up to five digits, commas, quotes and line endings, at every piece size, and on long random tables. Turning the damage's offset into a line number is proved.
-- The guess at the separator. It's compared with naming the separator, on sound and damaged tables whose names and cells hold the other separators. A table that can be read in two ways may still need `--separator`.
+- A table that several separators fit is refused, which is compared with a plain reader. The guess for any other is compared with naming the separator, on sound and damaged tables whose names and cells hold the other separators.
 - The vectors read each cell as a plain reader does.
 - Ordering and drawing the map.
 

@@ -48,7 +48,8 @@ pub data Skipped { name: Text, row: Size, cell: Text }
 pub data NoHeader {}
 
 // If there's no `separator`, it's guessed, and if there's no `piece_bytes`, it's chosen to suit the
-// rows. Damaged input fails with a `csv.ParseError`.
+// rows. The guess may fail with `separators.Ambiguous`, and damaged input fails with a
+// `csv.ParseError`.
 pub fn parse(source: Source, separator: Separator? = none, piece_bytes: Size? = none) -> Dataset {
   // Each of the header's columns is either numeric or named as not being so, and only once.
   claim if succeeds {

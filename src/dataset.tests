@@ -55,18 +55,22 @@ test "a sound table isn't refused for the commas in its names and its text" {
 }
 
 test "numbers with a decimal comma aren't cut in two and scored" {
-  dataset = parse_text("Height, m;Weight, kg\n1,7;65,5\n1,8;80,1\n2,1;71,9\n")
-  expect dataset.skipped.map(column => column.name) == ["Height, m", "Weight, kg"]
+  text = "Height, m;Weight, kg\n1,7;65,5\n1,8;80,1\n2,1;71,9\n"
+  expect parse_text(text) fails separators.Ambiguous { fitting: [';', ','] }
+  expect parse_text(text, ';').skipped.map(column => column.name) == ["Height, m", "Weight, kg"]
 }
 
 test "damage isn't hidden or moved by another separator" {
-  (text, line) = each(
-    ("x,Q1; agree,y\n0.12,a;b,71\n0.63,a;b,49\n1,0.98,a;b,74\n", 4),
-    ("tags,x,y\n7\na;b;c,5,0.41\na;b,70,0.86\n", 2),
-    ("Export\nx|y\n66|0.18\n38|0.39\n", 2),
-  )
+  (text, line) =
+    each(("tags,x,y\n7\na;b;c,5,0.41\na;b,70,0.86\n", 2), ("Export\nx|y\n66|0.18\n38|0.39\n", 2))
 
   expect refusal_of(text, none) == csv.ParseError { line, kind: :wrong_cell_count }
+}
+
+test "damage isn't hidden by another separator that fits" {
+  text = "x,Q1; agree,y\n0.12,a;b,71\n0.63,a;b,49\n1,0.98,a;b,74\n"
+  expect parse_text(text) fails separators.Ambiguous { fitting: [';', ','] }
+  expect refusal_of(text, ',') == csv.ParseError { line: 4, kind: :wrong_cell_count }
 }
 
 fn refusal_of(text: Str, separator: Separator?) -> csv.ParseError? {
@@ -91,7 +95,10 @@ fn line_of(cells: [Text], separator: Separator) -> Text {
 }
 
 // Each table has the two numeric columns that a score needs, and some rows that aren't damaged.
-test "a table is read or refused just as if its separator were named" (seed: u32, fault: Fault) {
+test "unless several fit, a table is read as if its separator were named" (
+  seed: u32,
+  fault: Fault,
+) {
   var rng = random.new(seed)
   separator: Separator = each(',', '\t', ';', '|')
   names = List.filled_by(1 + rng.below(2), _ => busy_names[rng.below(busy_names.size)])
@@ -112,6 +119,14 @@ test "a table is read or refused just as if its separator were named" (seed: u32
 
   text = ["", "\u{feff}", "\n"][rng.below(3)] + lines.join("")
   expect (refusal_of(text, separator) is none) == (fault is :sound)
+
+  // A stray quote makes one row of all the rest.
+  rows = if fault is :stray_quote { lines[..at] } else { lines[..] }
+  if ",\t;|".bytes.count(other => plain_csv.fits(other, rows)) > 1 {
+    expect parse_text(text) fails separators.Ambiguous { .. }
+    return
+  }
+
   expect refusal_of(text, none) == refusal_of(text, separator)
   if fault is :sound {
     expect names_in(text) == parse_text(text, separator).columns.map(column => column.name)

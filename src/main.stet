@@ -15,6 +15,7 @@ import ./naming { CannotDrop }
 import ./report
 import ./score
 import ./selection { Closeness, Percent }
+import ./separators { Ambiguous }
 import ./source { Changed }
 
 type Strength = F64 where 0.0 <= it <= 1.0, "must be from 0 to 1"
@@ -31,7 +32,7 @@ table SeparatorName | byte: csv.Separator {
 // Finds the columns of a CSV table that move together, and proposes which to drop.
 data Options {
   file: cli.FileOrDash?,       // a table with a header row (default: standard input)
-  separator: SeparatorName?,   // what's between cells, if the guess is wrong
+  separator: SeparatorName?,   // what's between cells, if several fit or the guess is wrong
   method: Method = :pearson,   // score by value, by rank, or by the weaker of the two
   min_shared: MinShared = 10,  // score a pair only if it shares N rows
   threshold: Strength = 0.9,   // drop a column whose score with a kept one is this strong
@@ -77,6 +78,12 @@ fn refuse(failure: CannotDrop) -> u8 {
   2
 }
 
+fn ask_for_separator(failure: Ambiguous) -> u8 {
+  fitting = SeparatorName.all.filter(separator => failure.fitting.has(separator.byte))
+  names = fitting.map(separator => "{separator.name}").join(", ")
+  stop(2, "several separators fit ({names}), so choose one with --separator")
+}
+
 fn main() -> u8 {
   cores.use_huge_pages()
   options = cli.read<Options>("comove") catch e { return cli.report(e) }
@@ -84,6 +91,7 @@ fn main() -> u8 {
     return match failure {
       NoHeader(_) => stop(1, "the table is empty")
       csv.ParseError(e) => stop(1, "{e}")
+      Ambiguous(e) => ask_for_separator(e)
       Changed(file) => stop(2, "\"{file.name}\": changed while it was read")
       CannotDrop(e) => refuse(e)
       io.Error(e) => stop(2, "{e}")

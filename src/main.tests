@@ -1097,11 +1097,6 @@ test "a separator that splits only the header doesn't fit" with scenarios {
   })
 }
 
-// Returns none if the row is damaged.
-fn cell_count(row: Str, separator: SeparatorName) -> Size? {
-  some(plain_csv.rows(row, separator.byte)[0].size) catch _ { none }
-}
-
 // The rows are of a few shapes, so that a separator may fit just one of them, early or late.
 test "a table is read unasked only if no other separator fits it" (seed: u32) with scenarios {
   var rng = random.new(seed)
@@ -1120,11 +1115,7 @@ test "a table is read unasked only if no other separator fits it" (seed: u32) wi
 
       var rows = [copy shapes[0]] + List.filled([0, 3, 17, 18, 19][rng.below(5)], shapes[1])
       for _ in 0..rng.below(3) { rows.push(shapes[rng.below(shapes.size)]) }
-      fitting = SeparatorName.all.filter(separator => {
-        width = cell_count(rows[0], separator) else return false
-        width > 1 and rows.first_items(20)[1..].any(row => cell_count(row, separator) == width)
-      })
-
+      fitting = SeparatorName.all.filter(separator => plain_csv.fits(separator.byte, rows))
       input = ["", "\u{feff}", "\n"][rng.below(3)] + rows.join(["\n", "\r\n", "\n\n"][rng.below(3)])
       printed = run_command("--min-shared 2", input)
       if fitting.size > 1 {

@@ -45,6 +45,17 @@ pub fn rows(text: Str, separator: u8 = ',') -> List<List<Text>> {
 
 fn damage(line: Size, kind: ErrorKind) -> never { fail ParseError { line, kind } }
 
+// Whether the separator splits the header, and another of the first 20 rows into as many cells.
+pub fn fits(separator: u8, row_texts: [Text]) -> Bool {
+  width = cell_count(row_texts[0], separator) else return false
+  width > 1 and row_texts.first_items(20)[1..].any(row => cell_count(row, separator) == width)
+}
+
+// Returns none if the row is damaged.
+fn cell_count(row: Str, separator: u8) -> Size? {
+  some(rows(row, separator)[0].size) catch _ { none }
+}
+
 expect rows("a,b\r\n\n\"1,\n\"\"\", 2\n,") == [["a", "b"], ["1,\n\"", "2"], ["", ""]]
 expect rows("a,b\n\n\"1\n\"\n") fails ParseError { line: 3, kind: :wrong_cell_count }
 expect rows("a,b\n\"1\n\",\"\n\n") fails ParseError { line: 3, kind: :unclosed_quote }

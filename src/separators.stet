@@ -1,7 +1,7 @@
 // Guesses what's between a table's cells, by reading its first rows with each separator in turn.
 //
-// The csv library's guess doesn't suit, since it allows for short rows and can't tell which reading
-// leaves the numbers whole.
+// The csv library's guess doesn't suit, since it allows for short rows and doesn't say when a table
+// can be read in several ways.
 import csv { Separator }
 import ./cells { Cursor, Damage }
 
@@ -17,8 +17,13 @@ data Fit { numbers: Int = 0, rows: Int = 0, width: Size }
 
 Fit is Ordered
 
-// `starts` has the offset in `text` of each row. A line that nothing splits may be a title, so the
-// guess goes by the lines below it. The table is then refused, and isn't taken for one column.
+// Each of these splits the header, and some other row into as many cells.
+pub data Ambiguous { fitting: List<Separator> }
+
+// `starts` has the offset in `text` of each row. Fails if several separators fit the table.
+//
+// A line that nothing splits may be a title, so the guess goes by the best fit to the lines below
+// it. The table is then refused as damaged, and isn't taken for one column.
 pub fn guess(text: [u8], starts: [Size]) -> Separator {
   sample = starts.first_items(sample_rows)
   for header in 0..sample.size {
@@ -26,6 +31,8 @@ pub fn guess(text: [u8], starts: [Size]) -> Separator {
       (separator, try fit_of(text, sample[header..], separator))
     })
 
+    fitting = fits.filter(((_, fit)) => fit.rows > 0).map(((separator, _)) => separator)
+    if header == 0 and fitting.size > 1 { fail Ambiguous { fitting } }
     if fits.max_by(((_, fit)) => fit) is some((separator, _)) { return separator }
   }
 
