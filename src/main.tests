@@ -1128,3 +1128,39 @@ test "a table is read unasked only if no other separator fits it" (seed: u32) wi
     }
   })
 }
+
+test "a ditto mark in a tab-separated table is damage, on its own line" with scenarios {
+  (options, input, line) = each(
+    ("", "site\ta\tb\nAyr\t1\t1\n\"\t2\t9\n\"\t3\t3\nUig\t4\t4\n", 3),
+    (
+      "--separator tab",
+      "a\tb\tsite\r\n1\t1\tAyr\r\n5\t2\tUig\r\n2\t9\t\"\r\n3\t3\t\"\r\n4\t4\tEly\r\n",
+      4,
+    ),
+    ("", "a\t\"\t\"\n1\t2\n", 1),
+    ("", "site\ta\tb\n\"Ayr\nquay\"\t1\t\"\nUig\t2\t\"\n", 3),
+
+    // Commas split this header into more cells, but it's still read with tabs.
+    ("", "a, b, c\td\n\n\"\t1\n\"\t2\n", 3),
+  )
+
+  stderr = "comove: an unquoted cell contains a quote, on line {line}"
+    + " (put the whole cell in quotes, and double any quote inside it)\n"
+  with_tool(() => {
+    expect run_command("--min-shared 3 --print pairs {options}", input)
+      == CommandResult { exit_code: 1, stderr }
+  })
+}
+
+test "other quotes aren't taken for ditto marks" with scenarios {
+  input = each(
+    "site\ta\tb\n\"Ayr\tnorth\nquay\"\t1\t1\n\"\"\"\"\t2\t9\n\"\"\t3\t3\n\"Uig\"\t4\t4\n",
+    "site\ta\tb\n\"Ayr\"\"\t\"\t1\t1\n\"\"\"\n\"\t2\t9\n\" \t\"\t3\t3\n\"\rUig\"\t4\t4\n",
+    "site,a,b\n\"\tAyr\",1,1\n\"\nEly\",2,9\n\",\",3,3\nUig,4,4\n",
+  )
+
+  with_tool(() => {
+    expect run_command("--min-shared 3 --print pairs", input)
+      == CommandResult { stdout: "column,with,shared,score\na,b,4,0.113796486\n" }
+  })
+}
