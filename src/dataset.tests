@@ -234,9 +234,10 @@ test "any damage is reported as the plain version finds it" (seed: u32, piece_by
 }
 
 // The cells here are never markers such as NA, so a cell is text unless it's empty or a number.
-fn expect_plain_table(text: Str, piece_bytes: Size) {
-  expected = plain_csv.rows(text) catch damage {
-    _ = parse_text(text, ',', piece_bytes) catch csv.ParseError(e) {
+fn expect_plain_table(with_commas: Str, separator: Separator, piece_bytes: Size) {
+  text = with_commas.replace(",", "{Char(separator)}")
+  expected = plain_csv.rows(text, separator) catch damage {
+    _ = parse_text(text, separator, piece_bytes) catch csv.ParseError(e) {
       expect e == damage
       return
     }
@@ -244,7 +245,7 @@ fn expect_plain_table(text: Str, piece_bytes: Size) {
     panic("damaged text was accepted")
   }
 
-  dataset = parse_text(text, ',', piece_bytes)
+  dataset = parse_text(text, separator, piece_bytes)
   expect dataset.rows == expected.size - 1
   for position, name in expected[0] {
     cells = expected[1..].map(row => row[position])
@@ -260,11 +261,12 @@ fn expect_plain_table(text: Str, piece_bytes: Size) {
 test "every short table is read or refused as the plain reader does, wherever it's cut" {
   set_time_limit(120s)
   (header, first) = (each("a\n", "a,b\n"), each(0..5))
+  separator: Separator = each(',', '\t')
   symbols = ["1", ",", "\"", "\n", "\r"]
   var bodies: List<Text> = [symbols[first]]
   for _ in 0..5 {
     for body in bodies {
-      for piece_bytes in 1..=body.size { expect_plain_table(header + body, piece_bytes) }
+      for piece_bytes in 1..=body.size { expect_plain_table(header + body, separator, piece_bytes) }
     }
 
     bodies = bodies.flat_map(body => symbols.map(symbol => body + symbol))
@@ -293,5 +295,25 @@ test "long tables are read or refused as the plain reader does" (seed: u32, piec
   }
 
   // The larger pieces have more than one block of rows.
-  expect_plain_table(text, (1 + Int(piece_bytes)) * [1, 50][rng.below(2)])
+  expect_plain_table(text, each(',', '\t'), (1 + Int(piece_bytes)) * [1, 50][rng.below(2)])
+}
+
+// The table is written with no quoting, so each line is a row.
+test "ditto marks never cost a tab-separated table a row" (seed: u32, piece_bytes: u8) {
+  var rng = random.new(seed)
+  (width, rows) = (2 + rng.below(3), 1 + rng.below(200))
+  cells = ["1", "-2.5", "", "Ayr, UK", "\"\"", "\"Uig\""]
+  var lines =
+    List.filled_by(1 + rows, _ => List.filled_by(width, _ => cells[rng.below(cells.size)]))
+  position = rng.below(width)
+  for _ in 0..rng.below(5) { lines[rng.below(lines.size)][position] = "\"" }
+
+  ending = each("\n", "\r\n")
+  text = lines.map(line => line.join("\t")).join(ending) + each("", ending)
+  dataset = parse_text(text, '\t', 1 + Int(piece_bytes)) catch csv.ParseError(e) {
+    expect e.line - 1 == lines.find_where(line => line.has("\""))
+    return
+  }
+
+  expect dataset.rows == rows
 }

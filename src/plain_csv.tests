@@ -16,6 +16,12 @@ pub fn rows(text: Str, separator: u8 = ',') -> List<List<Text>> {
       if inside == '"' { state = :after_quote } else { cell.push(inside) }
     } else if byte == '"' {
       if state is :bare { damage(line, :bare_quote) }
+      if separator == '\t' and state is :cell_start {
+        if text.bytes[at + 1..] is [] | ['\t' | '\n', ..] | ['\r', '\n', ..] {
+          damage(line, :bare_quote)
+        }
+      }
+
       if state is :after_quote { cell.push('"') } else { cell_line = line }
       state = :quoted
     } else if byte == '\r' {
