@@ -23,6 +23,7 @@
 ## Other rules
 - Empty lines, a byte-order mark and spaces around a cell's contents are ignored. A line of spaces is a row, and a space outside a cell's quotes is damage. Bytes that aren't UTF-8 are shown as U+FFFD.
 - The first 20 rows, which decide whether a separator fits, include the header and leave out empty lines. A row that's damaged under a separator doesn't count for it, and a stray quote hides the rows after it. The refusal of a table that several fit comes after that of a changed file, and ahead of damage and of `--drop`'s names.
+- A ditto mark is refused with the message for a quote in an unquoted cell, and the end of the input counts as a line's end. Only when the separator is being guessed is it taken for an opening quote, so that it doesn't count against tabs.
 - If no separator fits, the one that splits the header into the most cells is used. A first line that nothing splits is taken for a title if a later one is split, and the table is refused as damaged, however many would fit the lines below it.
 - A file is refused if its size or modification time changes between its opening and the end of its reading, even if it only grows. That comes before any report of damage. Renaming isn't a change.
 - Each cell is read to the nearest 64-bit float, so a column of consecutive 19-digit ids may be called constant.

@@ -64,6 +64,8 @@ A separator *fits* if it splits the header, and splits at least one other of the
 - One that several fit, such as `Sales, EUR;Cost, EUR` over `1.000,90;1.100,10`, or a table of commas whose lines all end in `;;;`. It's refused, and those that fit are named.
 - One that only a wrong separator fits, since that one is used without a word. A single column of `1,5` under `Height, m` is read as two.
 
+In a tab-separated table, an opening quote that's directly followed by a tab or a line's end is damage, since it's likely to be a ditto mark. Any other opening quote starts a quoted cell, as in CSV. So if the table was written with no quoting, a cell such as `"big` can still join its row to a later one with `6"` in that column, and the rows between them are lost without warning.
+
 A file has changed if its size or modification time at the end of the reading isn't what it was at the opening, whether it's named or redirected to standard input. One that's only renamed, or has another renamed over it, is scored as it was when opened. These can go unnoticed:
 - A change that keeps both the size and the time. That can be one within a tick of the disk's clock after the last (a few milliseconds, or 2 s on FAT), one that puts the time back, a write through a memory mapping, or the rest of a single write that began before the opening.
 - A change that a network disk hasn't reported yet.
@@ -164,7 +166,7 @@ Ranks take longer, most of all for columns that have both gaps and many distinct
 - Every pair that shares enough rows, on which both columns vary, gets a score, so that every method scores the same pairs.
 - Columns in the same or the opposite order score exactly 1 or -1 by rank.
 - The rank methods' time and memory, which `PROGRAM=tmp/comove slow/by_rank.py` checks at full size.
-- A damaged table is refused at its first damage. That's compared with a plain reader on every mix of up to five digits, commas, quotes and line endings, at every piece size, and on long random tables. Turning the damage's offset into a line number is proved.
+- A damaged table is refused at its first damage. That's compared with a plain reader on every mix of up to five digits, commas or tabs, quotes and line endings, at every piece size, and on long random tables. Turning the damage's offset into a line number is proved.
 - A table that several separators fit is refused, which is compared with a plain reader. The guess for any other is compared with naming the separator, on sound and damaged tables whose names and cells hold the other separators.
 - The vectors read each cell as a plain reader does.
 - Ordering and drawing the map.

@@ -14,13 +14,23 @@ const max_quick_digits = 18
 // `at` is an offset in the input.
 pub data Damage { at: Size, kind: ErrorKind }
 
-pub type Cursor { pub readonly input: [u8], separator: Separator, pub readonly at: Size }
+pub type Cursor {
+  pub readonly input: [u8],
+  separator: Separator,
+  pub readonly at: Size,
+  refuses_dittos: Bool,
+}
   claim every method {
     @input == old @input and if old @at <= @input.size { @at <= @input.size }
   }
 
 pub fn Cursor.new(input: [u8], separator: Separator, at: Size) -> Cursor {
-  Cursor { input, separator, at }
+  Cursor { input, separator, at, refuses_dittos: separator == '\t' }
+}
+
+// This one takes a ditto mark for an opening quote, whatever the separator is.
+pub fn Cursor.allowing_dittos(input: [u8], separator: Separator, at: Size) -> Cursor {
+  Cursor { input, separator, at, refuses_dittos: false }
 }
 
 // Skips blank lines, and returns whether a row follows.
@@ -65,12 +75,19 @@ pub fn Cursor.read_bytes(edit self) -> [u8] {
     return @input[start..@at].trim()
   }
 
+  if @refuses_dittos and is_ditto(@input[start..]) { fail Damage { at: start, kind: :bare_quote } }
   while @input.get(@at) == '"' {
     length = @input[@at + 1..].find('"') else fail Damage { at: start, kind: :unclosed_quote }
     @at += length + 2
   }
 
   @input[start + 1..@at - 1].trim()
+}
+
+// Many programs write tab-separated tables with no quoting. There a quote that's alone in its cell
+// is a ditto mark, and reading on to the next one would swallow the rows between them.
+inline fn is_ditto(text: [u8]) -> Bool {
+  text is ['"'] | ['"', '\t' | '\n', ..] | ['"', '\r', '\n', ..]
 }
 
 inline fn Cursor.ends_cell(self, byte: u8) -> Bool { byte == @separator or byte is '\n' | '\r' }

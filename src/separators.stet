@@ -56,9 +56,10 @@ fn fit_of(text: [u8], starts: [Size], separator: Separator) -> Fit? {
 
 data RowShape { width: Size = 0, numbers: Int = 0 }
 
-// Returns none if the row is damaged when it's read with this separator.
+// Returns none if the row is damaged when it's read with this separator. Ditto marks don't count
+// against tabs, or the table might be refused for what another separator makes of it.
 fn measure(text: [u8], start: Size, separator: Separator) -> RowShape? {
-  var cursor = Cursor.new(text, separator, start), shape = RowShape {}
+  var cursor = Cursor.allowing_dittos(text, separator, start), shape = RowShape {}
   loop {
     shape.width += 1
     shape.numbers += numbers_in(cursor.read_bytes()) catch Damage(_) { return none }
