@@ -1164,3 +1164,18 @@ test "other quotes aren't taken for ditto marks" with scenarios {
       == CommandResult { stdout: "column,with,shared,score\na,b,4,0.113796486\n" }
   })
 }
+
+test "a nan with a sign is a missing cell, and no other marker takes one" with scenarios {
+  (input, pairs) = each(
+    ("a,b\n1,2\n2,-nan\n3,6\n4,8\n", "a,b,3,1.000000000\n"),
+    (
+      "a,b,c,d\n1,2,+NaN,1\n2,-nan,7,-NA\n3,6,4,3\n4,8,5,4\n5,9,\" -NAN \",5\n6,13,1,6\n",
+      "a,b,5,0.985069270\na,c,4,-0.917346069\nb,c,3,-0.866025404\n",
+    ),
+  )
+
+  with_tool(() => {
+    expect run_command("--min-shared 3 --print pairs", input)
+      == CommandResult { stdout: "column,with,shared,score\n{pairs}" }
+  })
+}
