@@ -132,6 +132,28 @@ test "each odd cell is read as the plain version reads it" {
   expect_plain_block("{cell},{cell}" + each("", "\n", "\r\n"), 2)
 }
 
+test "a marker in any case is missing if it has no sign, or is nan with one" {
+  marker = each("na", "nan", "null", "n/a", "#n/a", "none", "?", "-", ".")
+  sign = each("", "-", "+", "--", "+-")
+  is_missing = sign.is_empty() or (marker == "nan" and sign.size == 1)
+  for capitals in 0..1 << marker.size {
+    var cell = copy sign
+    for at, letter in marker.bytes {
+      cell.push_char(Char(if (capitals >> at) & 1 == 1 { letter.upper_ascii() } else { letter }))
+    }
+
+    // The vectors read the first, and leave the others to the cursor.
+    for written in [copy cell, " {cell} ", "\"{cell}\""] {
+      block = block_of("{written},{written}\r\n", 2, [0])
+      for position in 0..2 {
+        var all = Numbers.new(0)
+        expect (block.add_to(edit all, position) is none) == is_missing
+        expect all.to_floats().all(value => value.is_nan())
+      }
+    }
+  }
+}
+
 // Reads one column, and compares it with the library's reading of each cell.
 fn expect_library_numbers(cells: [Text]) {
   var text = "", starts = List<Size>(), all = Numbers.new(0)
