@@ -40,7 +40,7 @@ Not numeric: 1 column
 ```
 
 ## Using it
-The input is a CSV file with a header row, or standard input. A cell is missing if it's empty or is `NA`, `NaN`, `null`, `N/A`, `#N/A`, `None`, `?`, `-` or `.`, in any case. A column that has any other text is listed as not numeric.
+The input is a CSV file with a header row, or standard input. A cell is missing if it's empty or is `NA`, `NaN`, `-NaN`, `+NaN`, `null`, `N/A`, `#N/A`, `None`, `?`, `-` or `.`, in any case. A column that has any other text is listed as not numeric.
 
 A *score* is Pearson's correlation, unless you choose another method, and its *strength* is its size without the sign. A pair gets no score if it shares too few rows, or if either column is constant on those rows.
 

@@ -5,7 +5,7 @@ import ./numbers { missing }
 
 // What people and programs write for a missing value. Case doesn't matter.
 pub const missing_markers: List<Text> = [
-  "", "na", "nan", "null", "n/a", "#n/a", "none", "?", "-", ".",
+  "", "na", "nan", "-nan", "+nan", "null", "n/a", "#n/a", "none", "?", "-", ".",
 ]
 
 // This many digits always fit in an Int.
