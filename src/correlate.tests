@@ -2,7 +2,7 @@ import random
 import ./numbers { missing }
 import ./plain
 import ./samples
-import ./slabs { slab_rows }
+import ./slabs { Moments, slab_rows }
 
 fn expect_plain_scores(
   columns: [Column],
@@ -102,19 +102,48 @@ test "a total in a row that isn't shared needs no second look" {
   expect judgment_of(columns) is :sure(_)
 }
 
-fn doubtful_pairs(columns: [Column]) -> Size {
+fn Side.repeated(self, times: Size) -> Side {
+  Side {
+    ..self,
+    moments: Moments { sum: @moments.sum * F64(times), squares: @moments.squares * F64(times) },
+    source_count: @source_count * times,
+    source_squares: @source_squares * F64(times),
+  }
+}
+
+fn PairSums.repeated(self, times: Size) -> PairSums {
+  PairSums {
+    shared: @shared * times,
+    x: @x.repeated(times),
+    y: @y.repeated(times),
+    products: @products * F64(times),
+  }
+}
+
+// Counts those of a table that has the columns' rows `times` times over.
+fn doubtful_pairs(columns: [Column], times: Size = 1) -> Size {
   members =
     candidates(columns, 10).map(at => Member.of(columns[at])).sorted_by(member => rank(member))
   if members.is_empty() { return 0 }
-  (sums, error) = (Sums.of(members, members.size), bands.relative_error(columns[0].rows))
+  (sums, error) = (Sums.of(members, members.size), bands.relative_error(columns[0].rows * times))
   var count = 0
   for y in 0..members.size {
     for x in 0..y {
-      count += Int(judge(members[x], members[y], sums.pair(x, y), 10, error) is :doubtful)
+      pair = sums.pair(x, y).repeated(times)
+      count += Int(judge(members[x], members[y], pair, 10, error) is :doubtful)
     }
   }
 
   count
+}
+
+test "no ordinary pair is redone, however tall the table is" (seed: u32) {
+  var rng = random.new(seed), columns = samples.ordinary_columns(seed, 6, 1000)
+  for choices in [2, 5] {
+    columns.push(Column.new("c", List.filled_by(1000, _ => F64(rng.below(choices)))))
+  }
+
+  for times in [1, 1000, 24_000, 100_000, 2_000_000] { expect doubtful_pairs(columns, times) == 0 }
 }
 
 // A run is slow if its pairs are redone, or if its columns don't fit in 16 bits.
