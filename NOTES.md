@@ -34,5 +34,6 @@
 - Of kept columns that a dropped one follows equally strongly, it names the one that was considered first.
 - Pairs of equal strength are listed with the most shared rows first, and then in the table's order.
 - One far-out row makes a table of 2,000 columns by 50,000 rows take at most about three times as long. Columns that have two or more far-out cells may be much slower.
+- By `pearson`, time and memory grow about in step with the rows, up to at least 100 million, for flags and for ratings from 1 to 5.
 - On four cores, `spearman` and `both` take at most about 30 s for the mixed table of 2,000 columns by 10,000 rows, and not much more than five times as long for five times the rows. With no gaps and 50,000 rows they take at most about 15 s. All of those fit in 4 GB.
 - The heat map leaves out columns that have no score at all. Each line is labelled with its first column's whole name, and `+N` if it holds N more.

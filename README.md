@@ -128,6 +128,8 @@ These are times for the whole report by `pearson`, on four cores of a shared Xeo
 | The same size, with so many outliers that half the pairs are redone | 5 s | 250 MB |
 | 10,000 columns by 500 rows | 2.4 s | 635 MB |
 | 7 columns by a million rows | 0.07 s | 30 MB |
+| 20 columns of 0 or 1 by 24 million rows | 2 s | 600 MB |
+| 20 columns of 1 to 5 by 100 million rows | 9 s | 2.3 GB |
 
 Ranks take longer, most of all for columns that have both gaps and many distinct values, since those are ranked again for each pair. They hold another 8 to 18 bytes for each cell, and use 32 bits, so a table of more than two billion rows may stop the program.
 

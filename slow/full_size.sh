@@ -1,10 +1,12 @@
 #!/bin/sh
-# Checks the built program, $PROGRAM, on 2,000 columns by 10,000 rows, and on a million rows.
+# Checks the built program, $PROGRAM, on 2,000 columns by 10,000 rows, on a million rows, and on
+# flags and ratings of up to 100 million.
 set -eu
 
-script=$(cd "$(dirname "$0")/../test" && pwd)/large.py
+scripts=$(cd "$(dirname "$0")/../test" && pwd)
 PROGRAM=$(realpath "$PROGRAM")
 folder=$(mktemp -d)
 trap 'rm -r "$folder"' EXIT
 cd "$folder"
-python3 "$script" 10000
+python3 "$scripts/large.py" 10000
+python3 "$scripts/flags.py" full

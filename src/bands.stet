@@ -10,6 +10,10 @@ import ./short_tiles
 import ./slabs { Density, Floats, Member, Moments, Row, Slab, Strand, slab_rows }
 import ./wide_tiles
 
+// Sums start again from zero after each stretch of this many rows, and the stretches' sums are then
+// added up, so that rounding errors don't pile up in a tall table.
+pub const stretch_rows = 256 * slab_rows
+
 // The members from `start` up to `end`.
 pub data Span { start: Size, end: Size }
 
@@ -75,6 +79,13 @@ pub fn Band.products(self, x: Size, y: Size) -> F64 {
 pub fn Band.masked(self, x: Size, y: Size) -> Moments? {
   at = (try @slots[y - @others.start].masked) + x - @columns.start
   Moments { sum: @totals[at], squares: @totals[at + @width] }
+}
+
+// Adds the sums that the same band took over other rows.
+pub fn Band.merge(edit self, other: Band) {
+  require other.totals.size == @totals.size
+
+  for at, edit total in @totals { total += other.totals[at] }
 }
 
 pub fn Band.add(edit self, members: [Member], slabs: [Slab], height: Size) {
@@ -302,8 +313,9 @@ simd fn Band.multiply_wide(edit self, tile: wide_tiles.Tile, members: [Member], 
 
 // Bounds the rounding error of any one sum over `rows` rows, as a share of the sum of its terms'
 // magnitudes. A term is rounded at most once for each term of its run, and a few times more within
-// its slab. Then each slab adds up to four limbs, whose magnitudes can add up to a little over
-// three times their number's.
+// its slab. Then each slab of its stretch adds up to four limbs, whose magnitudes can add up to a
+// little over three times their number's. Last, it's rounded once for each other stretch.
 pub fn relative_error(rows: Size) -> F64 {
-  F64(wide_tiles.run + 16 + 13 * rows.ceil_div(slab_rows)) * F64.epsilon() / 2.0
+  slabs = min(rows, stretch_rows).ceil_div(slab_rows)
+  F64(wide_tiles.run + 16 + 13 * slabs + rows / stretch_rows) * F64.epsilon() / 2.0
 }

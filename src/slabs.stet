@@ -21,6 +21,11 @@ pub type Floats = [F64; slab_rows]
 
 pub data Moments { sum: F64 = 0.0, squares: F64 = 0.0 }
 
+pub fn Moments.add(edit self, other: Moments) {
+  @sum += other.sum
+  @squares += other.squares
+}
+
 // Which rows a column's products are taken over.
 // - `dense`: all of them, with 0 for a missing cell.
 // - `sparse`: those where it has values, along with the sums that it masks.
@@ -159,7 +164,7 @@ pub fn Slab.load(edit self, member: Member, start: Size, height: Size) {
     load_floats(edit @floats[0], member, start, height)
   }
 
-  @totals = Moments { sum: @totals.sum + @moments.sum, squares: @totals.squares + @moments.squares }
+  @totals.add(@moments)
   if member.has_gaps() {
     mask = member.column.mask[start / word_rows..][..height / word_rows]
     is_mostly_full = 2 * mask.sum(word => word.count_ones()) > height

@@ -1,6 +1,6 @@
 // Takes the sums for every pair in a square of the matrix, on all cores.
 import parallel
-import ./bands { Band, Span, takes_products }
+import ./bands { Band, Span, stretch_rows, takes_products }
 import ./column { rows_in_both, shared_rows }
 import ./slabs { Member, Moments, Outlier, Slab, slab_rows }
 
@@ -23,6 +23,21 @@ pub fn Sums.of(members: [Member], count: Size) -> Sums {
   require 0 < count <= members.size
   claim identical(result.members, members)
 
+  var sums = Sums.of_stretch(members, count, 0)
+  for first in stretch_rows..members[0].column.numbers.size by stretch_rows {
+    next = Sums.of_stretch(members, count, first)
+    for at, edit band in sums.bands { band.merge(next.bands[at]) }
+    for at, edit total in sums.totals { total.add(next.totals[at]) }
+  }
+
+  sums
+}
+
+// The sums over the stretch of rows that starts at `first`.
+fn Sums.of_stretch(members: [Member], count: Size, first: Size) -> Sums {
+  require 0 < count <= members.size
+  claim identical(result.members, members)
+
   (xs, ys) = (Span { start: 0, end: count }, Span { start: count, end: members.size })
   var all = if count == members.size {
     bands_of(members, xs, xs)
@@ -31,9 +46,9 @@ pub fn Sums.of(members: [Member], count: Size) -> Sums {
   }
 
   var slabs = parallel.map(members, member => Slab.new(member))
-  rows = members[0].column.numbers.size
-  for start in 0..rows by slab_rows {
-    height = min(slab_rows, rows - start)
+  end = min(first + stretch_rows, members[0].column.numbers.size)
+  for start in first..end by slab_rows {
+    height = min(slab_rows, end - start)
     slabs.parallel_each((at, edit slab) => slab.load(members[at], start, height))
     all.parallel_each((_, edit band) => band.add(members, slabs, height))
   }

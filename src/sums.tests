@@ -1,5 +1,5 @@
 import ./column { Column }
-import ./numbers { word_rows }
+import ./numbers { missing, word_rows }
 import ./samples
 
 fn members_of(columns: [Column]) -> List<Member> {
@@ -67,6 +67,21 @@ test "sums carry across slabs" {
   columns = samples.awkward_columns(1, 24, each(slab_rows, slab_rows + 1, 2 * slab_rows + 70))
   members = members_of(columns)
   expect_direct_sums(members, members.size)
+}
+
+test "sums carry across stretches" {
+  rows = stretch_rows + 70
+
+  // They're short and wide, with no gaps, a few or many.
+  columns = [(1.0, 1), (1.0, 10), (0.3, 1), (0.3, 9)].map(((unit, period)) => {
+    Column.new("c", List.filled_by(rows, row => {
+      is_gap = period > 1 and (row % period == 0) == (period == 9)
+      if is_gap { missing } else { unit * F64(row * period % 1009) }
+    }))
+  })
+
+  members = members_of(columns)
+  expect_direct_sums(members, each(2, 4))
 }
 
 test "sums carry across the edges of bands" {
