@@ -1,6 +1,6 @@
 #!/bin/sh
-# Checks the built program, $PROGRAM, on 2,000 columns by 10,000 rows, on a million rows, and on
-# flags and ratings of up to 100 million.
+# Checks the built program, $PROGRAM, on 2,000 columns by 10,000 rows, on a million rows, on
+# flags and ratings of up to 100 million, and on 2,000 columns of which half start late.
 set -eu
 
 scripts=$(cd "$(dirname "$0")/../test" && pwd)
@@ -10,3 +10,4 @@ trap 'rm -r "$folder"' EXIT
 cd "$folder"
 python3 "$scripts/large.py" 10000
 python3 "$scripts/flags.py" full
+python3 "$scripts/late.py" 2000

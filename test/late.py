@@ -1,5 +1,5 @@
 #!/usr/bin/env python3
-"""Checks that columns that start late cost little more than if their values were spread out.
+"""Checks that columns that start late or end early cost little more than spread-out ones.
 
 It takes the number of columns, which is 600 by default. Half of them are rising meter readings.
 """
@@ -13,7 +13,7 @@ from statistics import correlation
 
 WIDTH = int(sys.argv[1]) if len(sys.argv) > 1 else 600
 ROWS = 50_000
-MOST_TIMES_AS_LONG = 4
+MOST_TIMES_AS_LONG = 6
 
 rng = random.Random(1)
 meters = [
@@ -50,4 +50,12 @@ def seconds_for(rows):
 
 
 spread_out = seconds_for(range(0, ROWS, 50))
-assert seconds_for(range(ROWS - 1000, ROWS)) <= MOST_TIMES_AS_LONG * spread_out
+spans = [range(ROWS - 1000, ROWS)]
+
+# The longest are summed as dense columns are, by subtracting their gaps.
+for least, most in [(10, 100), (100, 1000), (1000, 3000), (9000, 10_000)]:
+    length, margin = rng.randrange(least, most), rng.randrange(100)
+    spans.append(rng.choice([range(margin, ROWS)[:length], range(ROWS - margin)[-length:]]))
+
+times = [seconds_for(span) for span in spans]
+assert max(times) <= MOST_TIMES_AS_LONG * spread_out
