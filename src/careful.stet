@@ -2,10 +2,10 @@
 // rows that the two share, so it stays accurate whatever the other rows hold.
 import math
 import ./column { Extent, Vector, lanes, scale_for, vector_at }
-import ./numbers { missing }
+import ./numbers { missing, word_rows }
 
-// Long sums are added up in runs of this many rows, so that rounding errors don't pile up.
-const run_rows = 4096
+// Long sums are added up in runs of this many words, so that rounding errors don't pile up.
+const run_words = 64
 
 // Maps a column's values to small numbers around zero. `low` and `mean` are subtracted one after
 // the other because their sum may not be a float, if the values differ only in their last bits.
@@ -34,42 +34,54 @@ inline fn shared_at(x: [F64], y: [F64], at: Size) -> (Vector, Vector) {
   (xs, ys)
 }
 
-// Returns none unless both columns vary on the rows that they share, of which there are `shared`.
-pub simd fn correlation(x: [F64], y: [F64], shared: Size) -> F64? {
-  require x.size == y.size
-
-  rows = x.size
-  var x_extent = Extent {}, y_extent = Extent {}
-  for at in 0..rows by lanes {
-    (xs, ys) = shared_at(x, y, at)
-    x_extent.include(xs)
-    y_extent.include(ys)
-  }
-
-  var x_frame = try Frame.of(x_extent), y_frame = try Frame.of(y_extent)
-  var x_sums = [0.0; lanes], y_sums = [0.0; lanes]
-  for at in 0..rows by lanes {
-    (xs, ys) = shared_at(x, y, at)
-    for k in 0..lanes {
-      x_sums[k] += x_frame.center(xs[k])
-      y_sums[k] += y_frame.center(ys[k])
+// Calls `use` with each vector of the words that start at these rows.
+inline fn each_vector(x: [F64], y: [F64], words: [Size], use: fn(Vector, Vector)) {
+  for start in words {
+    (x_word, y_word) = (x[start..][..word_rows], y[start..][..word_rows])
+    for at in 0..word_rows by lanes {
+      (xs, ys) = shared_at(x_word, y_word, at)
+      use(xs, ys)
     }
   }
+}
 
-  x_frame.mean = math.sum(x_sums) / F64(shared)
-  y_frame.mean = math.sum(y_sums) / F64(shared)
+// Returns none unless both columns vary on the rows that they share. There are `shared` of those,
+// all in the words that start at `words`, and no other word is read.
+pub simd fn correlation(x: [F64], y: [F64], words: [Size], shared: Size) -> F64? {
+  var x_extent = Extent {}, y_extent = Extent {}
+  each_vector(x, y, words, (xs, ys) => {
+    x_extent.include(xs)
+    y_extent.include(ys)
+  })
+
+  var x_frame = try Frame.of(x_extent), y_frame = try Frame.of(y_extent)
+  var x_sum = 0.0, y_sum = 0.0
+  for run in words.chunks(run_words) {
+    var x_sums = [0.0; lanes], y_sums = [0.0; lanes]
+    each_vector(x, y, run, (xs, ys) => {
+      for k in 0..lanes {
+        x_sums[k] += x_frame.center(xs[k])
+        y_sums[k] += y_frame.center(ys[k])
+      }
+    })
+
+    x_sum += math.sum(x_sums)
+    y_sum += math.sum(y_sums)
+  }
+
+  x_frame.mean = x_sum / F64(shared)
+  y_frame.mean = y_sum / F64(shared)
   var x_squares = 0.0, y_squares = 0.0, products = 0.0
-  for start in 0..rows by run_rows {
+  for run in words.chunks(run_words) {
     var xx = [0.0; lanes], yy = [0.0; lanes], xy = [0.0; lanes]
-    for at in start..min(start + run_rows, rows) by lanes {
-      (xs, ys) = shared_at(x, y, at)
+    each_vector(x, y, run, (xs, ys) => {
       for k in 0..lanes {
         (dx, dy) = (x_frame.center(xs[k]), y_frame.center(ys[k]))
         xx[k] = dx.mul_add(dx, xx[k])
         yy[k] = dy.mul_add(dy, yy[k])
         xy[k] = dx.mul_add(dy, xy[k])
       }
-    }
+    })
 
     x_squares += math.sum(xx)
     y_squares += math.sum(yy)

@@ -31,6 +31,12 @@ spec fn count_both(xs: [Bool], ys: [Bool]) -> Int {
   range_list(0, min(xs.size, ys.size)).count(row => xs[row] and ys[row])
 }
 
+spec fn shares_word(x: Column, y: Column, at: Int) -> Bool {
+  any row in word_rows * at..word_rows * at + word_rows {
+    x.present().get(row) == true and y.present().get(row) == true
+  }
+}
+
 spec fn is_mask_of(mask: [u64], present: [Bool]) -> Bool {
   present.size == word_rows * mask.size and every at, word in mask {
     every k in 0..word_rows { has_bit(word, k) == present[word_rows * at + k] }
@@ -118,6 +124,20 @@ pub fn shared_rows(x: Column, y: Column) -> Size {
   if x.count == x.rows and y.rows <= x.rows { return y.count }
   if y.count == y.rows and x.rows <= y.rows { return x.count }
   count_common(x.mask, y.mask)
+}
+
+// Returns the first row of each word in which the two columns share any.
+pub simd fn shared_words(x: Column, y: Column) -> List<Size> {
+  require x.mask.size == y.mask.size
+  claim result
+    == range_list(0, x.mask.size).filter(at => shares_word(x, y, at)).map(at => word_rows * at)
+
+  var found = List<Size>()
+  for at, word in x.mask {
+    if word & y.mask[at] != 0 { found.push(word_rows * at) }
+  }
+
+  found
 }
 
 simd fn count_common(xs: [u64], ys: [u64]) -> Size {

@@ -5,7 +5,7 @@ part proofs/correlate
 import parallel
 import ./bands { Span }
 import ./careful
-import ./column { Column, rows_in_both, shares_at_most_its_values, sharing_is_mutual }
+import ./column { Column, rows_in_both, shared_words, shares_at_most_its_values, sharing_is_mutual }
 import ./matrix { Matrix, unscored }
 import ./score { Score }
 import ./slabs { Member }
@@ -123,7 +123,12 @@ fn plain_score(sums: Sums, x: Size, y: Size, min_shared: MinShared) -> Score? {
     :unscored => none
     :sure(found) => score.from_correlation(found)
     :doubtful => score.from_correlation(
-      try careful.correlation(first.column.values(), second.column.values(), pair.shared)
+      try careful.correlation(
+        first.column.values(),
+        second.column.values(),
+        shared_words(first.column, second.column),
+        pair.shared,
+      )
     )
   }
 }
@@ -284,8 +289,9 @@ fn redo(
   edit x_floats: List<F64>,
   edit y_floats: List<F64>,
 ) -> F64? {
+  words = shared_words(x.column, y.column)
   x.column.numbers.with_floats(edit x_floats, xs => {
-    y.column.numbers.with_floats(edit y_floats, ys => careful.correlation(xs, ys, shared))
+    y.column.numbers.with_floats(edit y_floats, ys => careful.correlation(xs, ys, words, shared))
   })
 }
 
