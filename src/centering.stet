@@ -19,7 +19,7 @@ const wide_loudness = Loudness { largest: limb_base / 2, norm: limb_base / 2 * w
 const max_norm = Int(i32.max_value()).isqrt()
 
 // Sums of whole numbers are exact up to here.
-const max_exact = F64(1 << 53)
+pub const max_exact = F64(1 << 53)
 
 // A column whose blur would be more than this share of its typical number needs a finer scale.
 const max_blur = 3e-11

@@ -1,6 +1,7 @@
 // Takes the sums for every pair in a square of the matrix, on all cores.
 import parallel
 import ./bands { Band, Span, stretch_rows, takes_products }
+import ./centering { max_exact }
 import ./column { rows_in_both, shared_rows }
 import ./slabs { Member, Moments, Outlier, Slab, slab_rows }
 
@@ -84,7 +85,10 @@ pub data Side {
 
 inline fn Sums.side(self, x: Size, y: Size, shared: Size) -> Side {
   moments = @bands[@band_of[x]].masked(x, y) else @totals[x]
-  (blur, is_exact) = (@members[x].centering.blur, @members[x].centering.is_short())
+
+  // No sum of a column's whole numbers, or of their squares, is larger than its total of squares.
+  // That's small enough for all short columns and some wide ones, but for none made from floats.
+  (blur, is_exact) = (@members[x].centering.blur, @totals[x].squares < max_exact)
 
   // A sparse column subtracts nothing.
   (source_count, source_squares) = if is_exact or @members[y].density is :sparse {

@@ -24,7 +24,7 @@ fn whole_numbers(member: Member) -> List<Int?> {
   all
 }
 
-// Each sum is within the error that's claimed for it, and a short column's are exact.
+// Each sum is within the error that's claimed for it, and those that are called exact are.
 fn expect_direct_sums(members: [Member], count: Size) {
   sums = Sums.of(members, count)
   all = members.map(member => whole_numbers(member))
@@ -44,7 +44,8 @@ fn expect_direct_sums(members: [Member], count: Size) {
       pair = sums.tiled_pair(x, y)
       expect pair.shared == shared
       for at, (side, member) in [(pair.x, members[x]), (pair.y, members[y])] {
-        slack = if member.centering.is_short() { 0.0 } else { 2.0 * error }
+        expect side.is_exact or not member.centering.is_short()
+        slack = if side.is_exact { 0.0 } else { 2.0 * error }
         magnitudes = (side.source_squares * F64(side.source_count)).sqrt()
         expect (side.moments.sum - F64(expected[2 * at])).abs() <= slack * magnitudes
         expect (side.moments.squares - F64(expected[2 * at + 1])).abs()
