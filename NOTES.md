@@ -1,14 +1,13 @@
 # Notes
 
 ## Open questions about the spec
-- **What if `--drop` names a column that closely follows no kept one?** The ticket says that a named column is dropped, but the spec says that every dropped column names a kept one that it closely follows (rule 4). The rule wins: that `--drop` can't be carried out, so it's a wrong option, even with `--print pairs`. A column with no score, such as a constant one, can therefore never be named.
 - **Which correlation?** Pearson's, unless `--method` asks for Spearman's or the weaker of the two. A column that falls as another rises follows it just as closely, so strength ignores the sign.
 - **How few shared rows are too few, and how close is close?** Fewer than 10 rows, and a strength of 0.9 or more. Both are options.
 - **Should a constant column be dropped?** It's useless, but every dropped column has to name one that it follows, and a constant one has no score. So it's kept, and pointed out.
 - **Is a strong score on a sliver of a column enough to drop it?** No. The kept column has to have values in at least half of the rows where the dropped one does. That's an option too.
 
 ## Rules that must always hold
-1. The number of rows that two columns share is exact.
+1. The number of rows that two columns share is exact, however tall the table is or late a column starts. Rule 2 holds for those tables too.
 2. A score uses only the rows where both columns have values, and is within 0.000000001 of the plain calculation on the cells' nearest 64-bit floats, however large, small or far from zero those are. A far-out row, such as one of totals, is data like any other.
 3. A pair gets no score if it shares too few rows, or if either column is constant on those rows. Every other pair gets one. So every method scores just the same pairs, with the same shared row counts.
 4. Every dropped column names a kept one that it closely follows by the chosen method's score: its strongest match among the kept columns that were considered before it and that meet the threshold and the coverage. A column that `--drop` names is considered after all of the others.
@@ -30,10 +29,12 @@
 - `inf`, a number too large for a 64-bit float, and a number with a comma or a unit in it count as text.
 - A column name that's empty or repeated gets its position added, as in `price#7`.
 - `--drop` takes the next argument as its name, even one that starts with a dash. A name with control characters or direction marks can be given as the report shows it, or as `--print columns` does. If several columns are shown alike, it means the one that has exactly that name, and is refused if none has.
+- The owner has settled that it's right to refuse a `--drop` column that closely follows no kept one, whatever is being printed (rules 4 and 9). So a column with no score, such as a constant one, can never be named.
 - A refusal has a line for each name at fault, whatever order they were given in. Names that aren't those of numeric columns are refused before any scoring, and so ahead of columns that follow no kept one.
 - Of kept columns that a dropped one follows equally strongly, it names the one that was considered first.
 - Pairs of equal strength are listed with the most shared rows first, and then in the table's order.
-- One far-out row makes a table of 2,000 columns by 50,000 rows take at most about three times as long. Columns that have two or more far-out cells may be much slower.
+- The owner has settled that one far-out row may make a table of 2,000 columns by 50,000 rows take about three times as long, or about 2 s longer if that's more.
+- At that size, rising meter readings beside columns that have only the last 1,000 rows take at most about 5 s by `pearson`, on four cores.
 - By `pearson`, time and memory grow about in step with the rows, up to at least 100 million, for flags and for ratings from 1 to 5.
 - On four cores, `spearman` and `both` take at most about 30 s for the mixed table of 2,000 columns by 10,000 rows, and not much more than five times as long for five times the rows. With no gaps and 50,000 rows they take at most about 15 s. All of those fit in 4 GB.
 - The heat map leaves out columns that have no score at all. Each line is labelled with its first column's whole name, and `+N` if it holds N more.

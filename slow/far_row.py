@@ -9,6 +9,7 @@ import time
 from pathlib import Path
 
 MOST_TIMES_AS_LONG = 3
+OR_SECONDS_LONGER = 2
 
 make_load = [sys.executable, Path(__file__).with_name("make_load.py"), "2000", "50000"]
 header, *lines = subprocess.check_output(make_load, text=True).splitlines(keepends=True)
@@ -46,4 +47,4 @@ for name, row, step, cell_for in [
     cells = ["" if at % step else str(cell_for(total)) for at, total in enumerate(totals)]
     seconds = seconds_for([*lines[:row], ",".join(cells) + "\n", *lines[row:]])
     print(f"{name}: {seconds:.2f} s")
-    assert seconds <= MOST_TIMES_AS_LONG * plain
+    assert seconds <= max(MOST_TIMES_AS_LONG * plain, plain + OR_SECONDS_LONGER)
