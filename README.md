@@ -111,8 +111,8 @@ month,not numeric,,,
 ## How it works
 1. **Reading.** src/dataset.stet reads pieces of the file on all cores, and src/groups.stet parses eight rows' cells at once. Counts and short decimals are kept as their digits, in 1, 2 or 4 bytes.
 2. **Centering.** src/centering.stet maps each column to whole numbers around zero. Most fit in 16 bits, which the processor multiplies exactly, and four times as fast as floats. If one cell is far from all the others in its column, as a total is, src/outliers.stet takes it out first.
-3. **Sums.** src/bands.stet accumulates masked sums with SIMD, for tiles of 64 such columns or 32 wider ones, 2,048 rows at a time, on all cores. src/sums.stet then adds each outlier to the pairs that share its row.
-4. **Scores.** src/correlate.stet bounds each pair's error. If that could be too large, as when a column has several outliers in rows that the pair doesn't share, src/careful.stet redoes the pair in three passes.
+3. **Sums.** src/bands.stet accumulates masked sums with SIMD, for tiles of 64 such columns or 32 wider ones, 2,048 rows at a time, on all cores. They start again every 524,288 rows, so that rounding doesn't pile up. src/sums.stet then adds each outlier to the pairs that share its row.
+4. **Scores.** src/correlate.stet bounds each pair's error. If that could be too large, as when a column has several outliers in rows that the pair doesn't share, src/careful.stet redoes the pair in three passes, skipping each 64 rows in which it shares none.
 5. **Ranks** take the place of steps 2 to 4 for `spearman`. src/levels.stet sorts each column once. For each pair, src/ranks.stet counts the shared rows at each distinct value, which gives their ranks, and src/rank_sums.stet adds up the products in whole numbers.
 
 These are times for the whole report by `pearson`, on four cores of a shared Xeon with AVX-512. The tables are a mix of decimals, floats, counts, flags and gaps from `slow/make_load.py COLUMNS ROWS`, unless they say otherwise. The numbers are held in memory, and so is the text if it comes through a pipe. A column with an outlier is held twice. Time and memory also grow with the square of the number of numeric columns, even constant ones.
@@ -122,7 +122,7 @@ These are times for the whole report by `pearson`, on four cores of a shared Xeo
 | 2,000 columns by 50,000 rows (600 MB) | 1.5 s, or 3.5 s with only AVX2 | 455 MB |
 | The same, with a row of totals under every second column | 1.8 s, or 4.2 s with only AVX2 | 715 MB |
 | The same, with a row of 1e15 or more in every column | 2.4 s | 1.4 GB |
-| The same, with two rows of totals, so that many pairs are redone | 16 s | 620 MB |
+| The same size, half rising meter readings and half with only the last 1,000 rows | 2.5 s | 520 MB |
 | 2,000 columns by 10,000 rows | 0.45 s | 170 MB |
 | The same size, all floats of 17 digits, 5% missing | 0.8 s | 335 MB |
 | The same size, with so many outliers that half the pairs are redone | 5 s | 250 MB |
@@ -130,6 +130,15 @@ These are times for the whole report by `pearson`, on four cores of a shared Xeo
 | 7 columns by a million rows | 0.07 s | 30 MB |
 | 20 columns of 0 or 1 by 24 million rows | 2 s | 600 MB |
 | 20 columns of 1 to 5 by 100 million rows | 9 s | 2.3 GB |
+
+A table is still slow if many of its pairs are redone and share many rows. That happens when a column varies far less on the shared rows than on the others. Each core then also holds up to 33 of those columns at 8 bytes a cell. At 2,000 columns by 50,000 rows:
+
+| Half of the columns | The other half | Time |
+|-|-|-|
+| have two or more far-out cells, such as totals or -9999 | are empty in those rows | 16 to 23 s |
+| change their units partway down, so that they're 1,000 times larger in half of the rows | are empty there | 13 s |
+| are 0 in a fifth of the rows | have values in just those rows | 11 s |
+| rise steadily to eight digits, counting their decimals | have only the last fifth of the rows | 7 s |
 
 Ranks take longer, most of all for columns that have both gaps and many distinct values, since those are ranked again for each pair. They hold another 8 to 18 bytes for each cell, and use 32 bits, so a table of more than two billion rows may stop the program.
 
@@ -155,7 +164,7 @@ Ranks take longer, most of all for columns that have both gaps and many distinct
 - **`--drop` accepts any numeric column's exact name, and takes no column that wasn't named.** Matching a name whose odd characters the report replaces or leaves out is only tested, and so is choosing among columns that are shown alike.
 - **Naming a column changes no score and no shared row count.** The other columns get the verdicts that they'd get if it weren't in the table, provided that their scores with each other would be the same. That they would is only tested.
 - **Each of the header's columns is kept, dropped or named as not numeric,** and only once.
-- **The number of rows is exact,** however the file is cut up among the cores, and each numeric column has that many cells. That each cell comes from the right row is only tested. The proof assumes that the file doesn't change meanwhile, and refusing one that does is only tested.
+- **The number of rows is exact** by CSV's rules for quotes, however the file is cut up among the cores, and each numeric column has that many cells. That each cell comes from the right row is only tested. The proof assumes that the file doesn't change meanwhile, and refusing one that does is only tested.
 - **The 16-bit sums don't overflow,** and nor does the count of shared rows. A number with too many digits is read another way, and doesn't wrap around. That the offsets and counts within a cell don't wrap is only tested.
 - **Each of the strongest pairs comes with its own score and shared row count.** That they're the strongest is only tested.
 
@@ -163,7 +172,8 @@ Ranks take longer, most of all for columns that have both gaps and many distinct
 
 **Only tested:**
 - **Scores are within 0.000000001** of a plain version that uses exact arithmetic, by every method. That's for the cells as they're read, which is to the nearest 64-bit float, or about 16 digits. Numbers that differ only after that, as 19-digit ids may, can count as equal. The tests include huge, tiny, nearly constant and far-from-zero columns, with and without far-out rows.
-- One far-out row doesn't have an ordinary table's pairs redone. `PROGRAM=tmp/comove slow/far_row.py` checks that the largest table above then takes at most three times as long.
+- One far-out row doesn't have an ordinary table's pairs redone. `PROGRAM=tmp/comove slow/far_row.py` checks that 2,000 columns by 50,000 rows then take at most three times as long, or 2 s longer if that's more.
+- Height alone doesn't have an ordinary table's pairs redone. test/flags.py checks the scores, time and memory of 25 million rows of flags, and test/late.py the scores and time of columns that start late or end early.
 - The error bound that decides which pairs are redone. It's argued in src/correlate.stet, and tested on columns that are strained until the sums are no longer trusted.
 - Every pair that shares enough rows, on which both columns vary, gets a score, so that every method scores the same pairs.
 - Columns in the same or the opposite order score exactly 1 or -1 by rank.
@@ -173,4 +183,4 @@ Ranks take longer, most of all for columns that have both gaps and many distinct
 - The vectors read each cell as a plain reader does.
 - Ordering and drawing the map.
 
-`stet prove --list-claims` lists the claims, and the longer proofs are in src/proofs/. test/large.py checks the built program on 2,000 columns, with and without `--drop`, and `PROGRAM=tmp/comove slow/full_size.sh` does so with 10,000 rows. test/tall.py checks ranks on 3.3 million rows, test/damage.py damages a large file around its cuts, and test/changing.py changes one while it's read. They all need Python.
+`stet prove --list-claims` lists the claims, and the longer proofs are in src/proofs/. test/large.py checks the built program on 2,000 columns, with and without `--drop`, and `PROGRAM=tmp/comove slow/full_size.sh` does so with 10,000 rows. It also runs test/flags.py on up to 100 million rows, and test/late.py on 2,000 columns. test/tall.py checks ranks on 3.3 million rows, test/damage.py damages a large file around its cuts, and test/changing.py changes one while it's read. They all need Python.

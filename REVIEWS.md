@@ -30,7 +30,9 @@ Each of these was tried, and is left as it was. NOTES.md asks the first two.
 - Cells of 200 MB, 200 million empty lines, and 20,000 columns.
 
 ## 2027-01-07: independent review, after `--method` and `--drop`
-### Bugs
+### Bugs, now closed
+The first is fixed, as are the late columns and `-nan` below. The owner has accepted the second.
+
 **1. The guess at the separator still cuts numbers in half, if they have a thousands mark or an exponent and the names hold commas.** It scores the halves, and proposes dropping a column that the table doesn't have, with exit code 0 and no warning.
 
 Run `comove --min-shared 3 --print columns` on each of these. `/` ends a line, and `→` is a tab.
@@ -62,9 +64,9 @@ The first two are gaps that README.md or NOTES.md names.
 - The mixed table of 2,000 columns by 50,000 rows: 1 s by `pearson`, 39 s by `both`, and 3 s with every pair listed and a map of 2,000 lines.
 
 ## 2027-01-07: a further review of the same program
-The last review's two bugs haven't been worked on, and aren't repeated here.
+The last review's two bugs were still open then, and aren't repeated here.
 
-### Bug
+### Bug, now fixed
 **Past a certain number of rows, a plain table takes minutes where it took seconds, and eight times the memory.** These tables have no gaps and no far-out cells, and were run with the default options on four cores.
 
 | Each cell | Columns | Rows | Time | Memory |
@@ -88,7 +90,7 @@ This makes the second one, which is 2.9 GB:
 With 4% more rows, it should take about 4% more time and memory. A log of clicks or ratings can be this long. README.md gives Pearson's no limit on rows, and its only example of pairs that are redone is columns with outliers. The strongest pair and its score were the same at both sizes.
 
 ### For the owner to decide
-The first is the gap that README.md names in the guess at the separator.
+The first two tables are now refused, and README.md names the third as slow.
 1. **Padding can win the guess, since an empty cell counts as a number.** `a,b / 0,0 / 1,1 / 2,4` and so on, with `;;;` or a tab at the end of each line, gives one text column called `a,b`, and keeps empty ones such as `#2`. The exit code is 0, but the report makes the mistake plain.
 2. **Ditto marks in a tab-separated table lose rows without warning.** `site→a→b / Ayr→1→1 / "→2→9 / "→3→3 / Uig→4→4`, with `--min-shared 3`, scores 1.0 on 3 rows. With `Ayr` for each mark, it's 0.11 on 4. That's right by CSV's rules, which make one cell of all that's between the marks, but many programs write tab-separated files with no quoting.
 3. **A change of units is one more way to be slow with no far-out cell.** 2,000 columns by 50,000 rows took about 20 s when half the columns were 1,000 times larger in the first half of the rows, and the other columns were empty there.
