@@ -1179,3 +1179,112 @@ test "a nan with a sign is a missing cell, and no other marker takes one" with s
       == CommandResult { stdout: "column,with,shared,score\n{pairs}" }
   })
 }
+
+test "a table of nothing but line endings is empty" with scenarios {
+  with_tool(() => {
+    expect run_command("", input: "\n\r\n")
+      == CommandResult { exit_code: 1, stderr: "comove: the table is empty\n" }
+  })
+}
+
+test "a table with a title is damaged, even if several separators fit below it" with scenarios {
+  input = "Export\nSales, EUR;Cost, EUR\n1,5;2,5\n2,5;3,5\n3,5;5,5\n"
+  stderr = "comove: a row has a different number of cells than the header, on line 2\n"
+  with_tool(() => {
+    expect run_command("--min-shared 3", input) == CommandResult { exit_code: 1, stderr }
+  })
+}
+
+test "a byte-order mark, empty lines, spaces and quotes don't change a table" with scenarios {
+  input = "\u{feff}x||x\r\n\r\n 1 |2|?\r\n2|\"4\"|7\r\n\r\n3|#N/A|5\r\n4|9|6\r\n5|1e1|1"
+  expected = """
+    column,with,shared,score
+    x#1,#2,4,0.992710864
+    x#1,x#3,4,-0.834497179
+    #2,x#3,3,-0.741935484
+
+    """
+
+  with_tool(() => {
+    expect run_command("--min-shared 3 --print pairs", input) == CommandResult { stdout: expected }
+  })
+}
+
+// Commas split every row. A semicolon splits the header, and the row at which `a` is `split_at`.
+fn with_one_tag(split_at: Int) -> Text {
+  var text = "a,b,note;tag\n"
+  for a in 1..=21 {
+    text.add("{a},{a * a % 23},{if a == split_at { "p;q" } else { "p" }}\n")
+  }
+
+  text
+}
+
+test "only the first 20 rows, counting the header, decide what fits" with scenarios {
+  with_tool(() => {
+    expect run_command("--print pairs", with_one_tag(19)) == asks_to_choose("comma, semicolon")
+    expect run_command("--print pairs", with_one_tag(20))
+      == CommandResult { stdout: "column,with,shared,score\na,b,21,0.117967559\n" }
+  })
+}
+
+test "two columns' outliers may be in the same row or in different ones" with scenarios {
+  input = """
+    a,b,c,d
+    5000,3,,2
+    2,-7000,4,
+    3,1,1,5
+    1,4,2,3
+    4,2,6,1
+    6,5,3,8
+    5,7,900,700
+    """
+
+  expected = """
+    column,with,shared,score
+    a,b,7,0.166906011
+    a,c,6,0.393897436
+    a,d,6,-0.202803097
+    b,c,6,0.199475665
+    b,d,6,0.758505930
+    c,d,5,0.999934561
+
+    """
+
+  with_tool(() => {
+    expect run_command("--min-shared 3 --print pairs", input) == CommandResult { stdout: expected }
+  })
+}
+
+test "the report keeps columns that are too little covered, or have no score" with scenarios {
+  input = "a,b,alone,few\n1,,,\n2,4,,\n3,6,,\n4,8,,\n,9,1,\n,,5,7\n,,2,\n"
+  expected = """
+    7 rows, 4 numeric columns, 1 of 6 pairs scored
+    A score needs 3 shared rows, on which neither column is constant.
+
+    Strongest pairs
+       score  shared  column  with
+      1.0000       3  a       b
+
+    Keep 4 columns
+      values  column  note
+           4  a
+           4  b
+           3  alone   no score with any column
+           1  few     no score: too few values
+
+    """
+
+  with_tool(() => {
+    expect run_command("--min-shared 3 --coverage 76 --map-size 0", input)
+      == CommandResult { stdout: expected }
+  })
+}
+
+test "a named column that follows no kept one is refused, even for its pairs" with scenarios {
+  input = "celsius,fahrenheit,wind\n0,32,3\n5,41,1\n10,50,4\n15,59,1\n20,68,3\n"
+  with_tool(() => {
+    expect run_command("--min-shared 4 --print pairs --drop wind", input)
+      == refused(["\"wind\": {no_leader}"])
+  })
+}
