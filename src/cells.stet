@@ -28,7 +28,9 @@ pub fn Cursor.new(input: [u8], separator: Separator, at: Size) -> Cursor {
   Cursor { input, separator, at, refuses_dittos: separator == '\t' }
 }
 
-// This one takes a ditto mark for an opening quote, whatever the separator is.
+// This is for guessing the separator, and takes a ditto mark for an opening quote. If the marks
+// counted against tabs there, another separator might be chosen, and the table would then be
+// misread or refused for the wrong reason.
 pub fn Cursor.allowing_dittos(input: [u8], separator: Separator, at: Size) -> Cursor {
   Cursor { input, separator, at, refuses_dittos: false }
 }

@@ -1,77 +1,52 @@
-// Guesses what's between a table's cells, by reading its first rows with each separator in turn.
+// Chooses what's between a table's cells, by reading its first rows with each separator in turn.
 //
 // The csv library's guess doesn't suit, since it allows for short rows and doesn't say when a table
 // can be read in several ways.
+part separator_fallback
+
 import csv { Separator }
 import ./cells { Cursor, Damage }
 
 // How many rows are looked at, including the header.
 pub const sample_rows = 20
 
-// The earlier one wins a tie, since it's less likely to be part of a name or a cell.
+// If none fits, the earlier one wins a tie, since it's less likely to be part of a name or a cell.
 const candidates: [Separator; 4] = ['\t', '|', ';', ',']
 
-// How well a separator suits some rows. `rows` counts those that are as wide as the header, and
-// `numbers` the numbers in them. The greatest fit is the best, field by field.
-data Fit { numbers: Int = 0, rows: Int = 0, width: Size }
-
-Fit is Ordered
-
-// Each of these splits the header, and some other row into as many cells.
+// Several separators fit the table.
 pub data Ambiguous { fitting: List<Separator> }
 
-// `starts` has the offset in `text` of each row. Fails if several separators fit the table.
-//
-// A line that nothing splits may be a title, so the guess goes by the best fit to the lines below
-// it. The table is then refused as damaged, and isn't taken for one column.
+// Returns the one separator that fits, and fails if several do. `starts` has the offset in `text`
+// of each row.
 pub fn guess(text: [u8], starts: [Size]) -> Separator {
   sample = starts.first_items(sample_rows)
-  for header in 0..sample.size {
-    fits = candidates.filter_map(separator => {
-      (separator, try fit_of(text, sample[header..], separator))
-    })
-
-    fitting = fits.filter(((_, fit)) => fit.rows > 0).map(((separator, _)) => separator)
-    if header == 0 and fitting.size > 1 { fail Ambiguous { fitting } }
-    if fits.max_by(((_, fit)) => fit) is some((separator, _)) { return separator }
+  fitting = candidates.filter(separator => fits(text, sample, separator))
+  match fitting {
+    [only] => only
+    [] => fallback(text, sample)
+    else => fail Ambiguous { fitting }
   }
-
-  ','
 }
 
-// Returns none unless the separator splits the first row, which is the header.
-fn fit_of(text: [u8], starts: [Size], separator: Separator) -> Fit? {
-  header = try measure(text, starts[0], separator)
-  if header.width == 1 { return none }
-  var fit = Fit { width: header.width }
-  for start in starts[1..] {
-    if measure(text, start, separator) is some(row) and row.width == header.width {
-      fit.numbers += row.numbers
-      fit.rows += 1
-    }
-  }
-
-  fit
+// A separator fits if it splits the header, and splits at least one other row into as many cells.
+fn fits(text: [u8], starts: [Size], separator: Separator) -> Bool {
+  header = starts.first() else return false
+  width = split_width(text, header, separator) else return false
+  starts[1..].any(row => split_width(text, row, separator) == width)
 }
 
-data RowShape { width: Size = 0, numbers: Int = 0 }
+// Returns how many cells the separator splits a row into, or none if it doesn't split it.
+fn split_width(text: [u8], start: Size, separator: Separator) -> Size? {
+  width = try sum_over_cells(text, start, separator, _ => 1)
+  if width > 1 { Size(width) } else { none }
+}
 
-// Returns none if the row is damaged when it's read with this separator. Ditto marks don't count
-// against tabs, or the table might be refused for what another separator makes of it.
-fn measure(text: [u8], start: Size, separator: Separator) -> RowShape? {
-  var cursor = Cursor.allowing_dittos(text, separator, start), shape = RowShape {}
+// Returns none if the row is damaged when it's read with this separator.
+fn sum_over_cells(text: [u8], start: Size, separator: Separator, count: fn([u8]) -> Int) -> Int? {
+  var cursor = Cursor.allowing_dittos(text, separator, start), sum = 0
   loop {
-    shape.width += 1
-    shape.numbers += numbers_in(cursor.read_bytes()) catch Damage(_) { return none }
+    sum += count(cursor.read_bytes()) catch Damage(_) { return none }
     has_more = cursor.find_cell() catch Damage(_) { return none }
-    if not has_more { return shape }
+    if not has_more { return sum }
   }
-}
-
-// A missing cell counts as a number. One with a decimal comma counts as two, so that cutting it in
-// half never makes for a better fit.
-fn numbers_in(cell: [u8]) -> Int {
-  (before, after) = cell.cut(',')
-  fraction = after else return Int(cells.number_in(cell) is not none)
-  if before.to_int() is not none and fraction.parse_digits(10) is not none { 2 } else { 0 }
 }
