@@ -5,7 +5,7 @@ import tasks
 import server/scenarios { CommandResult, run_command, start_command, write_file }
 import ./plain_csv
 
-const weather = """
+pub const weather = """
   town,celsius,fahrenheit,heating,wind,year
   "Ayr, UK",0,32,9,3,2026
   Bath,5,41,7,1,2026
@@ -14,52 +14,27 @@ const weather = """
   Ely,20,68,1,3,2026
   """
 
-fn with_tool(scene: fn()) {
+// Runs a scene on a new machine, whose disk has weather.csv.
+pub fn with_tool(scene: fn()) {
   scenarios.run(main, autostart: false, files: [("weather.csv", weather)], scene)
 }
 
-const weather_report = """
-  5 rows, 5 numeric columns, 5 of 10 pairs scored
-  A score needs 4 shared rows, on which neither column is constant.
-
-  Strongest pairs
-      score  shared  column   with
-     1.0000       4  celsius  fahrenheit
-    -0.9893       4  celsius  heating
-
-  Heat map
-       1
-    1  \\██   ·  fahrenheit
-    2 ██ \\-█ ·  celsius
-    3   -█ \\ ·  heating
-    4  · · · \\  wind
-    · weak  ░░ 0.3+  ▒▒ 0.5+  ▓▓ 0.7+  ██ 0.9+  blank: no score
-    A minus marks a negative score, and \\ is a column with itself.
-
-  Drop 2 columns, at a strength of 0.9 or more
-      score  shared  column      follows
-     1.0000       4  fahrenheit  celsius
-    -0.9893       4  heating     celsius
-
-  Keep 3 columns
-    values  column   note
-         5  celsius  stands for 2 others
-         5  wind
-         5  year     no score: constant
-
-  Not numeric: 1 column
-    column  because
-    town    row 1 has "Ayr, UK"
-
-  """
-
-test "the report, from a file or standard input" with scenarios {
-  with_tool(() => {
-    source = each("weather.csv", "-", "")
-    expect run_command("{source} --min-shared 4 --top 2", input: weather)
-      == CommandResult { stdout: weather_report }
-  })
+// Runs one command on such a machine.
+pub fn comove(arguments: Str, input: Str = "") -> CommandResult {
+  var result = CommandResult {}
+  with_tool(() => { result = run_command(arguments, input) })
+  result
 }
+
+pub fn prints(stdout: Str) -> CommandResult { CommandResult { stdout } }
+
+// A run that prints nothing but these messages.
+pub fn stops(exit_code: Int, messages: [Text]) -> CommandResult {
+  CommandResult { exit_code, stderr: messages.map(message => "comove: {message}\n").join("") }
+}
+
+// The test that calls this runs once for each choice of `--print`.
+pub fn each_output() -> Text { each(Output.all).name }
 
 test "every column's verdict, as CSV" with scenarios {
   expected = """
@@ -101,29 +76,6 @@ test "the options decide what's dropped" with scenarios {
     overlap = "a,b\n1,\n2,2\n3,3\n4,4\n,5\n"  // They share three of b's four values.
     expect run_command("--min-shared 3 --coverage 75", overlap).stdout.contains("Keep 1 column")
     expect run_command("--min-shared 3 --coverage 76", overlap).stdout.contains("Keep 2 columns")
-  })
-}
-
-test "a column with no score is kept, with the reason" with scenarios {
-  with_tool(() => {
-    printed = run_command("--min-shared 2", input: "a,b,c\n1,,\n2,,\n,3,\n,4,\n").stdout
-    expect printed.contains("2  a       no score with any column\n")
-    expect printed.contains("0  c       no score: too few values\n")
-  })
-}
-
-test "a table with no numeric columns has no pairs" with scenarios {
-  with_tool(() => {
-    printed = run_command("--separator tab", input: "a,b\n1,2\n")
-    expect printed.exit_code == 0
-    expect printed.stdout.starts_with("1 row, 0 numeric columns, 0 of 0 pairs scored\n")
-  })
-}
-
-test "a table can't send escapes to the terminal" with scenarios {
-  with_tool(() => {
-    printed = run_command("--min-shared 2", input: "a\u{1b},b\u{1b},c\u{1b}\n1,2,\u{1b}\n2,3,4\n")
-    expect printed.exit_code == 0 and not printed.stdout.contains("\u{1b}")
   })
 }
 
@@ -260,136 +212,6 @@ test "each column is printed once, under a name of its own" (others: List<(Headi
       expect section_of(report, title).map(row => row[at])
         == listed.filter(row => row[1] == verdict).map(row => row[0])
     }
-  })
-}
-
-test "the map tells apart long names that start alike" with scenarios {
-  input = """
-    customer_satisfaction_survey_q1,customer_satisfaction_survey_q2,customer_satisfaction_survey_q3,customer_satisfaction_survey_q4,customer_satisfaction_survey_q5
-    1,5,1,5,5
-    2,1,2,1,4
-    3,4,3,4,3
-    4,2,4,2,2
-    5,3,5,3,1
-    1,1,1,2,5
-    2,5,2,5,4
-    3,2,3,2,3
-    4,4,5,4,2
-    5,3,5,4,1
-    """
-
-  expected = """
-    10 rows, 5 numeric columns, 10 of 10 pairs scored
-
-    Strongest pairs
-        score  shared  column                           with
-      -1.0000      10  customer_satisfaction_survey_q1  customer_satisfaction_survey_q5
-       0.9813      10  customer_satisfaction_survey_q1  customer_satisfaction_survey_q3
-
-    Heat map
-         1       5
-      1  \\-███ · ·  customer_satisfaction_survey_q1
-      2 -█ \\-█ · ·  customer_satisfaction_survey_q5
-      3 ██-█ \\ · ·  customer_satisfaction_survey_q3
-      4  · · · \\██  customer_satisfaction_survey_q2
-      5  · · ·██ \\  customer_satisfaction_survey_q4
-      · weak  ░░ 0.3+  ▒▒ 0.5+  ▓▓ 0.7+  ██ 0.9+  blank: no score
-      A minus marks a negative score, and \\ is a column with itself.
-
-    Drop 3 columns, at a strength of 0.9 or more
-        score  shared  column                           follows
-       0.9813      10  customer_satisfaction_survey_q3  customer_satisfaction_survey_q1
-       0.9594      10  customer_satisfaction_survey_q4  customer_satisfaction_survey_q2
-      -1.0000      10  customer_satisfaction_survey_q5  customer_satisfaction_survey_q1
-
-    Keep 2 columns
-      values  column                           note
-          10  customer_satisfaction_survey_q1  stands for 2 others
-          10  customer_satisfaction_survey_q2  stands for 1 other
-
-    """
-
-  with_tool(() => {
-    expect run_command("--top 2", input) == CommandResult { stdout: expected }
-  })
-}
-
-test "a line of several columns has its first one's whole name" with scenarios {
-  input = """
-    customer_satisfaction_survey_q1,customer_satisfaction_survey_q2,customer_satisfaction_survey_q3,customer_satisfaction_survey_q4
-    1,5,1,5
-    2,1,2,1
-    3,4,3,4
-    4,2,4,2
-    5,3,5,3
-    1,1,1,2
-    2,5,2,5
-    3,2,3,2
-    4,4,5,4
-    5,3,5,4
-    """
-
-  expected = """
-    10 rows, 4 numeric columns, 6 of 6 pairs scored
-
-    Heat map
-         1
-      1 ██ ·  customer_satisfaction_survey_q1 +1
-      2  ·██  customer_satisfaction_survey_q2 +1
-      · weak  ░░ 0.3+  ▒▒ 0.5+  ▓▓ 0.7+  ██ 0.9+  blank: no score
-      A line holds several columns, and a cell shows the strongest pair it covers.
-
-    Drop 2 columns, at a strength of 0.9 or more
-       score  shared  column                           follows
-      0.9813      10  customer_satisfaction_survey_q3  customer_satisfaction_survey_q1
-      0.9594      10  customer_satisfaction_survey_q4  customer_satisfaction_survey_q2
-
-    Keep 2 columns
-      values  column                           note
-          10  customer_satisfaction_survey_q1  stands for 1 other
-          10  customer_satisfaction_survey_q2  stands for 1 other
-
-    """
-
-  with_tool(() => {
-    expect run_command("--top 0 --map-size 2", input) == CommandResult { stdout: expected }
-  })
-}
-
-test "a long name's control characters are replaced in the map" with scenarios {
-  input = """
-    température_moyenne_du_capteur_é\u{1b}[1m,température_moyenne_du_capteur_東
-    1,5
-    2,1
-    3,4
-    4,2
-    5,3
-    1,1
-    2,5
-    3,2
-    4,4
-    5,3
-    """
-
-  expected = """
-    10 rows, 2 numeric columns, 1 of 1 pair scored
-
-    Heat map
-         1
-      1  \\ ·  température_moyenne_du_capteur_é\u{fffd}[1m
-      2  · \\  température_moyenne_du_capteur_東
-      · weak  ░░ 0.3+  ▒▒ 0.5+  ▓▓ 0.7+  ██ 0.9+  blank: no score
-      A minus marks a negative score, and \\ is a column with itself.
-
-    Keep 2 columns
-      values  column                                note
-          10  température_moyenne_du_capteur_é\u{fffd}[1m
-          10  température_moyenne_du_capteur_東
-
-    """
-
-  with_tool(() => {
-    expect run_command("--top 0", input) == CommandResult { stdout: expected }
   })
 }
 
@@ -537,57 +359,6 @@ test "each pair is ranked on just the rows that it shares" with scenarios {
   })
 }
 
-test "the report by rank finds a skewed copy" with scenarios {
-  input = """
-    income,age,log_income,place
-    12,44,2.48,9
-    15,23,2.71,10
-    19,61,2.94,8
-    24,35,3.18,7
-    30,52,3.40,6
-    41,29,3.71,4
-    58,58,4.06,5
-    95,31,4.55,3
-    400,47,5.99,2
-    9000,40,9.10,1
-    """
-
-  expected = """
-    10 rows, 4 numeric columns, 6 of 6 pairs scored
-    Scores are Spearman's rank correlations.
-
-    Strongest pairs
-        score  shared  column      with
-       1.0000      10  income      log_income
-      -0.9758      10  income      place
-      -0.9758      10  log_income  place
-
-    Heat map
-         1
-      1  \\-█-█ ·  place
-      2 -█ \\██ ·  log_income
-      3 -███ \\ ·  income
-      4  · · · \\  age
-      · weak  ░░ 0.3+  ▒▒ 0.5+  ▓▓ 0.7+  ██ 0.9+  blank: no score
-      A minus marks a negative score, and \\ is a column with itself.
-
-    Drop 2 columns, at a strength of 0.9 or more
-        score  shared  column      follows
-       1.0000      10  log_income  income
-      -0.9758      10  place       income
-
-    Keep 2 columns
-      values  column  note
-          10  income  stands for 2 others
-          10  age
-
-    """
-
-  with_tool(() => {
-    expect run_command("--method spearman --top 3", input) == CommandResult { stdout: expected }
-  })
-}
-
 test "a threshold of 1 by rank finds the same and the opposite order" with scenarios {
   input = """
     a,same,opposite,nearly,late,later
@@ -626,13 +397,6 @@ test "an unknown method is a wrong option" with scenarios {
   with_tool(() => {
     printed = run_command("--method kendall", input: "a,b\n1,2\n2,1\n")
     expect printed.exit_code == 2 and printed.stdout == "" and printed.stderr.contains("spearman")
-  })
-}
-
-test "Pearson's is the default method" with scenarios {
-  with_tool(() => {
-    expect run_command("weather.csv --method pearson --min-shared 4 --top 2")
-      == CommandResult { stdout: weather_report }
   })
 }
 
@@ -700,91 +464,6 @@ test "both measures give the weaker score, or 0 if they disagree" with scenarios
 
   with_tool(() => {
     expect run_command("--method both --print pairs", input) == CommandResult { stdout: expected }
-  })
-}
-
-test "the report says that it has the weaker of both measures" with scenarios {
-  input = """
-    x,square,power,year
-    1,1,1,2026
-    2,4,10,2026
-    3,9,100,2026
-    4,16,1e3,2026
-    5,25,1e4,2026
-    6,36,1e5,2026
-    7,49,1e6,2026
-    8,64,1e7,2026
-    9,81,1e8,2026
-    10,100,1e9,2026
-    """
-
-  expected = """
-    10 rows, 4 numeric columns, 3 of 6 pairs scored
-    Each score is the weaker of Pearson's and Spearman's.
-    A score needs 10 shared rows, on which neither column is constant.
-
-    Strongest pairs
-       score  shared  column  with
-      0.9746      10  x       square
-      0.6838      10  square  power
-
-    Drop 1 column, at a strength of 0.9 or more
-       score  shared  column  follows
-      0.9746      10  square  x
-
-    Keep 3 columns
-      values  column  note
-          10  x       stands for 1 other
-          10  power
-          10  year    no score: constant
-
-    """
-
-  with_tool(() => {
-    expect run_command("--method both --top 2 --map-size 0", input)
-      == CommandResult { stdout: expected }
-  })
-}
-
-test "the report lists a named column like any other that's dropped" with scenarios {
-  expected = """
-    5 rows, 5 numeric columns, 5 of 10 pairs scored
-    A score needs 4 shared rows, on which neither column is constant.
-
-    Strongest pairs
-        score  shared  column   with
-       1.0000       4  celsius  fahrenheit
-      -0.9893       4  celsius  heating
-
-    Heat map
-         1
-      1  \\██   ·  fahrenheit
-      2 ██ \\-█ ·  celsius
-      3   -█ \\ ·  heating
-      4  · · · \\  wind
-      · weak  ░░ 0.3+  ▒▒ 0.5+  ▓▓ 0.7+  ██ 0.9+  blank: no score
-      A minus marks a negative score, and \\ is a column with itself.
-
-    Drop 1 column, at a strength of 0.9 or more
-       score  shared  column   follows
-      1.0000       4  celsius  fahrenheit
-
-    Keep 4 columns
-      values  column      note
-           4  fahrenheit  stands for 1 other
-           4  heating
-           5  wind
-           5  year        no score: constant
-
-    Not numeric: 1 column
-      column  because
-      town    row 1 has "Ayr, UK"
-
-    """
-
-  with_tool(() => {
-    expect run_command("weather.csv --min-shared 4 --top 2 --drop celsius")
-      == CommandResult { stdout: expected }
   })
 }
 
@@ -1253,31 +932,6 @@ test "two columns' outliers may be in the same row or in different ones" with sc
 
   with_tool(() => {
     expect run_command("--min-shared 3 --print pairs", input) == CommandResult { stdout: expected }
-  })
-}
-
-test "the report keeps columns that are too little covered, or have no score" with scenarios {
-  input = "a,b,alone,few\n1,,,\n2,4,,\n3,6,,\n4,8,,\n,9,1,\n,,5,7\n,,2,\n"
-  expected = """
-    7 rows, 4 numeric columns, 1 of 6 pairs scored
-    A score needs 3 shared rows, on which neither column is constant.
-
-    Strongest pairs
-       score  shared  column  with
-      1.0000       3  a       b
-
-    Keep 4 columns
-      values  column  note
-           4  a
-           4  b
-           3  alone   no score with any column
-           1  few     no score: too few values
-
-    """
-
-  with_tool(() => {
-    expect run_command("--min-shared 3 --coverage 76 --map-size 0", input)
-      == CommandResult { stdout: expected }
   })
 }
 
