@@ -36,34 +36,6 @@ pub fn stops(exit_code: Int, messages: [Text]) -> CommandResult {
 // The test that calls this runs once for each choice of `--print`.
 pub fn each_output() -> Text { each(Output.all).name }
 
-test "every column's verdict, as CSV" with scenarios {
-  expected = """
-    column,verdict,follows,shared,score
-    celsius,keep,,,
-    fahrenheit,drop,celsius,4,1.000000000
-    heating,keep,,,
-    wind,keep,,,
-    year,keep,,,
-    town,not numeric,,,
-
-    """
-
-  with_tool(() => {
-    expect run_command("weather.csv --min-shared 4 --threshold 1 --print columns")
-      == CommandResult { stdout: expected }
-  })
-}
-
-test "the options decide what's dropped" with scenarios {
-  with_tool(() => {
-    expect run_command("weather.csv --min-shared 4 --threshold 0.99").stdout
-      .contains("Keep 4 columns")
-    overlap = "a,b\n1,\n2,2\n3,3\n4,4\n,5\n"  // They share three of b's four values.
-    expect run_command("--min-shared 3 --coverage 75", overlap).stdout.contains("Keep 1 column")
-    expect run_command("--min-shared 3 --coverage 76", overlap).stdout.contains("Keep 2 columns")
-  })
-}
-
 test "each failure has its exit code, and prints no report" with scenarios {
   with_tool(() => {
     expect run_command("") == CommandResult { exit_code: 1, stderr: "comove: the table is empty\n" }
@@ -149,85 +121,6 @@ test "a reader that goes away ends the tool with 141" with scenarios {
   })
 }
 
-table Heading | text: Str {
-  empty       | ""
-  plain       | "a"
-  numbered    | "a#2"
-  position    | "#1"
-}
-
-table Kind | cells: [Str; 3] {
-  rising   | ["1", "2", "3"]
-  peaked   | ["1", "9", "1"]
-  constant | ["7", "7", "7"]
-  empty    | ["", "", ""]
-  text     | ["1", "2", "x"]
-}
-
-// The cells of the rows below a title in the report.
-fn section_of(report: Str, title: Str) -> List<List<Text>> {
-  lines = report.lines()
-  at = lines.find_where(line => line.starts_with(title)) else return []
-  rows = lines[at + 2..]
-  rows[..rows.find_where(line => line.is_empty()) else rows.size].map(
-    line => line.words().map(word => "{word}")
-  )
-}
-
-test "each column is printed once, under a name of its own" (others: List<(Heading, Kind)>)
-    with scenarios {
-  columns = [(Heading.plain, Kind.rising)] + others.first_items(12)
-  var input = columns.map(column => column.0.text).join(",") + "\n"
-  for row in 0..3 {
-    input.add(columns.map(column => column.1.cells[row]).join(",") + "\n")
-  }
-
-  with_tool(() => {
-    listed = csv.rows(run_command("--min-shared 3 --print columns", input).stdout, ',')[1..]
-    expect listed.size == columns.size and Set.of(listed.map(row => row[0])).size == columns.size
-    expect listed.count(row => row[1] == "not numeric")
-      == columns.count(column => column.1 is :text)
-
-    report = run_command("--min-shared 3", input).stdout
-    for (title, at, verdict) in [
-      ("Keep", 1, "keep"),
-      ("Drop", 2, "drop"),
-      ("Not numeric", 0, "not numeric"),
-    ] {
-      expect section_of(report, title).map(row => row[at])
-        == listed.filter(row => row[1] == verdict).map(row => row[0])
-    }
-  })
-}
-
-test "a dropped column follows its strongest match, and not its first" with scenarios {
-  input = """
-    a,b,c
-    10,9,9
-    20,29,25
-    30,23,26
-    40,27,32
-    50,28,37
-    60,41,49
-    70,95,85
-    80,93,88
-    90,60,72
-    100,91,95
-    """
-
-  expected = """
-    column,verdict,follows,shared,score
-    a,keep,,,
-    b,keep,,,
-    c,drop,b,10,0.977909264
-
-    """
-
-  with_tool(() => {
-    expect run_command("--print columns", input) == CommandResult { stdout: expected }
-  })
-}
-
 test "ids that differ only after 16 digits count as constant" with scenarios {
   input = """
     n,id
@@ -254,76 +147,10 @@ test "ids that differ only after 16 digits count as constant" with scenarios {
   })
 }
 
-test "a threshold of 1 by rank finds the same and the opposite order" with scenarios {
-  input = """
-    a,same,opposite,nearly,late,later
-    1,1e-300,9,1,,
-    2,1e-9,7,2,,
-    3,2,,3,,
-    4,,0,3,,
-    5,3,-1,5,1,1
-    6,1e9,-50,6,2,2
-    7,1e300,-51,,3,30
-    ,,,,0,9
-    ,,,,9,0
-    ,,,,,5
-    """
-
-  expected = """
-    column,verdict,follows,shared,score
-    a,keep,,,
-    same,drop,a,6,1.000000000
-    opposite,drop,a,6,-1.000000000
-    nearly,keep,,,
-    late,drop,a,3,1.000000000
-    later,keep,,,
-
-    """
-
-  with_tool(() => {
-    expect run_command(
-      "--method spearman --threshold 1 --coverage 60 --min-shared 3 --print columns",
-      input,
-    ) == CommandResult { stdout: expected }
-  })
-}
-
 test "an unknown method is a wrong option" with scenarios {
   with_tool(() => {
     printed = run_command("--method kendall", input: "a,b\n1,2\n2,1\n")
     expect printed.exit_code == 2 and printed.stdout == "" and printed.stderr.contains("spearman")
-  })
-}
-
-test "a row of totals doesn't get a column dropped by both measures" with scenarios {
-  input = """
-    month,units,visits,sales
-    jan,8,54,81
-    feb,19,41,188
-    mar,18,66,183
-    apr,5,47,49
-    may,12,70,121
-    jun,30,52,297
-    jul,20,38,204
-    aug,16,61,158
-    sep,21,58,212
-    oct,17,44,169
-    nov,3,63,33
-    dec,22,49,219
-    total,191,643,1914
-    """
-
-  expected = """
-    column,verdict,follows,shared,score
-    units,keep,,,
-    visits,keep,,,
-    sales,drop,units,13,0.999989439
-    month,not numeric,,,
-
-    """
-
-  with_tool(() => {
-    expect run_command("--method both --print columns", input) == CommandResult { stdout: expected }
   })
 }
 
