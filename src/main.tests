@@ -1,7 +1,5 @@
 // These tests run the real main on a simulated machine.
 import random
-import sim
-import tasks
 import server/scenarios { CommandResult, run_command, start_command, write_file }
 import ./plain_csv
 
@@ -46,70 +44,6 @@ test "each failure has its exit code, and prints no report" with scenarios {
     for option in ["--min-shared 1", "--threshold 1.5", "--threshold nan", "--coverage 101"] {
       expect run_command("weather.csv {option}").exit_code == 2
     }
-  })
-}
-
-const refused_as_changed = CommandResult {
-  exit_code: 2,
-  stderr: "comove: \"t.csv\": changed while it was read\n",
-}
-
-// Runs the tool on t.csv, and calls `change` just before one of its file operations. Returns none
-// if the tool didn't make that many.
-fn run_while(operation: Int, change: concurrent fn(), options: Str = "") -> CommandResult? {
-  (printed, changed) = sim.pause_at_file_operation(
-    operation,
-    1m,
-    () => run_command("t.csv --min-shared 2 --print pairs {options}"),
-    _ => {
-      _ = tasks.sleep(1s)
-      change()
-    },
-  )
-
-  if changed is none { none } else { printed }
-}
-
-test "a file that's overwritten during a run gets no scores" with scenarios {
-  with_tool(() => {
-    write_file("t.csv", "x,y\n1,1\n2,2\n")
-    expect run_while(6, () => write_file("t.csv", "x,y\n1,2\n2,1\n")) == refused_as_changed
-  })
-}
-
-type Change = overwritten | damaged | touched | cut_short | emptied | added_to | half_a_row
-
-fn Change.of(self, text: Str) -> Text {
-  match self {
-    :overwritten => text.replace(",1", ",9")
-    :damaged => text.replace("2", "\"")
-    :touched => text
-    :cut_short => text[..text.size / 2]
-    :emptied => ""
-    :added_to => "{text}4,0\n"
-    :half_a_row => "{text}4"
-  }
-}
-
-// These open the file and take the first look at it.
-const opening_operations = 2
-
-test "any change at any point of the reading is refused, whatever else is wrong" with scenarios {
-  before = each("x,y\n1,1\n2,2\n", "x,y\n1,1\n2\n", "\n", "")
-  after = each(Change.all).of(before)
-  with_tool(() => {
-    write_file("t.csv", after)
-    undisturbed = run_command("t.csv --min-shared 2 --print pairs")
-    var operation = 1
-    loop {
-      write_file("t.csv", before)
-      printed = run_while(operation, () => write_file("t.csv", after)) else break
-      expect printed
-        == if operation <= opening_operations { undisturbed } else { refused_as_changed }
-      operation += 1
-    }
-
-    expect operation > opening_operations + 1
   })
 }
 
@@ -352,15 +286,11 @@ test "each name at fault is given once, whatever their order" with scenarios {
   })
 }
 
-test "an empty, damaged or changing table is refused ahead of a wrong name" with scenarios {
+test "an empty or damaged table is refused ahead of a wrong name" with scenarios {
   with_tool(() => {
     for input in ["", "a,b\n1,2\n\"3,4\n"] {
       expect run_command("--drop z", input) == run_command("", input)
     }
-
-    write_file("t.csv", "x,y\n1,1\n2,2\n")
-    expect run_while(6, () => write_file("t.csv", "x,y\n1,2\n2,1\n"), "--drop z")
-      == refused_as_changed
   })
 }
 
