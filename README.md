@@ -112,7 +112,7 @@ month,not numeric,,,
 1. **Reading.** src/dataset.stet reads pieces of the file on all cores, and src/groups.stet parses eight rows' cells at once. Counts and short decimals are kept as their digits, in 1, 2 or 4 bytes.
 2. **Centering.** src/centering.stet maps each column to whole numbers around zero. Most fit in 16 bits, which the processor multiplies exactly, and four times as fast as floats. If one cell is far from all the others in its column, as a total is, src/outliers.stet takes it out first.
 3. **Sums.** src/bands.stet accumulates masked sums with SIMD, for tiles of 64 such columns or 32 wider ones, 2,048 rows at a time, on all cores. They start again every 524,288 rows, so that rounding doesn't pile up. src/sums.stet then adds each outlier to the pairs that share its row.
-4. **Scores.** src/correlate.stet bounds each pair's error. If that could be too large, as when a column has several outliers in rows that the pair doesn't share, src/careful.stet redoes the pair in three passes, skipping each 64 rows in which it shares none.
+4. **Scores.** src/pearson.stet bounds each pair's error. If that could be too large, as when a column has several outliers in rows that the pair doesn't share, src/careful.stet redoes the pair in three passes, skipping each 64 rows in which it shares none.
 5. **Ranks** take the place of steps 2 to 4 for `spearman`. src/levels.stet sorts each column once. For each pair, src/ranks.stet counts the shared rows at each distinct value, which gives their ranks, and src/rank_sums.stet adds up the products in whole numbers.
 
 These are times for the whole report by `pearson`, on four cores of a shared Xeon with AVX-512. The tables are a mix of decimals, floats, counts, flags and gaps from `slow/make_load.py COLUMNS ROWS`, unless they say otherwise. The numbers are held in memory, and so is the text if it comes through a pipe. A column with an outlier is held twice. Time and memory also grow with the square of the number of numeric columns, even constant ones.
@@ -174,7 +174,7 @@ Ranks take longer, most of all for columns that have both gaps and many distinct
 - **Scores are within 0.000000001** of a plain version that uses exact arithmetic, by every method. That's for the cells as they're read, which is to the nearest 64-bit float, or about 16 digits. Numbers that differ only after that, as 19-digit ids may, can count as equal. The tests include huge, tiny, nearly constant and far-from-zero columns, with and without far-out rows.
 - One far-out row doesn't have an ordinary table's pairs redone. `PROGRAM=tmp/comove slow/far_row.py` checks that 2,000 columns by 50,000 rows then take at most three times as long, or 2 s longer if that's more.
 - Height alone doesn't have an ordinary table's pairs redone. test/flags.py checks the scores, time and memory of 25 million rows of flags, and test/late.py the scores and time of columns that start late or end early.
-- The error bound that decides which pairs are redone. It's argued in src/correlate.stet, and tested on columns that are strained until the sums are no longer trusted.
+- The error bound that decides which pairs are redone. It's argued in src/pearson.stet, and tested on columns that are strained until the sums are no longer trusted.
 - Every pair that shares enough rows, on which both columns vary, gets a score, so that every method scores the same pairs.
 - Columns in the same or the opposite order score exactly 1 or -1 by rank.
 - The rank methods' time and memory, which `PROGRAM=tmp/comove slow/by_rank.py` checks at full size.

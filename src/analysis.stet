@@ -1,6 +1,6 @@
 // All that's worked out about a table, before any of it is printed.
-import ./correlate { MinShared, may_score }
 import ./dataset { Dataset }
+import ./eligibility { MinShared, may_score }
 import ./matrix { Matrix }
 import ./method { Method }
 import ./naming { CannotDrop, Refusal }

@@ -7,8 +7,8 @@ import csv
 import io
 import system
 import ./analysis { Analysis }
-import ./correlate { MinShared }
 import ./dataset { NoHeader }
+import ./eligibility { MinShared }
 import ./export
 import ./method { Method }
 import ./naming { CannotDrop }

@@ -1,7 +1,8 @@
 // The ways to score a pair.
 import ./column { Column }
-import ./correlate { MinShared, may_score }
+import ./eligibility { MinShared, may_score }
 import ./matrix { Matrix }
+import ./pearson
 import ./score { Score }
 import ./spearman
 
@@ -22,21 +23,21 @@ pub fn Method.all_pairs(self, columns: [Column], min_shared: MinShared) -> Matri
     }
   }
 
-  claim if self is :pearson { identical(result, correlate.all_pairs(columns, min_shared)) }
+  claim if self is :pearson { identical(result, pearson.all_pairs(columns, min_shared)) }
   claim if self is :spearman { identical(result, spearman.all_pairs(columns, min_shared)) }
   claim if self is :both {
     are_weaker(
       result,
-      correlate.all_pairs(columns, min_shared),
+      pearson.all_pairs(columns, min_shared),
       spearman.all_pairs(columns, min_shared),
     )
   }
 
   match self {
-    :pearson => correlate.all_pairs(columns, min_shared)
+    :pearson => pearson.all_pairs(columns, min_shared)
     :spearman => spearman.all_pairs(columns, min_shared)
     :both => {
-      by_value = correlate.all_pairs(columns, min_shared)
+      by_value = pearson.all_pairs(columns, min_shared)
       by_rank = spearman.all_pairs(columns, min_shared)
       Matrix.new(columns.size, (a, b) => weaker(try by_value.score(a, b), try by_rank.score(a, b)))
     }

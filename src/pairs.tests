@@ -1,9 +1,9 @@
-import ./correlate
+import ./pearson
 import ./samples
 
 test "the strongest pairs are the start of a full sort" (seed: u32, limit: u8) {
   columns = samples.awkward_columns(seed, 12, 20)
-  scores = correlate.all_pairs(columns, 2)
+  scores = pearson.all_pairs(columns, 2)
   var all = List<Pair>()
   for first in 0..columns.size {
     for second in first + 1..columns.size {

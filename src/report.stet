@@ -3,8 +3,8 @@ import printf
 import unicode
 import ./analysis { Analysis }
 import ./column { Column }
-import ./correlate { MinShared }
 import ./dataset { Dataset, Skipped }
+import ./eligibility { MinShared }
 import ./heat_map
 import ./method { Method }
 import ./pairs { Pair }

@@ -1,7 +1,7 @@
 // Scores every pair of columns by rank. Every sum is exact, so only the last division is rounded.
 import parallel
 import ./column { Column, shared_rows, sharing_is_mutual }
-import ./correlate { MinShared, may_score }
+import ./eligibility { MinShared, may_score }
 import ./matrix { Matrix, unscored }
 import ./plain_ranks { only_a_constant_has_no_squares, varies }
 import ./rank_sums { Sums, batch_size, own_products, products_to }

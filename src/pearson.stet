@@ -1,18 +1,16 @@
-// Scores every pair of columns. Nearly all scores come from the tiles' sums. A pair whose sums may
-// have lost too much to rounding is worked out again by itself.
-part proofs/correlate
+// Scores every pair of columns by Pearson's correlation. Nearly all scores come from the tiles'
+// sums. A pair whose sums may have lost too much to rounding is worked out again by itself.
+part proofs/pearson
 
 import parallel
 import ./bands { Span }
 import ./careful
-import ./column { Column, rows_in_both, shared_words, shares_at_most_its_values, sharing_is_mutual }
+import ./column { Column, shared_words, shares_at_most_its_values, sharing_is_mutual }
+import ./eligibility { MinShared, may_score }
 import ./matrix { Matrix, unscored }
 import ./score { Score }
 import ./slabs { Member }
 import ./sums { PairSums, Side, Sums, rank }
-
-// One row can't show a rise or a fall.
-pub type MinShared = Int where it >= 2, "must be at least 2"
 
 // The sums take up to 40 bytes a pair, so a wider table is done in squares of this size.
 const default_square_size = 2048
@@ -59,10 +57,6 @@ pub fn all_pairs(
   prove every at in order { scored.has(at) }
   proof reads_back(columns, members, scored, scores, matrix, min_shared)
   matrix
-}
-
-pub spec fn may_score(x: Column, y: Column, min_shared: Int) -> Bool {
-  rows_in_both(x, y) >= min_shared and not x.is_constant() and not y.is_constant()
 }
 
 // The columns that could have a score with some other.

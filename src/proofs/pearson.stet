@@ -1,5 +1,5 @@
 // How each score is followed from its square, through its row, into the matrix.
-part of correlate
+part of pearson
 
 spec fn is_score_of(x: Column, y: Column, min_shared: MinShared, found: Score?) -> Bool {
   opaque
