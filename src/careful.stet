@@ -35,8 +35,8 @@ inline fn shared_at(x: [F64], y: [F64], at: Size) -> (Vector, Vector) {
 }
 
 // Calls `use` with each vector of the words that start at these rows.
-inline fn each_vector(x: [F64], y: [F64], words: [Size], use: fn(Vector, Vector)) {
-  for start in words {
+inline fn each_vector(x: [F64], y: [F64], word_starts: [Size], use: fn(Vector, Vector)) {
+  for start in word_starts {
     (x_word, y_word) = (x[start..][..word_rows], y[start..][..word_rows])
     for at in 0..word_rows by lanes {
       (xs, ys) = shared_at(x_word, y_word, at)
@@ -46,17 +46,17 @@ inline fn each_vector(x: [F64], y: [F64], words: [Size], use: fn(Vector, Vector)
 }
 
 // Returns none unless both columns vary on the rows that they share. There are `shared` of those,
-// all in the words that start at `words`, and no other word is read.
-pub simd fn correlation(x: [F64], y: [F64], words: [Size], shared: Size) -> F64? {
+// all in the words whose first rows are `word_starts`, and no other word is read.
+pub simd fn correlation(x: [F64], y: [F64], word_starts: [Size], shared: Size) -> F64? {
   var x_extent = Extent {}, y_extent = Extent {}
-  each_vector(x, y, words, (xs, ys) => {
+  each_vector(x, y, word_starts, (xs, ys) => {
     x_extent.include(xs)
     y_extent.include(ys)
   })
 
   var x_frame = try Frame.of(x_extent), y_frame = try Frame.of(y_extent)
   var x_sum = 0.0, y_sum = 0.0
-  for run in words.chunks(run_words) {
+  for run in word_starts.chunks(run_words) {
     var x_sums = [0.0; lanes], y_sums = [0.0; lanes]
     each_vector(x, y, run, (xs, ys) => {
       for k in 0..lanes {
@@ -72,7 +72,7 @@ pub simd fn correlation(x: [F64], y: [F64], words: [Size], shared: Size) -> F64?
   x_frame.mean = x_sum / F64(shared)
   y_frame.mean = y_sum / F64(shared)
   var x_squares = 0.0, y_squares = 0.0, products = 0.0
-  for run in words.chunks(run_words) {
+  for run in word_starts.chunks(run_words) {
     var xx = [0.0; lanes], yy = [0.0; lanes], xy = [0.0; lanes]
     each_vector(x, y, run, (xs, ys) => {
       for k in 0..lanes {

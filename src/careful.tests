@@ -1,11 +1,11 @@
-import ./column { Column, shared_words }
+import ./column { Column, shared_word_starts }
 import ./plain
 import ./samples
 import ./score
 
 fn expect_plain_answer(x: Column, y: Column) {
   expected = plain.correlate(x.values(), y.values())
-  actual = correlation(x.values(), y.values(), shared_words(x, y), expected.shared)
+  actual = correlation(x.values(), y.values(), shared_word_starts(x, y), expected.shared)
   expect (actual is none) == (expected.correlation is none)
   if actual is some(found) and expected.correlation is some(exact) {
     expect (found - exact).abs() <= score.max_error

@@ -127,7 +127,7 @@ pub fn shared_rows(x: Column, y: Column) -> Size {
 }
 
 // Returns the first row of each word in which the two columns share any.
-pub simd fn shared_words(x: Column, y: Column) -> List<Size> {
+pub simd fn shared_word_starts(x: Column, y: Column) -> List<Size> {
   require x.mask.size == y.mask.size
   claim result
     == range_list(0, x.mask.size).filter(at => shares_word(x, y, at)).map(at => word_rows * at)

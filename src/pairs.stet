@@ -5,16 +5,16 @@ import ./score { Score }
 
 pub data Pair { first: Size, second: Size, score: Score, shared: Size }
 
-fn Pair.rank(self) -> (Int, Int, Int, Int) { (-@score.abs(), -@shared, @first, @second) }
+fn Pair.sort_key(self) -> (Int, Int, Int, Int) { (-@score.abs(), -@shared, @first, @second) }
 
-fn is_weaker(a: Pair, b: Pair) -> Bool { a.rank() > b.rank() }
+fn is_weaker(a: Pair, b: Pair) -> Bool { a.sort_key() > b.sort_key() }
 
 // `scored` counts all the pairs that have a score, including those that weren't strong enough.
-pub data Ranking { strongest: List<Pair>, scored: Size }
+pub data Strongest { pairs: List<Pair>, scored: Size }
 
-pub fn rank(columns: [Column], scores: Matrix, limit: Size) -> Ranking {
+pub fn strongest(columns: [Column], scores: Matrix, limit: Size) -> Strongest {
   // Each pair is listed with its own score, and the exact number of rows that it shares.
-  claim every pair in result.strongest { is_true_of(columns, scores, pair) }
+  claim every pair in result.pairs { is_true_of(columns, scores, pair) }
 
   var best = Heap<Pair>(), scored = 0
 
@@ -35,7 +35,7 @@ pub fn rank(columns: [Column], scores: Matrix, limit: Size) -> Ranking {
     })
   }
 
-  Ranking { strongest: best.unordered().sorted_by(pair => pair.rank()), scored }
+  Strongest { pairs: best.unordered().sorted_by(pair => pair.sort_key()), scored }
 }
 
 spec fn is_true_of(columns: [Column], scores: Matrix, pair: Pair) -> Bool {

@@ -14,6 +14,6 @@ test "the strongest pairs are the start of a full sort" (seed: u32, limit: u8) {
 
   all.sort_by(pair => -pair.shared)
   all.sort_by(pair => -pair.score.abs())
-  expect rank(columns, scores, limit)
-    == Ranking { strongest: all.first_items(limit), scored: all.size }
+  expect strongest(columns, scores, limit)
+    == Strongest { pairs: all.first_items(limit), scored: all.size }
 }

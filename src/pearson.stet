@@ -5,12 +5,12 @@ part proofs/pearson
 import parallel
 import ./bands { Span }
 import ./careful
-import ./column { Column, shared_words, shares_at_most_its_values, sharing_is_mutual }
+import ./column { Column, shared_word_starts, shares_at_most_its_values, sharing_is_mutual }
 import ./eligibility { MinShared, may_score }
 import ./matrix { Matrix, unscored }
 import ./score { Score }
 import ./slabs { Member }
-import ./sums { PairSums, Side, Sums, rank }
+import ./sums { PairSums, Side, Sums, tile_order }
 
 // The sums take up to 40 bytes a pair, so a wider table is done in squares of this size.
 const default_square_size = 2048
@@ -47,14 +47,14 @@ pub fn all_pairs(
     }
   }
 
-  order = candidates(columns, min_shared)
-  unsorted = parallel.map(order, at => Member.of(columns[at]))
-  ranks = List.filled_by(unsorted.size, at => at).sorted_by(at => rank(unsorted[at]))
-  members = ranks.map(at => unsorted[at])
-  scored = ranks.map(at => order[at])
+  positions = candidates(columns, min_shared)
+  unsorted = parallel.map(positions, at => Member.of(columns[at]))
+  permutation = List.filled_by(unsorted.size, at => at).sorted_by(at => tile_order(unsorted[at]))
+  members = permutation.map(at => unsorted[at])
+  scored = permutation.map(at => positions[at])
   scores = score_members(members, min_shared, square_size)
   matrix = Matrix.among(columns.size, scored, (i, j) => Score.of(scores[j][i - j - 1]))
-  prove every at in order { scored.has(at) }
+  prove every at in positions { scored.has(at) }
   proof reads_back(columns, members, scored, scores, matrix, min_shared)
   matrix
 }
@@ -120,7 +120,7 @@ fn plain_score(sums: Sums, x: Size, y: Size, min_shared: MinShared) -> Score? {
       try careful.correlation(
         first.column.values(),
         second.column.values(),
-        shared_words(first.column, second.column),
+        shared_word_starts(first.column, second.column),
         pair.shared,
       )
     )
@@ -283,9 +283,9 @@ fn redo(
   edit x_floats: List<F64>,
   edit y_floats: List<F64>,
 ) -> F64? {
-  words = shared_words(x.column, y.column)
+  starts = shared_word_starts(x.column, y.column)
   x.column.numbers.with_floats(edit x_floats, xs => {
-    y.column.numbers.with_floats(edit y_floats, ys => careful.correlation(xs, ys, words, shared))
+    y.column.numbers.with_floats(edit y_floats, ys => careful.correlation(xs, ys, starts, shared))
   })
 }
 

@@ -67,7 +67,7 @@ test "a column that's constant on just the shared rows gets no score" {
 }
 
 fn judgment_of(columns: [Column]) -> Judgment {
-  members = columns.map(column => Member.of(column)).sorted_by(member => rank(member))
+  members = columns.map(column => Member.of(column)).sorted_by(member => tile_order(member))
   error = bands.relative_error(columns[0].rows)
   judge(members[0], members[1], Sums.of(members, 2).pair(0, 1), 2, error)
 }
@@ -122,8 +122,9 @@ fn PairSums.repeated(self, times: Size) -> PairSums {
 
 // Counts those of a table that has the columns' rows `times` times over.
 fn doubtful_pairs(columns: [Column], times: Size = 1) -> Size {
-  members =
-    candidates(columns, 10).map(at => Member.of(columns[at])).sorted_by(member => rank(member))
+  members = candidates(columns, 10)
+    .map(at => Member.of(columns[at]))
+    .sorted_by(member => tile_order(member))
   if members.is_empty() { return 0 }
   (sums, error) = (Sums.of(members, members.size), bands.relative_error(columns[0].rows * times))
   var count = 0

@@ -19,10 +19,10 @@ pub data Layout { top: Size, map_size: Size }
 
 pub fn text(analysis: Analysis, layout: Layout) -> Text {
   dataset = analysis.dataset
-  ranking = pairs.rank(dataset.columns, analysis.scores, layout.top)
+  strongest = pairs.strongest(dataset.columns, analysis.scores, layout.top)
   sections = [
-    summary(dataset, ranking.scored, analysis.method, analysis.min_shared),
-    strongest_pairs(dataset.columns, ranking.strongest),
+    summary(dataset, strongest.scored, analysis.method, analysis.min_shared),
+    strongest_pairs(dataset.columns, strongest.pairs),
     heat_map.draw(dataset.columns, analysis.scores, layout.map_size),
     dropped_columns(analysis),
     kept_columns(analysis),

@@ -108,8 +108,9 @@ pub type Slab {
   pub readonly shorts: List<Strand>,
   pub readonly floats: List<Floats>,
 
-  pub readonly moments: Moments = Moments {},  // Of this slab.
-  pub readonly totals: Moments = Moments {},   // Of all the slabs so far.
+  // The moments of this slab, and of its stretch so far. Each stretch starts with a new Slab.
+  pub readonly moments: Moments = Moments {},
+  pub readonly stretch_totals: Moments = Moments {},
 
   // The rows with values or, if the column isn't sparse and has fewer gaps, those with gaps.
   pub readonly visits: List<Row> = [],
@@ -164,7 +165,7 @@ pub fn Slab.load(edit self, member: Member, start: Size, height: Size) {
     load_floats(edit @floats[0], member, start, height)
   }
 
-  @totals.add(@moments)
+  @stretch_totals.add(@moments)
   if member.has_gaps() {
     mask = member.column.mask[start / word_rows..][..height / word_rows]
     is_mostly_full = 2 * mask.sum(word => word.count_ones()) > height

@@ -5,9 +5,9 @@ import ./centering { max_exact }
 import ./column { rows_in_both, shared_rows }
 import ./slabs { Member, Moments, Outlier, Slab, slab_rows }
 
-// Members have to be in this order. A tile's runs are as short as its loudest column needs, so
+// Members have to be sorted by this key. A tile's runs are as short as its loudest column needs, so
 // columns that are about as loud go together.
-pub fn rank(member: Member) -> (Bool, Bool, Int) {
+pub fn tile_order(member: Member) -> (Bool, Bool, Int) {
   (not member.centering.is_short(), not member.is_dense(), member.centering.loudness.largest)
 }
 
@@ -56,7 +56,7 @@ fn Sums.of_stretch(members: [Member], count: Size, first: Size) -> Sums {
 
   var band_of = List<Size>()
   for at, band in all { band_of.grow_to(band.columns.end, at) }
-  Sums { members, bands: all, band_of, totals: slabs.map(slab => slab.totals) }
+  Sums { members, bands: all, band_of, totals: slabs.map(slab => slab.stretch_totals) }
 }
 
 fn bands_of(members: [Member], columns: Span, others: Span) -> List<Band> {
@@ -90,7 +90,9 @@ inline fn Sums.side(self, x: Size, y: Size, shared: Size) -> Side {
   // That's small enough for all short columns and some wide ones, but for none made from floats.
   (blur, is_exact) = (@members[x].centering.blur, @totals[x].squares < max_exact)
 
-  // A sparse column subtracts nothing.
+  // The moments may be x's totals less its sums over y's gaps, so all of x counts toward their
+  // error. Only the shared rows count if the sums are exact, since subtracting then loses nothing,
+  // or if y is sparse, since its sums are taken over just its own rows.
   (source_count, source_squares) = if is_exact or @members[y].density is :sparse {
     (shared, moments.squares)
   } else {

@@ -8,7 +8,7 @@ fn members_of(columns: [Column]) -> List<Member> {
     if column.low < column.high { members.push(Member.of(column)) }
   }
 
-  members.sorted_by(member => rank(member))
+  members.sorted_by(member => tile_order(member))
 }
 
 fn whole_numbers(member: Member) -> List<Int?> {
