@@ -6,8 +6,9 @@
 // gaps, which are then subtracted from x's totals. A sparse y takes its products on the way.
 import ./centering { limb_base }
 import ./loudness { Loudness, is_within, louder_covers, quietest }
+import ./members { Density, Member }
 import ./short_tiles
-import ./slabs { Density, Floats, Member, Moments, Row, Slab, Strand, slab_rows }
+import ./slabs { Floats, Moments, Row, Slab, Strand, slab_rows }
 import ./wide_tiles
 
 // Sums start again from zero after each stretch of this many rows, and the stretches' sums are then

@@ -8,8 +8,8 @@ import ./careful
 import ./column { Column, shared_word_starts, shares_at_most_its_values, sharing_is_mutual }
 import ./eligibility { MinShared, may_score }
 import ./matrix { Matrix, unscored }
+import ./members { Member }
 import ./score { Score }
-import ./slabs { Member }
 import ./sums { PairSums, Side, Sums, tile_order }
 
 // The sums take up to 40 bytes a pair, so a wider table is done in squares of this size.

@@ -1,20 +1,5 @@
+import ./column { Column }
 import ./numbers { missing }
-
-fn density_of(rows: Size, value_in: fn(Int) -> F64) -> Density {
-  column = Column.new("x", List.filled_by(rows, row => value_in(row)))
-  Member.of(column).density
-}
-
-test "a column has the density that's the least work" {
-  expect density_of(1000, row => if row % 3 == 0 { F64(row) } else { missing }) is :sparse
-  expect density_of(1000, row => if row % 3 != 0 { F64(row) } else { missing }) is :dense
-  expect density_of(5, row => F64(row)) is :dense
-  expect density_of(1000, row => if row % 50 == 0 { 1.0 } else { 0.0 }) is :rare
-
-  // As a dense column it has nothing to visit, since each slab is full or empty.
-  expect density_of(3 * slab_rows, row => if row < slab_rows { F64(row) } else { missing })
-    is :dense
-}
 
 test "a rare column lists the rows where it's set" {
   column = Column.new("x", List.filled_by(64, row => if row % 30 == 1 { 1.0 } else { 0.0 }))
@@ -28,7 +13,7 @@ test "a dense column visits its gaps, and a sparse one its values" {
   column =
     Column.new("x", List.filled_by(64, row => if row == 5 { missing } else { F64(row % 2) * 4.0 }))
   is_sparse = each(false, true)
-  member = Member { ..Member.of(column), density: if is_sparse { :sparse } else { :dense } }
+  member = members.with_density(column, if is_sparse { :sparse } else { :dense })
   var slab = Slab.new(member)
   slab.load(member, 0, 64)
   expect slab.moments == Moments { sum: -2.0, squares: 252.0 }

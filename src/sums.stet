@@ -3,7 +3,8 @@ import parallel
 import ./bands { Band, Span, stretch_rows, takes_products }
 import ./centering { max_exact }
 import ./column { rows_in_both, shared_rows }
-import ./slabs { Member, Moments, Outlier, Slab, slab_rows }
+import ./members { Member, Outlier }
+import ./slabs { Moments, Slab, slab_rows }
 
 // Members have to be sorted by this key. A tile's runs are as short as its loudest column needs, so
 // columns that are about as loud go together.
