@@ -7,8 +7,9 @@
 import ./centering { limb_base }
 import ./loudness { Loudness, is_within, louder_covers, quietest }
 import ./members { Density, Member }
+import ./pair_sums { Moments }
 import ./short_tiles
-import ./slabs { Floats, Moments, Row, Slab, Strand, slab_rows }
+import ./slabs { Floats, Row, Slab, Strand, slab_rows }
 import ./wide_tiles
 
 // Sums start again from zero after each stretch of this many rows, and the stretches' sums are then

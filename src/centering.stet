@@ -24,13 +24,14 @@ pub const max_exact = F64(1 << 53)
 // A column whose blur would be more than this share of its typical number needs a finer scale.
 const max_blur = 3e-11
 
-type Mapping = digits(i32) | floats(Zoom)
+// How values become whole numbers: by taking a mean from their digits, or by a zoom.
+pub type Mapping = digits(i32) | floats(Zoom)
 
 // A value is multiplied by `scale`, moved by `mean`, multiplied by `factor` and rounded.
-data Zoom { scale: F64, mean: F64 = 0.0, factor: F64 = 1.0 }
+pub data Zoom { scale: F64, mean: F64 = 0.0, factor: F64 = 1.0 }
 
 pub type Centering {
-  mapping: Mapping,
+  pub readonly mapping: Mapping,
   pub readonly limbs: LimbCount,
   pub readonly loudness: Loudness = wide_loudness,
   pub readonly most_nonzero: Size,  // A bound on how many of the numbers aren't 0.
@@ -261,22 +262,6 @@ pub inline fn Centering.shorts_at(self, column: Column, at: Size) -> [i16; word_
   for k in 0..word_rows { shorts[k] = i16.wrap(digits[k]) }
   proof word_is_covered(@loudness, centered(column, mean), at)
   shorts
-}
-
-// Maps a value that's outside the column's range, without rounding it to a whole number. Its square
-// might overflow, so this returns the number times a power of two, and that power.
-pub fn Centering.map_far(self, column: Column, value: F64) -> (F64, F64) {
-  match @mapping {
-    :digits(mean) => {
-      shrink = min(1.0, scale_for(value, value))
-      ((value * shrink).mul_add(powers_of_ten[column.numbers.places], -F64(mean) * shrink), shrink)
-    }
-    :floats(zoom) => {
-      scale = scale_for(min(column.low, value), max(column.high, value))
-      shrink = scale / zoom.scale
-      ((value * scale - zoom.mean * shrink) * zoom.factor, shrink)
-    }
-  }
 }
 
 // Splits whole numbers into `count` limbs, and passes each limb to `found`, lowest first.

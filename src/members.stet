@@ -3,7 +3,7 @@
 import ./centering { Centering }
 import ./column { Column }
 import ./numbers { word_rows }
-import ./outliers
+import ./outliers { Outlier, tiled_of }
 import ./slabs { slab_rows }
 
 // Which rows a column's products are taken over.
@@ -11,10 +11,6 @@ import ./slabs { slab_rows }
 // - `sparse`: those where it has values, along with the sums that it masks.
 // - `rare`: those where its number isn't 0, as with a flag that's seldom set.
 pub type Density = dense | sparse | rare
-
-// A cell that the tiles take for 0, since they read `rest` in place of its column. Its `number` is
-// in scale with the others once those are multiplied by `shrink`.
-pub data Outlier { rest: Column, row: Size, number: F64, shrink: F64 }
 
 // A column that varies, and how its sums are to be taken.
 pub type Member {
@@ -30,28 +26,13 @@ pub type Member {
 // The column that the tiles read, and that the centering is for.
 pub inline fn Member.tiled(self) -> read Column { tiled_of(@column, @outlier) }
 
-inline fn tiled_of(column: Column, outlier: Frozen<Outlier>?) -> read Column {
-  if outlier is some(far) { far.rest } else { column }
-}
-
-// Takes out the column's outlier, if it has one, and centers the rest.
-fn center(column: Column) -> (Centering, Frozen<Outlier>?) {
-  claim result.0.suits(tiled_of(column, result.1))
-
-  outliers.Split { rest, row, value } =
-    outliers.split(column) else return (Centering.of(column), none)
-  centering = Centering.of(rest)
-  (number, shrink) = centering.map_far(rest, value)
-  (centering, Frozen.of(Outlier { rest, row, number, shrink }))
-}
-
 // Chooses the density that's the least work, counted in visits to a row. Taking products over every
 // row costs about as much as visiting a fifth of them, and taking them on the way makes a visit a
 // little slower.
 pub fn Member.of(column: Column) -> Member {
   claim identical(result.column, column)
 
-  (centering, outlier) = center(column)
+  (centering, outlier) = outliers.take_out_and_center(column)
   var masking = 0
   for words in column.mask.chunks(slab_rows / word_rows) {
     count = words.sum(word => word.count_ones())
@@ -73,12 +54,3 @@ pub fn Member.is_dense(self) -> Bool { @density is :dense }
 
 // Whether the sums that this column masks differ from the other columns' totals.
 pub fn Member.has_gaps(self) -> Bool { @column.count < @column.rows }
-
-pub inline fn Member.outlier_shared_with(self, other: Member) -> read Outlier? {
-  if @outlier is some(far) and other.column.has_value(far.row) { far.value } else { none }
-}
-
-// The whole number that the tiles have for a row.
-pub simd fn Member.number_at(self, row: Size) -> F64 {
-  @centering.floats_at(@tiled(), row - row % word_rows)[row % word_rows]
-}

@@ -1,4 +1,4 @@
-fn outlier_row(values: [F64]) -> Size? { split(Column.new("x", values))?.row }
+fn outlier_row(values: [F64]) -> Size? { find(Column.new("x", values)) }
 
 test "an outlier is one cell that's far above or below all the others" {
   expect outlier_row([1.0, 3.0, missing, 900.0, 2.0]) == 3
@@ -11,7 +11,8 @@ test "an outlier is one cell that's far above or below all the others" {
 expect outlier_row([0.0, 0.0, 1.0, 0.0]) is none
 
 test "the rest are decimals again, even if the outlier made them floats" {
-  parts = try split(Column.new("x", [0.5, 1e300, 1.25]))
-  expect parts.value == 1e300 and parts.rest.numbers.are_decimals()
-  expect (parts.rest.count, parts.rest.low, parts.rest.high) == (2, 0.5, 1.25)
+  column = Column.new("x", [0.5, 1e300, 1.25])
+  (rest, value) = take_out(column, try find(column))
+  expect value == 1e300 and rest.numbers.are_decimals()
+  expect (rest.count, rest.low, rest.high) == (2, 0.5, 1.25)
 }

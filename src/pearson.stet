@@ -9,8 +9,10 @@ import ./column { Column, shared_word_starts, shares_at_most_its_values, sharing
 import ./eligibility { MinShared, may_score }
 import ./matrix { Matrix, unscored }
 import ./members { Member }
+import ./outliers
+import ./pair_sums { PairSums, Side }
 import ./score { Score }
-import ./sums { PairSums, Side, Sums, tile_order }
+import ./sums { Sums, tile_order }
 
 // The sums take up to 40 bytes a pair, so a wider table is done in squares of this size.
 const default_square_size = 2048
@@ -249,11 +251,9 @@ inline fn score_pair(
   claim is_score_of(sums.members[x].column, sums.members[y].column, min_shared, Score.of(result))
 
   (first, second) = (sums.members[x], sums.members[y])
-  judgment = if first.outlier is none and second.outlier is none {
+  judgment = outliers.specialize(first, second, () => {
     judge(first, second, sums.pair(x, y), min_shared, error)
-  } else {
-    judge_with_outliers(sums, x, y, min_shared, error)
-  }
+  })
 
   correlation = match judgment {
     :unscored => none
@@ -262,17 +262,6 @@ inline fn score_pair(
   }
 
   if correlation is some(found) { i32(score.from_correlation(found)) } else { unscored }
-}
-
-// This is kept out of line, so that other pairs aren't slowed by the code for outliers.
-simd fn judge_with_outliers(
-  sums: Sums,
-  x: Size,
-  y: Size,
-  min_shared: MinShared,
-  error: F64,
-) -> Judgment {
-  judge(sums.members[x], sums.members[y], sums.pair(x, y), min_shared, error)
 }
 
 // A column's values are kept in its list of floats for the next time.

@@ -1,8 +1,9 @@
 import random
 import ./numbers { missing }
+import ./pair_sums { Moments }
 import ./plain
 import ./samples
-import ./slabs { Moments, slab_rows }
+import ./slabs { slab_rows }
 
 fn expect_plain_scores(
   columns: [Column],

@@ -9,6 +9,7 @@ import ./loudness {
 }
 import ./members { Member }
 import ./numbers { word_rows }
+import ./pair_sums { Moments }
 
 pub const slab_rows = 2048
 
@@ -18,13 +19,6 @@ pub type Row = u16 where it <= slab_rows
 // One limb of a column's numbers.
 pub type Strand = [i16; slab_rows]
 pub type Floats = [F64; slab_rows]
-
-pub data Moments { sum: F64 = 0.0, squares: F64 = 0.0 }
-
-pub fn Moments.add(edit self, other: Moments) {
-  @sum += other.sum
-  @squares += other.squares
-}
 
 pub type Slab {
   // The column's whole numbers, row by row. Only one of these has an item.

@@ -3,8 +3,10 @@ import parallel
 import ./bands { Band, Span, stretch_rows, takes_products }
 import ./centering { max_exact }
 import ./column { rows_in_both, shared_rows }
-import ./members { Member, Outlier }
-import ./slabs { Moments, Slab, slab_rows }
+import ./members { Member }
+import ./outliers
+import ./pair_sums { Moments, PairSums, Side }
+import ./slabs { Slab, slab_rows }
 
 // Members have to be sorted by this key. A tile's runs are as short as its loudest column needs, so
 // columns that are about as loud go together.
@@ -73,17 +75,6 @@ fn bands_of(members: [Member], columns: Span, others: Span) -> List<Band> {
   parallel.map(spans, span => Band.new(members, span, others))
 }
 
-// One column's moments over the rows that it shares with another. They were worked out from
-// `source_count` numbers whose squares add up to `source_squares`, which sets their rounding error.
-// Each number is within `blur` of the value that it stands for.
-pub data Side {
-  moments: Moments,
-  source_count: Size,
-  source_squares: F64,
-  blur: F64,
-  is_exact: Bool,
-}
-
 inline fn Sums.side(self, x: Size, y: Size, shared: Size) -> Side {
   moments = @bands[@band_of[x]].masked(x, y) else @totals[x]
 
@@ -103,17 +94,6 @@ inline fn Sums.side(self, x: Size, y: Size, shared: Size) -> Side {
   Side { moments, source_count, source_squares, blur, is_exact }
 }
 
-inline fn Side.add(edit self, outlier: Outlier) {
-  (number, shrink) = (outlier.number, outlier.shrink)
-  @moments.sum = @moments.sum * shrink + number
-  @moments.squares = @moments.squares * shrink * shrink + number * number
-  @source_squares = @source_squares * shrink * shrink + number * number
-  @blur *= shrink
-  @is_exact = false
-}
-
-pub data PairSums { shared: Size, x: Side, y: Side, products: F64 }
-
 // The sums with 0 for each outlier.
 inline fn Sums.tiled_pair(self, x: Size, y: Size) -> PairSums {
   shared = shared_rows(@members[x].column, @members[y].column)
@@ -126,28 +106,8 @@ inline fn Sums.tiled_pair(self, x: Size, y: Size) -> PairSums {
   }
 }
 
-// Adds each column's outlier to the tiles' sums, if the pair shares its row.
 pub inline fn Sums.pair(self, x: Size, y: Size) -> PairSums {
   claim result.shared == rows_in_both(@members[x].column, @members[y].column)
 
-  (first, second) = (@members[x], @members[y])
-  var pair = @tiled_pair(x, y)
-  x_outlier = first.outlier_shared_with(second)
-  if x_outlier is some(far) {
-    pair.x.add(far)
-    pair.products = pair.products * far.shrink + far.number * second.number_at(far.row)
-  }
-
-  if second.outlier_shared_with(first) is some(far) {
-    beside = match x_outlier {
-      some(own) if own.row == far.row => own.number
-      some(own) => own.shrink * first.number_at(far.row)
-      none => first.number_at(far.row)
-    }
-
-    pair.y.add(far)
-    pair.products = pair.products * far.shrink + far.number * beside
-  }
-
-  pair
+  outliers.put_back(@tiled_pair(x, y), @members[x], @members[y])
 }
