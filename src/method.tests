@@ -1,4 +1,4 @@
-import ./plain
+import ./plain_scores { expect_plain_scores }
 import ./samples
 
 test weaker {
@@ -26,15 +26,5 @@ test "every method scores just the same pairs" (seed: u32, rows: u8) {
 }
 
 test "the score for both matches the plain version" (seed: u32, rows: u8) {
-  columns = far_and_awkward(seed, rows)
-  scores = Method.both.all_pairs(columns, 2)
-  for a, x in columns {
-    for b, y in columns[..a] {
-      expected = plain.correlate_both(x.values(), y.values()).correlation
-      expect (scores.score(a, b) is none) == (expected is none)
-      if scores.score(a, b) is some(found) and expected is some(exact) {
-        expect (F64(found) / 1e9 - exact).abs() <= 1e-9
-      }
-    }
-  }
+  expect_plain_scores(:both, far_and_awkward(seed, rows), 2)
 }

@@ -2,58 +2,33 @@ import random
 import ./numbers { missing }
 import ./pair_sums { Moments }
 import ./plain
-import ./samples
+import ./plain_scores { expect_plain_matrix, expect_plain_scores }
+import ./samples { Cell, SmallMinShared }
 import ./slabs { slab_rows }
 
-fn expect_plain_scores(
-  columns: [Column],
-  min_shared: MinShared,
-  square_size: Size = default_square_size,
-) {
-  scores = all_pairs(columns, min_shared, square_size)
-  values = columns.map(column => column.values())
-  for a in 0..columns.size {
-    expect scores.score(a, a) is none
-    for b in 0..a {
-      expected = plain.correlate(values[a], values[b])
-      actual = scores.score(a, b)
-      expect scores.score(b, a) == actual
-      expect (actual is none) == (expected.shared < min_shared or expected.correlation is none)
-      if actual is some(found) and expected.correlation is some(exact) {
-        expect (F64(found) / 1e9 - exact).abs() <= 1e-9
-      }
-    }
-  }
+test "scores match the plain version" (seed: u32, rows: u8, min_shared: SmallMinShared) {
+  expect_plain_scores(:pearson, samples.awkward_columns(seed, 6, rows), min_shared)
 }
-
-type Margin = Int where 0 <= it <= 10
-
-test "scores match the plain version" (seed: u32, rows: u8, margin: Margin) {
-  expect_plain_scores(samples.awkward_columns(seed, 6, rows), 2 + margin)
-}
-
-type Cell = F64 where it.is_finite()
 
 test "any floats match the plain version" (rows: List<(Cell?, Cell?)>) {
-  x = Column.new("x", rows.map(row => row.0 else missing))
-  y = Column.new("y", rows.map(row => row.1 else missing))
-  expect_plain_scores([x, y], 2)
+  expect_plain_scores(:pearson, samples.two_columns(rows), 2)
 }
 
 test "a table of several bands matches the plain version" {
-  expect_plain_scores(samples.awkward_columns(2, 193, 9), 3)
+  expect_plain_scores(:pearson, samples.awkward_columns(2, 193, 9), 3)
 }
 
 test "a table of several runs matches the plain version" {
-  expect_plain_scores(samples.awkward_columns(3, 20, 700), 10)
+  expect_plain_scores(:pearson, samples.awkward_columns(3, 20, 700), 10)
 }
 
 test "a table of several slabs matches the plain version" {
-  expect_plain_scores(samples.awkward_columns(each(4, 5), 8, slab_rows + 300), 10)
+  expect_plain_scores(:pearson, samples.awkward_columns(each(4, 5), 8, slab_rows + 300), 10)
 }
 
 test "a table of several squares matches the plain version" {
-  expect_plain_scores(samples.awkward_columns(6, 70, 12), 3, each(1, 7, 40))
+  columns = samples.awkward_columns(6, 70, 12)
+  expect_plain_matrix(all_pairs(columns, 3, square_size: each(1, 7, 40)), :pearson, columns, 3)
 }
 
 test "a pair is scored from exactly the minimum of shared rows" {
@@ -68,7 +43,7 @@ test "a column that's constant on just the shared rows gets no score" {
 }
 
 fn judgment_of(columns: [Column]) -> Judgment {
-  members = columns.map(column => Member.of(column)).sorted_by(member => tile_order(member))
+  members = samples.members_of(columns)
   error = bands.relative_error(columns[0].rows)
   judge(members[0], members[1], Sums.of(members, 2).pair(0, 1), 2, error)
 }
@@ -123,9 +98,7 @@ fn PairSums.repeated(self, times: Size) -> PairSums {
 
 // Counts those of a table that has the columns' rows `times` times over.
 fn doubtful_pairs(columns: [Column], times: Size = 1) -> Size {
-  members = candidates(columns, 10)
-    .map(at => Member.of(columns[at]))
-    .sorted_by(member => tile_order(member))
+  members = samples.members_of(columns)
   if members.is_empty() { return 0 }
   (sums, error) = (Sums.of(members, members.size), bands.relative_error(columns[0].rows * times))
   var count = 0
@@ -157,21 +130,21 @@ test "any one far-out row leaves the scores right, and as quick to work out" (se
     expect Member.of(columns[k]).centering.limbs <= Member.of(ordinary[k]).centering.limbs
   }
 
-  expect_plain_scores(columns, 10)
+  expect_plain_scores(:pearson, columns, 10)
 }
 
 test "a far-out row may be in any slab" {
   at = each(0, slab_rows - 1, slab_rows, slab_rows + 64)
   columns = samples.with_far_row(at, samples.ordinary_columns(at, 5, slab_rows + 64), at)
   expect doubtful_pairs(columns) == 0
-  expect_plain_scores(columns, 10)
+  expect_plain_scores(:pearson, columns, 10)
 }
 
 test "awkward columns with far-out rows match the plain version" (seed: u32, rows: u8, at: u8) {
   size = Int(rows) % 80
   once = samples.with_far_row(seed, samples.awkward_columns(seed, 5, size), Int(at) % (size + 1))
-  expect_plain_scores(once, 2)
-  expect_plain_scores(samples.with_far_row(Int(seed) + 1, once, 0), 2)
+  expect_plain_scores(:pearson, once, 2)
+  expect_plain_scores(:pearson, samples.with_far_row(Int(seed) + 1, once, 0), 2)
 }
 
 // Ways to hide a column's spread on the shared rows, each of which strains one term of the bound.

@@ -1,7 +1,13 @@
 // Generates columns for tests, favoring the kinds that break naive sums.
 import random { Rng }
 import ./column { Column }
+import ./members { Member }
 import ./numbers { missing }
+import ./sums { tile_order }
+
+// These are for tests' generated parameters.
+pub type Cell = F64 where it.is_finite()
+pub type SmallMinShared = Int where 2 <= it <= 12
 
 type Shape =
   | ordinary
@@ -96,4 +102,21 @@ pub fn with_far_row(seed: Int, columns: [Column], at: Size) -> List<Column> {
     values.insert(at, [missing, missing, far, -far, far.round(), -far.round()][rng.below(6)])
     Column.new(column.name, values)
   })
+}
+
+pub fn two_columns(rows: [(Cell?, Cell?)]) -> List<Column> {
+  [
+    Column.new("x", rows.map(row => row.0 else missing)),
+    Column.new("y", rows.map(row => row.1 else missing)),
+  ]
+}
+
+// The columns that vary, in the order that `Sums.of` needs.
+pub fn members_of(columns: [Column]) -> List<Member> {
+  var members = List<Member>()
+  for column in columns {
+    if column.low < column.high { members.push(Member.of(column)) }
+  }
+
+  members.sorted_by(member => tile_order(member))
 }

@@ -1,6 +1,6 @@
 import ./numbers { missing }
 import ./method { Method }
-import ./plain
+import ./plain_scores { plain_answer }
 import ./samples
 
 fn verdicts_for(
@@ -16,14 +16,6 @@ fn verdicts_for(
 
 fn leaders(verdicts: [Verdict]) -> List<Int?> {
   verdicts.map(verdict => if verdict is :drop(leader) { some(Int(leader.column)) } else { none })
-}
-
-fn plain_answer(method: Method, x: Column, y: Column) -> plain.Answer {
-  match method {
-    :pearson => plain.correlate(x.values(), y.values())
-    :spearman => plain.correlate_ranks(x.values(), y.values())
-    :both => plain.correlate_both(x.values(), y.values())
-  }
 }
 
 fn chosen(choices: [Bool]) -> Set<Size> {
@@ -47,7 +39,7 @@ test "the plain version agrees with each verdict" (
     for other, rival in columns {
       if verdicts[other] is not :keep or named.has(other) { continue }
       if not named.has(at) and (-rival.count, other) >= (-column.count, at) { continue }
-      answer = plain_answer(method, column, rival)
+      answer = plain_answer(method, column.values(), rival.values())
       if answer.correlation is some(r)
           and answer.shared >= 3
           and 100 * answer.shared >= coverage * column.count {
@@ -58,7 +50,7 @@ test "the plain version agrees with each verdict" (
     match verdicts[at] {
       :keep => expect best < threshold + 1e-9
       :drop(leader) => {
-        answer = plain_answer(method, column, columns[leader.column])
+        answer = plain_answer(method, column.values(), columns[leader.column].values())
         expect verdicts[leader.column] is :keep and not named.has(leader.column)
         expect answer.shared == leader.shared
         expect answer.correlation is some(r) and r.abs() >= max(threshold, best - 1e-9) - 1e-9

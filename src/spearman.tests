@@ -1,42 +1,19 @@
 import random
 import ./numbers { missing }
-import ./plain
-import ./samples
+import ./plain_scores { expect_plain_scores }
+import ./samples { Cell, SmallMinShared }
 
-fn expect_plain_scores(columns: [Column], min_shared: MinShared) {
-  scores = all_pairs(columns, min_shared)
-  values = columns.map(column => column.values())
-  for a in 0..columns.size {
-    expect scores.score(a, a) is none
-    for b in 0..a {
-      expected = plain.correlate_ranks(values[a], values[b])
-      actual = scores.score(a, b)
-      expect scores.score(b, a) == actual
-      expect (actual is none) == (expected.shared < min_shared or expected.correlation is none)
-      if actual is some(found) and expected.correlation is some(exact) {
-        expect (F64(found) / 1e9 - exact).abs() <= 1e-9
-      }
-    }
-  }
+test "rank scores match the plain version" (seed: u32, rows: u8, min_shared: SmallMinShared) {
+  expect_plain_scores(:spearman, samples.awkward_columns(seed, 6, rows), min_shared)
 }
-
-type Margin = Int where 0 <= it <= 10
-
-test "rank scores match the plain version" (seed: u32, rows: u8, margin: Margin) {
-  expect_plain_scores(samples.awkward_columns(seed, 6, rows), 2 + margin)
-}
-
-type Cell = F64 where it.is_finite()
 
 test "the ranks of any floats match the plain version" (rows: List<(Cell?, Cell?)>) {
-  x = Column.new("x", rows.map(row => row.0 else missing))
-  y = Column.new("y", rows.map(row => row.1 else missing))
-  expect_plain_scores([x, y], 2)
+  expect_plain_scores(:spearman, samples.two_columns(rows), 2)
 }
 
 test "a wide table's rank scores match the plain version, and so do a tall one's" {
   (width, rows) = each((70, 12), (8, 3000))
-  expect_plain_scores(samples.awkward_columns(1, width, rows), 3)
+  expect_plain_scores(:spearman, samples.awkward_columns(1, width, rows), 3)
 }
 
 test "a rank score depends only on the order in the shared rows" (rows: List<(i8?, i8?)>) {
@@ -67,5 +44,5 @@ test "columns with no gaps, or the same ones, match the plain version" {
     }))
   })
 
-  expect_plain_scores(columns, 10)
+  expect_plain_scores(:spearman, columns, 10)
 }

@@ -1,15 +1,6 @@
 import ./column { Column }
 import ./numbers { missing, word_rows }
-import ./samples
-
-fn members_of(columns: [Column]) -> List<Member> {
-  var members = List<Member>()
-  for column in columns {
-    if column.low < column.high { members.push(Member.of(column)) }
-  }
-
-  members.sorted_by(member => tile_order(member))
-}
+import ./samples { members_of }
 
 fn whole_numbers(member: Member) -> List<Int?> {
   var all = List<Int?>()
