@@ -5,7 +5,7 @@ import ./groups { reach }
 fn plain_columns(text: [u8], width: Size) -> (List<Size>, List<List<F64?>>, List<TextCell?>) {
   var starts = List<Size>(), cursor = Cursor.new(text, ',', 0)
   var columns = List.filled(width, List<F64?>()), texts = List<TextCell?>.filled(width, none)
-  while cursor.find_row() {
+  while cells.find_row(edit cursor) {
     starts.push(cursor.at)
     for position in 0..width {
       var again = copy cursor

@@ -35,12 +35,6 @@ pub fn Cursor.allowing_dittos(input: [u8], separator: Separator, at: Size) -> Cu
   Cursor { input, separator, at, refuses_dittos: false }
 }
 
-// Skips blank lines, and returns whether a row follows.
-pub fn Cursor.find_row(edit self) -> Bool {
-  while @skip_line_ending() {}
-  @at < @input.size
-}
-
 fn Cursor.skip_line_ending(edit self) -> Bool {
   match @input[@at..] {
     ['\n', ..] => @at += 1

@@ -1,3 +1,10 @@
+// Skips blank lines, and returns whether a row follows. The program itself finds rows in
+// pieces.stet.
+pub fn find_row(edit cursor: Cursor) -> Bool {
+  while cursor.skip_line_ending() {}
+  cursor.at < cursor.input.size
+}
+
 fn first_number(text: Str) -> F64? {
   var cursor = Cursor.new(text, ',', 0)
   cursor.read_number()
@@ -5,7 +12,7 @@ fn first_number(text: Str) -> F64? {
 
 fn rows_of(text: Str) -> List<List<Text>> {
   var cursor = Cursor.new(text, ',', 0), rows = List<List<Text>>()
-  while cursor.find_row() {
+  while find_row(edit cursor) {
     var row: List<Text> = [cursor.read_text()]
     while cursor.find_cell() { row.push(cursor.read_text()) }
     rows.push(row)

@@ -12,6 +12,34 @@ fn cells_of(dataset: Dataset, at: Size) -> List<F64?> {
 
 fn names_in(text: Str) -> List<Text> { parse_text(text).columns.map(column => column.name) }
 
+// Returns none if the table isn't damaged.
+fn refusal_of(text: Str, separator: Separator?, piece_bytes: Size? = none) -> csv.ParseError? {
+  _ = parse_text(text, separator, piece_bytes) catch csv.ParseError(e) { return e }
+  none
+}
+
+// The table is read or refused just as the plain reader does. The only marker that the tests here
+// give it is NA.
+fn expect_plain_table(with_commas: Str, separator: Separator, piece_bytes: Size) {
+  text = with_commas.replace(",", "{Char(separator)}")
+  expected = plain_csv.rows(text, separator) catch damage {
+    expect refusal_of(text, separator, piece_bytes) == damage
+    return
+  }
+
+  dataset = parse_text(text, separator, piece_bytes)
+  expect dataset.rows == expected.size - 1
+  for position, name in expected[0] {
+    cells = expected[1..].map(row => row[position])
+    if cells.find_where(cell => not ["", "NA"].has(cell) and cell.to_float() is none) is some(row) {
+      expect dataset.skipped.has(Skipped { name, row: row + 1, cell: cells[row] })
+    } else {
+      at = dataset.columns.find_where(column => column.name == name) else panic("{name} is missing")
+      expect cells_of(dataset, at) == cells.map(cell => cell.to_float())
+    }
+  }
+}
+
 table Note | written: Str {
   number   | "7"
   blank    | ""
@@ -71,11 +99,6 @@ test "damage isn't hidden by another separator that fits" {
   text = "x,Q1; agree,y\n0.12,a;b,71\n0.63,a;b,49\n1,0.98,a;b,74\n"
   expect parse_text(text) fails separators.Ambiguous { fitting: [';', ','] }
   expect refusal_of(text, ',') == csv.ParseError { line: 4, kind: :wrong_cell_count }
-}
-
-fn refusal_of(text: Str, separator: Separator?) -> csv.ParseError? {
-  _ = parse_text(text, separator) catch csv.ParseError(e) { return e }
-  none
 }
 
 // Names and cells that hold the other separators.
@@ -143,16 +166,6 @@ test "names are made distinct" {
   expect names_in("a,a,a#1") == ["a#1#1", "a#2", "a#1"]
 }
 
-fn expect_damage(row: Str, kind: csv.ErrorKind) {
-  text = "a,b\n\"x\ny\",1\n{row}\n5\n"
-  _ = parse_text(text, ',', each(1, 1000)) catch csv.ParseError(e) {
-    expect e == csv.ParseError { line: 4, kind }
-    return
-  }
-
-  panic("damaged text was accepted")
-}
-
 test "the first damage is reported with its line" {
   (row, kind) = each(
     ("1", csv.ErrorKind.wrong_cell_count),
@@ -163,7 +176,8 @@ test "the first damage is reported with its line" {
     ("1\r,2", :bare_cr),
   )
 
-  expect_damage(row, kind)
+  text = "a,b\n\"x\ny\",1\n{row}\n5\n"
+  expect refusal_of(text, ',', each(1, 1000)) == csv.ParseError { line: 4, kind }
 }
 
 expect parse_text("\n\n") fails NoHeader {}
@@ -186,29 +200,7 @@ test "the number of rows is guessed well, even if they get shorter" {
   expect 12_800 <= expected_rows(input, header, header.end) <= 13_300
 }
 
-// The plain version, which takes the whole text a cell at a time. It returns the number of rows.
-fn plain_rows(text: Str) -> Size {
-  var cursor = Cursor.new(text, ',', 0), widths = List<Size>()
-  while cursor.find_row() {
-    start = cursor.at
-    var width = 0, has_more = true
-    while has_more and (widths.is_empty() or width < widths[0]) {
-      cursor.skip_cell()
-      has_more = cursor.find_cell()
-      width += 1
-    }
-
-    if has_more or width != (widths.first() else width) {
-      fail Damage { at: start, kind: :wrong_cell_count }
-    }
-
-    widths.push(width)
-  }
-
-  widths.size - 1
-}
-
-test "any damage is reported as the plain version finds it" (seed: u32, piece_bytes: u8) {
+test "any damage is reported as the plain reader finds it" (seed: u32, piece_bytes: u8) {
   var rng = random.new(seed), text = "a,b,c\n"
   cells = ["1", "-2.5", "", "NA", "x", "\"3\"", "\"p,\nq\"", "0.12345678901234567"]
   for _ in 0..rng.below(30) {
@@ -220,42 +212,7 @@ test "any damage is reported as the plain version finds it" (seed: u32, piece_by
     text.insert(6 + rng.below(text.size - 5), ["\"", ",", "\r", "\n", "7"][rng.below(5)])
   }
 
-  expected = plain_rows(text) catch damage {
-    line = 1 + text.bytes[..damage.at].count(byte => byte == '\n')
-    _ = parse_text(text, ',', 1 + Int(piece_bytes)) catch csv.ParseError(e) {
-      expect e == csv.ParseError { line, kind: damage.kind }
-      return
-    }
-
-    panic("damaged text was accepted")
-  }
-
-  expect parse_text(text, ',', 1 + Int(piece_bytes)).rows == expected
-}
-
-// The cells here are never markers such as NA, so a cell is text unless it's empty or a number.
-fn expect_plain_table(with_commas: Str, separator: Separator, piece_bytes: Size) {
-  text = with_commas.replace(",", "{Char(separator)}")
-  expected = plain_csv.rows(text, separator) catch damage {
-    _ = parse_text(text, separator, piece_bytes) catch csv.ParseError(e) {
-      expect e == damage
-      return
-    }
-
-    panic("damaged text was accepted")
-  }
-
-  dataset = parse_text(text, separator, piece_bytes)
-  expect dataset.rows == expected.size - 1
-  for position, name in expected[0] {
-    cells = expected[1..].map(row => row[position])
-    if cells.find_where(cell => not cell.is_empty() and cell.to_float() is none) is some(row) {
-      expect dataset.skipped.has(Skipped { name, row: row + 1, cell: cells[row] })
-    } else {
-      at = dataset.columns.find_where(column => column.name == name) else panic("{name} is missing")
-      expect cells_of(dataset, at) == cells.map(cell => cell.to_float())
-    }
-  }
+  expect_plain_table(text, ',', 1 + Int(piece_bytes))
 }
 
 test "every short table is read or refused as the plain reader does, wherever it's cut" {
@@ -310,10 +267,9 @@ test "ditto marks never cost a tab-separated table a row" (seed: u32, piece_byte
 
   ending = each("\n", "\r\n")
   text = lines.map(line => line.join("\t")).join(ending) + each("", ending)
-  dataset = parse_text(text, '\t', 1 + Int(piece_bytes)) catch csv.ParseError(e) {
-    expect e.line - 1 == lines.find_where(line => line.has("\""))
-    return
+  if refusal_of(text, '\t', 1 + Int(piece_bytes)) is some(refusal) {
+    expect refusal.line - 1 == lines.find_where(line => line.has("\""))
+  } else {
+    expect parse_text(text, '\t', 1 + Int(piece_bytes)).rows == rows
   }
-
-  expect dataset.rows == rows
 }
