@@ -1,15 +1,16 @@
 #!/usr/bin/env python3
-"""Runs the built program on a wide table and a tall one, and checks it by exact arithmetic."""
-import csv
-import math
-import os
-import random
-import subprocess
-import sys
-from fractions import Fraction
-from operator import mul
+"""Checks all that the built program prints for wide tables and a long one, by exact arithmetic.
 
-TOLERANCE = 1e-9
+It takes the number of rows in the wide tables, which is 1,000 by default.
+"""
+import csv
+import random
+import sys
+
+import plain
+from harness import TABLE, Pair, check_pair, lines_of, read_pairs, run, write_table
+
+THRESHOLD = 0.9
 rng = random.Random(1)
 
 
@@ -30,130 +31,108 @@ def make_table(width, rows, families):
     signals = [[int(rng.gauss(0, 1000)) for _ in range(rows)] for _ in range(families)]
     table = {f"c{at}": make_column(rng.choice(signals)) for at in range(width - 1)}
     table["constant"] = [7] * rows
-    save("table.csv", table)
     return table
 
 
-def save(path, table):
-    with open(path, "w", newline="") as file:
-        writer = csv.writer(file)
-        writer.writerow(table)
-        writer.writerows(zip(*table.values()))
-
-
-def pearson(xs, ys):
-    def comoment(a, b):
-        return len(a) * sum(map(mul, a, b)) - sum(a) * sum(b)
-
-    top, bottom = comoment(xs, ys), comoment(xs, xs) * comoment(ys, ys)
-    return math.copysign(math.sqrt(Fraction(top * top, bottom)), top) if bottom else None
-
-
-def doubled_ranks(values):
-    order = sorted(values)
-    last = dict(zip(order, range(1, len(order) + 1)))
-    first = dict(zip(reversed(order), range(len(order), 0, -1)))
-    return [first[value] + last[value] for value in values]
-
-
-def spearman(xs, ys):
-    return pearson(doubled_ranks(xs), doubled_ranks(ys))
-
-
-def both(xs, ys):
-    by_value, by_rank = pearson(xs, ys), spearman(xs, ys)
-    if by_value is None:
-        return None
-    return min(by_value, by_rank, key=abs) if by_value * by_rank > 0 else 0
-
-
-def exact(method, x_cells, y_cells):
-    """Returns the number of shared rows, and the correlation or None."""
-    shared = [(x, y) for x, y in zip(x_cells, y_cells) if x is not None and y is not None]
-    n = len(shared)
-    if n < 10:
-        return n, None
-    return n, method(*zip(*shared))
-
-
-def check_pair(method, table, first, second, shared, score):
-    n, correlation = exact(method, table[first], table[second])
-    case = (method.__name__, first, second, shared, score, n, correlation)
-    assert int(shared) == n, case
-    assert (score == "") == (correlation is None), case
-    assert score == "" or abs(float(score) - correlation) <= TOLERANCE, case
-
-
-def command(method, output, named=(), path="table.csv"):
+def arguments(method, output, named=(), path=TABLE):
     drops = [word for name in named for word in ("--drop", name)]
-    return [os.environ["PROGRAM"], path, "--method", method.__name__, "--print", output, *drops]
+    return [path, "--method", method.__name__, "--print", output, *drops]
 
 
-def run(*args, **options):
-    return subprocess.check_output(command(*args, **options), encoding="utf-8").splitlines()
+def pair_lines_of(method, named=()):
+    return lines_of(*arguments(method, "pairs", named))[1:]
 
 
-def check_naming(method, table, pairs, named):
-    """Checks --drop against the table without those columns, with fewer each time it's refused."""
-    counts = {name: len(cells) - cells.count(None) for name, cells in table.items()}
+def verdicts_of(method, named=(), path=TABLE):
+    return list(csv.reader(lines_of(*arguments(method, "columns", named, path))[1:]))
+
+
+def check_score(method, table, pair):
+    check_pair(pair, *plain.answer(method, table[pair.first], table[pair.second]))
+
+
+def check_pairs(method, table, pair_lines, sample_size):
+    """Every pair is listed, and a sample of them have the right scores."""
+    assert len(pair_lines) == len(table) * (len(table) - 1) // 2
+    for pair in read_pairs(rng.sample(pair_lines, sample_size)):
+        check_score(method, table, pair)
+
+
+def check_verdicts(method, table, verdicts):
+    """Every column is listed, and each that's dropped closely follows a kept one."""
+    assert [row[0] for row in verdicts] == list(table)
+    kept = {row[0] for row in verdicts if row[1] == "keep"}
+    assert "constant" in kept and len(kept) < len(table)
+    for name, verdict, leader, shared, score in verdicts:
+        if verdict != "keep":
+            assert leader in kept and abs(float(score)) >= THRESHOLD, name
+            check_score(method, table, Pair(name, leader, shared, score))
+
+
+def check_report(method, table, verdicts):
+    """The report has the table's size and a map, and keeps as many columns as the verdicts do."""
+    rows, kept = len(table["constant"]), sum(row[1] == "keep" for row in verdicts)
+    report = lines_of(*arguments(method, "report"))
+    assert report[0].startswith(f"{rows:,} rows, {len(table):,} numeric columns")
+    assert "Heat map" in report and f"Keep {kept:,} columns" in report
+
+
+def strong_matches(table, pairs):
+    """Returns the count and score of each pair that meets the threshold, by both of its names."""
     matches = {name: {} for name in table}
-    for first, second, shared, score in csv.reader(pairs):
-        if score and abs(float(score)) >= 0.9:
+    for first, second, shared, score in pairs:
+        if score and abs(float(score)) >= THRESHOLD:
             matches[first][second] = matches[second][first] = [shared, score]
+    return matches
 
+
+def verdicts_when_named(method, table, matches, named):
+    """Works them out from the table without the named columns. Those with no leader get none."""
+    counts = {name: len(cells) - cells.count(None) for name, cells in table.items()}
+    write_table({name: cells for name, cells in table.items() if name not in named}, "others.csv")
+    verdicts = {row[0]: row for row in verdicts_of(method, path="others.csv")}
+    kept = [name for name, row in verdicts.items() if row[1] == "keep"]
+    kept.sort(key=counts.get, reverse=True)
+    for name in named:
+        match = matches[name]
+        close = [k for k in kept if k in match and 2 * int(match[k][0]) >= counts[name]]
+        if close:
+            leader = max(close, key=lambda k: abs(float(match[k][1])))
+            verdicts[name] = [name, "drop", leader, *match[leader]]
+    return verdicts
+
+
+def check_naming(method, table, pair_lines, verdicts):
+    """Gives --drop every leader and the constant column, and then fewer each time it's refused."""
+    matches = strong_matches(table, read_pairs(pair_lines))
+    named = {row[2] for row in verdicts if row[1] == "drop"} | {"constant"}
     while True:
-        save("others.csv", {name: cells for name, cells in table.items() if name not in named})
-        rows = csv.reader(run(method, "columns", path="others.csv")[1:])
-        expected = {row[0]: row for row in rows}
-        kept = [name for name, row in expected.items() if row[1] == "keep"]
-        kept.sort(key=counts.get, reverse=True)
-        for name in named:
-            match = matches[name]
-            close = [k for k in kept if k in match and 2 * int(match[k][0]) >= counts[name]]
-            if close:
-                leader = max(close, key=lambda k: abs(float(match[k][1])))
-                expected[name] = [name, "drop", leader, *match[leader]]
-
+        expected = verdicts_when_named(method, table, matches, named)
         at_fault = named - expected.keys()
         if not at_fault:
             break
-        refused = subprocess.run(command(method, "columns", named), capture_output=True, text=True)
-        assert (refused.returncode, refused.stdout) == (2, "")
+        refused = run(*arguments(method, "columns", named))
+        assert (refused.exit_code, refused.stdout) == (2, "")
         assert {line.split('"')[1] for line in refused.stderr.splitlines()} == at_fault
         named = named - at_fault
 
     assert named
-    assert list(csv.reader(run(method, "columns", named)[1:])) == [expected[name] for name in table]
-    assert run(method, "pairs", named)[1:] == pairs
-
-
-def check(method, width, rows, families, sampled_pairs):
-    table = make_table(width, rows, families)
-
-    pairs = run(method, "pairs")[1:]
-    assert len(pairs) == width * (width - 1) // 2
-    for pair in csv.reader(rng.sample(pairs, sampled_pairs)):
-        check_pair(method, table, *pair)
-
-    verdicts = list(csv.reader(run(method, "columns")[1:]))
-    assert [row[0] for row in verdicts] == list(table)
-    kept = {row[0] for row in verdicts if row[1] == "keep"}
-    assert "constant" in kept and len(kept) < width
-    for name, verdict, leader, shared, score in verdicts:
-        if verdict != "keep":
-            assert leader in kept and abs(float(score)) >= 0.9, name
-            check_pair(method, table, name, leader, shared, score)
-
-    report = run(method, "report")
-    assert report[0].startswith(f"{rows:,} rows, {width:,} numeric columns")
-    assert "Heat map" in report and f"Keep {len(kept):,} columns" in report
-
-    leaders = {row[2] for row in verdicts if row[1] == "drop"}
-    check_naming(method, table, pairs, leaders | {"constant"})
+    assert verdicts_of(method, named) == [expected[name] for name in table]
+    assert pair_lines_of(method, named) == pair_lines
 
 
 wide_rows = int(sys.argv[1]) if len(sys.argv) > 1 else 1000
-check(pearson, width=2000, rows=wide_rows, families=150, sampled_pairs=3000)
-check(pearson, width=7, rows=100 * wide_rows, families=1, sampled_pairs=21)
-check(spearman, width=2000, rows=wide_rows, families=150, sampled_pairs=1000)
-check(both, width=300, rows=wide_rows, families=20, sampled_pairs=1000)
+for method, table_shape, sample_size in [
+    (plain.pearson, dict(width=2000, rows=wide_rows, families=150), 3000),
+    (plain.pearson, dict(width=7, rows=100 * wide_rows, families=1), 21),
+    (plain.spearman, dict(width=2000, rows=wide_rows, families=150), 1000),
+    (plain.both, dict(width=300, rows=wide_rows, families=20), 1000),
+]:
+    print(method.__name__, table_shape, flush=True)
+    table = make_table(**table_shape)
+    write_table(table)
+    pair_lines, verdicts = pair_lines_of(method), verdicts_of(method)
+    check_pairs(method, table, pair_lines, sample_size)
+    check_verdicts(method, table, verdicts)
+    check_report(method, table, verdicts)
+    check_naming(method, table, pair_lines, verdicts)
