@@ -173,7 +173,7 @@ Ranks take longer, most of all for columns that have both gaps and many distinct
 **Only tested:**
 - **Scores are within 0.000000001** of a plain version that uses exact arithmetic, by every method. That's for the cells as they're read, which is to the nearest 64-bit float, or about 16 digits. Numbers that differ only after that, as 19-digit ids may, can count as equal. The tests include huge, tiny, nearly constant and far-from-zero columns, with and without far-out rows.
 - One far-out row doesn't have an ordinary table's pairs redone. `PROGRAM=tmp/comove slow/far_row.py` checks that 2,000 columns by 50,000 rows then take at most three times as long, or 2 s longer if that's more.
-- Height alone doesn't have an ordinary table's pairs redone. test/flags.py checks the scores, time and memory of 25 million rows of flags, and test/late.py the scores and time of columns that start late or end early.
+- Height alone doesn't have an ordinary table's pairs redone. test/tall_flags.py checks the scores, time and memory of 25 million rows of flags, and test/late_columns.py the scores and time of columns that start late or end early.
 - The error bound that decides which pairs are redone. It's argued in src/pearson.stet, and tested on columns that are strained until the sums are no longer trusted.
 - Every pair that shares enough rows, on which both columns vary, gets a score, so that every method scores the same pairs.
 - Columns in the same or the opposite order score exactly 1 or -1 by rank.
@@ -183,4 +183,4 @@ Ranks take longer, most of all for columns that have both gaps and many distinct
 - The vectors read each cell as a plain reader does.
 - Ordering and drawing the map.
 
-`stet prove --list-claims` lists the claims, and the longer proofs are in src/proofs/. test/large.py checks the built program on 2,000 columns, with and without `--drop`, and `PROGRAM=tmp/comove slow/full_size.sh` does so with 10,000 rows. It also runs test/flags.py on up to 100 million rows, and test/late.py on 2,000 columns. test/tall.py checks ranks on 3.3 million rows, test/damage.py damages a large file around its cuts, and test/changing.py changes one while it's read. They all need Python.
+`stet prove --list-claims` lists the claims, and the longer proofs are in src/proofs/. test/large.py checks the built program on 2,000 columns, with and without `--drop`, and `PROGRAM=tmp/comove slow/full_size.sh` does so with 10,000 rows. It also runs test/tall_flags.py on up to 100 million rows, and test/late_columns.py on 2,000 columns. test/tall_ranks.py checks ranks on 3.3 million rows, test/damage.py damages a large file around its cuts, and test/changing.py changes one while it's read. They all need Python.

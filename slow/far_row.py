@@ -1,35 +1,31 @@
 #!/usr/bin/env python3
 """Times the built program, $PROGRAM, on 2,000 columns by 50,000 rows, with one far-out row added."""
-import os
 import random
-import subprocess
-import sys
-import tempfile
-import time
 from pathlib import Path
+from tempfile import NamedTemporaryFile
+
+from loads import write_load
+from harness import measure, write_lines
 
 MOST_TIMES_AS_LONG = 3
 OR_SECONDS_LONGER = 2
 
-make_load = [sys.executable, Path(__file__).with_name("make_load.py"), "2000", "50000"]
-header, *lines = subprocess.check_output(make_load, text=True).splitlines(keepends=True)
+with NamedTemporaryFile() as load:
+    write_load(load.name, "2000", "50000")
+    header, *lines = Path(load.name).read_text().splitlines()
+
 totals = [0.0] * len(header.split(","))
 for line in lines:
-    for at, cell in enumerate(line[:-1].split(",")):
+    for at, cell in enumerate(line.split(",")):
         if cell and not cell.isalpha():
             totals[at] += float(cell)
 
 
 def seconds_for(rows):
-    with tempfile.NamedTemporaryFile("w") as file:
-        file.writelines([header, *rows])
-        file.flush()
-        times = []
-        for _ in range(3):
-            start = time.monotonic()
-            subprocess.run([os.environ["PROGRAM"], file.name], stdout=subprocess.DEVNULL, check=True)
-            times.append(time.monotonic() - start)
-    return min(times)
+    """Returns the best of three runs."""
+    with NamedTemporaryFile() as file:
+        write_lines([header, *rows], file.name)
+        return min(measure(file.name).seconds for _ in range(3))
 
 
 rng = random.Random(1)
@@ -45,6 +41,6 @@ for name, row, step, cell_for in [
     ("any sizes amid half the columns", 777, 2, lambda _: int(10 ** rng.uniform(0, 12))),
 ]:
     cells = ["" if at % step else str(cell_for(total)) for at, total in enumerate(totals)]
-    seconds = seconds_for([*lines[:row], ",".join(cells) + "\n", *lines[row:]])
+    seconds = seconds_for([*lines[:row], ",".join(cells), *lines[row:]])
     print(f"{name}: {seconds:.2f} s")
     assert seconds <= max(MOST_TIMES_AS_LONG * plain, plain + OR_SECONDS_LONGER)

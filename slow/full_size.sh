@@ -9,5 +9,5 @@ folder=$(mktemp -d)
 trap 'rm -r "$folder"' EXIT
 cd "$folder"
 python3 "$scripts/large.py" 10000
-python3 "$scripts/flags.py" full
-python3 "$scripts/late.py" 2000
+python3 "$scripts/tall_flags.py" full
+python3 "$scripts/late_columns.py" 2000

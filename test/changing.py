@@ -7,11 +7,13 @@ import sys
 import time
 from pathlib import Path
 
+from harness import PROGRAM
+
 ROWS = 100_000
 NOTE = b"n" * 300  # This makes the file slow to read, but not to score.
 TEXT = b"note,x,y\n" + (NOTE + b",1,1\n" + NOTE + b",2,2\n") * (ROWS // 2)
 SCORED = (0, f"column,with,shared,score\nx,y,{ROWS},1.000000000\n", "")
-COMMAND = [os.environ["PROGRAM"], "--print", "pairs"]
+COMMAND = [PROGRAM, "--print", "pairs"]
 TABLE = Path("table.csv")
 
 if not os.path.exists("/proc/self/io"):

@@ -1,7 +1,8 @@
 #!/usr/bin/env python3
 """Gives the built program a file that takes several rounds of pieces, whole and then damaged."""
-import os
-import subprocess
+from pathlib import Path
+
+from harness import TABLE, run
 
 ROWS = 400_000
 PIECE = 1 << 18  # The size of a piece, for rows as short as these.
@@ -22,16 +23,11 @@ DAMAGE = [
 ]
 
 
-def run(text):
+def outcome_of(text):
     """Runs it on a file and on a pipe, which have to agree."""
-    with open("table.csv", "wb") as file:
-        file.write(text)
-    command = [os.environ["PROGRAM"], "--separator", "comma", "--print", "pairs"]
-    results = [
-        subprocess.run(command + ["table.csv"], capture_output=True),
-        subprocess.run(command, input=text, capture_output=True),
-    ]
-    on_file, on_pipe = [(r.returncode, r.stdout.decode(), r.stderr.decode()) for r in results]
+    Path(TABLE).write_bytes(text)
+    options = ["--separator", "comma", "--print", "pairs"]
+    on_file, on_pipe = run(*options, TABLE), run(*options, input=text)
     assert on_file == on_pipe, (on_file, on_pipe)
     return on_file
 
@@ -45,7 +41,7 @@ def row_at(offset):
 
 
 # The score was worked out in exact fractions.
-whole = run(HEADER + b"".join(ROW_TEXTS))
+whole = outcome_of(HEADER + b"".join(ROW_TEXTS))
 assert whole == (0, f"column,with,shared,score\nn,square,{ROWS},0.968245685\n", ""), whole
 
 # A round has 16 pieces. Later damage of another kind mustn't be the one that's reported.
@@ -54,5 +50,5 @@ for row in [0, *cuts, ROWS]:
     before, after = HEADER + b"".join(ROW_TEXTS[:row]), b"".join(ROW_TEXTS[row:]) + b"1\r,2,3\n"
     line = before.count(b"\n") + 1
     for damage, message in DAMAGE:
-        result = run(before + damage + after)
+        result = outcome_of(before + damage + after)
         assert result == (1, "", f"comove: {message.format(line)}\n"), (row, result)

@@ -1,4 +1,4 @@
-"""What the scripts in test/ and slow/ share: writing a table, running $PROGRAM and reading its pairs."""
+"""For the scripts in test/ and slow/: writes tables, runs $PROGRAM and checks its pairs."""
 import csv
 import os
 import subprocess

@@ -3,13 +3,12 @@
 
 With the argument `full`, it goes up to 20 columns by 100 million rows, which is 4 GB.
 """
-import csv
-import os
 import random
-import subprocess
 import sys
 from itertools import combinations
 from statistics import correlation
+
+from harness import TABLE, check_pair, measure, read_pairs, write_lines
 
 BLOCK_ROWS = 100_000
 
@@ -18,26 +17,22 @@ def check(symbols, width, heights):
     """The table is one block of rows over and over, so it has that block's scores."""
     rng = random.Random(1)
     columns = [rng.choices(symbols, k=BLOCK_ROWS) for _ in range(width)]
-    block = "".join(",".join(map(str, row)) + "\n" for row in zip(*columns))
+    block = "\n".join(",".join(map(str, row)) for row in zip(*columns))
     expected = [correlation(xs, ys) for xs, ys in combinations(columns, 2)]
-    with open("table.csv", "w") as file:
-        print(",".join(f"c{at}" for at in range(width)), file=file)
+    write_lines([",".join(f"c{at}" for at in range(width))])
 
     written, costs = 0, []
     for rows in heights:
-        with open("table.csv", "a") as file:
-            file.writelines([block] * ((rows - written) // BLOCK_ROWS))
+        write_lines([block] * ((rows - written) // BLOCK_ROWS), mode="a")
         written = rows
 
-        command = [os.environ["PROGRAM"], "table.csv", "--print", "pairs"]
-        run = subprocess.Popen(command, stdout=subprocess.PIPE, text=True)
-        pairs = list(csv.reader(run.stdout))[1:]
-        _, status, usage = os.wait4(run.pid, 0)
-        assert status == 0 and len(pairs) == len(expected)
-        for (_, _, shared, score), exact in zip(pairs, expected):
-            assert int(shared) == rows and abs(float(score) - exact) <= 1e-9, (rows, score, exact)
+        run = measure(TABLE, "--print", "pairs")
+        pairs = list(read_pairs(run.stdout.splitlines()[1:]))
+        assert len(pairs) == len(expected)
+        for pair, exact in zip(pairs, expected):
+            check_pair(pair, rows, exact)
 
-        seconds, peak = usage.ru_utime, 1024 * usage.ru_maxrss
+        seconds, peak = run.work_seconds, run.peak_bytes
         print(f"{symbols}, {rows:,} rows: {seconds:.1f} s of work, {peak / 1e6:.0f} MB", flush=True)
         costs.append((seconds / rows, peak / rows))
         assert costs[-1][0] <= 4 * costs[0][0] and costs[-1][1] <= 1.5 * costs[0][1]

@@ -3,13 +3,12 @@
 
 It takes the number of columns, which is 600 by default. Half of them are rising meter readings.
 """
-import csv
-import os
 import random
-import subprocess
 import sys
 from itertools import accumulate
 from statistics import correlation
+
+from harness import TABLE, check_pair, lines_of, measure, read_pairs, write_lines
 
 WIDTH = int(sys.argv[1]) if len(sys.argv) > 1 else 600
 ROWS = 50_000
@@ -24,29 +23,32 @@ meter_lines = [",".join(map(str, row)) for row in zip(*meters)]
 prices = [f"{rng.gauss(50, 10):.2f}" for _ in range(10_000)]
 
 
+def write_beside_meters(others):
+    gaps = [""] * len(meters)
+    write_lines([",".join(map(str, range(WIDTH)))])
+    lines = (f"{line},{','.join(others.get(row, gaps))}" for row, line in enumerate(meter_lines))
+    write_lines(lines, mode="a")
+
+
+def check_scores(others):
+    """Checks the pairs of a meter with another column. Each column's name is its position."""
+    pairs = read_pairs(lines_of(TABLE, "--print", "pairs")[1:])
+    mixed = [pair for pair in pairs if int(pair.first) < len(meters) <= int(pair.second)]
+    assert all(int(pair.shared) == len(others) for pair in mixed)
+    for pair in rng.sample(mixed, 30):
+        xs = [meters[int(pair.first)][row] for row in others]
+        ys = [float(cells[int(pair.second) - len(meters)]) for cells in others.values()]
+        check_pair(pair, len(others), correlation(xs, ys))
+
+
 def seconds_for(rows):
     """Checks the scores with the other columns' values in just these rows, and times the run."""
     others = {row: rng.choices(prices, k=len(meters)) for row in rows}
-    gaps = [""] * len(meters)
-    with open("table.csv", "w") as file:
-        print(*range(WIDTH), sep=",", file=file)
-        for row, line in enumerate(meter_lines):
-            print(line, ",".join(others.get(row, gaps)), sep=",", file=file)
-
-    command = [os.environ["PROGRAM"], "table.csv"]
-    pairs = csv.reader(subprocess.check_output([*command, "--print", "pairs"], text=True).split()[1:])
-    mixed = [pair for pair in pairs if int(pair[0]) < len(meters) <= int(pair[1])]
-    assert all(int(shared) == len(rows) for _, _, shared, _ in mixed)
-    for meter, other, _, score in rng.sample(mixed, 30):
-        xs = [meters[int(meter)][row] for row in rows]
-        ys = [float(others[row][int(other) - len(meters)]) for row in rows]
-        assert abs(float(score) - correlation(xs, ys)) <= 1e-9, (meter, other, score)
-
-    # This is the time on all cores together, which other work on the machine hardly changes.
-    _, status, usage = os.wait4(subprocess.Popen(command, stdout=subprocess.DEVNULL).pid, 0)
-    assert status == 0
-    print(f"{len(rows):,} rows from {rows[0]:,} to {rows[-1]:,}: {usage.ru_utime:.1f} s", flush=True)
-    return usage.ru_utime
+    write_beside_meters(others)
+    check_scores(others)
+    seconds = measure(TABLE).work_seconds
+    print(f"{len(rows):,} rows from {rows[0]:,} to {rows[-1]:,}: {seconds:.1f} s", flush=True)
+    return seconds
 
 
 spread_out = seconds_for(range(0, ROWS, 50))
