@@ -18,6 +18,7 @@ No question about the spec is open.
 - A column name that's empty or repeated gets its position added, as in `price#7`.
 - The first 20 rows, which decide whether a separator fits, include the header and leave out empty lines. A row that's damaged under a separator doesn't count for it, and a stray quote hides the rows after it. A ditto mark doesn't count against tabs.
 - If no separator fits, the one that splits the header into the most cells is used. A first line that nothing splits is taken for a title if a later one is split, and the table is refused as damaged, however many would fit the lines below it.
+- A file has changed if its size or modification time at the end of the reading isn't what it was at the opening, even if it only grew. That goes for a file that's redirected to standard input too. One that's only renamed, or has another renamed over it, is scored as it was when opened.
 - A ditto mark is reported as a quote in an unquoted cell, on its own line. The end of the input counts as a line's end.
 
 ### Refusals
